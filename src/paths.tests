@@ -1,0 +1,16 @@
+test "a path prints as it was written" {
+  text = each("/", "/eng", "/eng/Q1 plans/é.txt", "/.git/...")
+  expect TreePath.read(text)?.text() == text
+}
+
+test "a path has only one spelling" {
+  text = each("", "eng", "/eng/", "//", "/eng//builds", "/eng/.", "/eng/../hr", "/a\u{0}b")
+  expect TreePath.read(text) is none
+}
+
+test "only a saved path may be over 4096 bytes" {
+  longest = "/" + "a".repeat(4095)
+  expect TreePath.read(longest) is not none
+  expect TreePath.read(longest + "a") is none
+  expect TreePath.read_saved(longest + "a") is not none
+}

@@ -1,0 +1,16 @@
+// These tests break each rule on purpose. The routes never do, so nothing else would notice if a
+// rule were weakened.
+
+fn is_allowed(role: Role, make_edit: fn(edit State)) -> Bool {
+  before = State {}
+  var after = copy before, tx = saved_state.fake_tx("ann", Moment.epoch(), role.rank)
+  make_edit(edit after)
+  saved_state.run_rules(before, after, edit tx)
+  tx.broken_rule is none
+}
+
+test "only administrators change keys" {
+  role = each(Role.all)
+  key = Key { name: "spare", role: :agent, branches: [], hash: "00" }
+  expect is_allowed(role, state => state.keys.put("1", key)) == (role is :admin)
+}
