@@ -34,3 +34,14 @@ fn is_name(name: Str) -> Bool { name is not "" | "." | ".." and not name.has(0) 
 pub const root = TreePath { prefix: "/" }
 
 pub fn TreePath.is_root(self) -> Bool { @prefix == "/" }
+
+// Whether `other` is this path, or is beneath it.
+pub fn TreePath.contains(self, other: TreePath) -> Bool { other.prefix.starts_with(@prefix) }
+
+pub fn TreePath.overlaps(self, other: TreePath) -> Bool { @contains(other) or other.contains(self) }
+
+// The names that lead here, starting with the root's, which is "".
+pub fn TreePath.names(self) -> List<Str> { @prefix.trim_suffix("/").split('/').list() }
+
+// The opposite of `names`.
+pub fn of_names(names: [Str]) -> TreePath { TreePath { prefix: names.join("/") + "/" } }

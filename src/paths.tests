@@ -1,3 +1,5 @@
+import ./samples { path }
+
 test "a path prints as it was written" {
   text = each("/", "/eng", "/eng/Q1 plans/é.txt", "/.git/...")
   expect TreePath.read(text)?.text() == text
@@ -14,3 +16,13 @@ test "only a saved path may be over 4096 bytes" {
   expect TreePath.read(longest + "a") is none
   expect TreePath.read_saved(longest + "a") is not none
 }
+
+test "a path contains itself and what's beneath it, but not a longer name" {
+  expect path("/eng").contains(path(each("/eng", "/eng/builds/1")))
+  expect not path("/eng").contains(path(each("/", "/england", "/Eng", "/hr/eng")))
+  expect root.contains(path("/eng"))
+}
+
+expect root.names() == [""]
+expect path("/eng/builds").names() == ["", "eng", "builds"]
+expect of_names([""]) == root and of_names(["", "eng"]) == path("/eng")

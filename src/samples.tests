@@ -1,0 +1,23 @@
+// Short ways for tests to write paths, dates and events. Days count from 2027-01-01, which is
+// day 1.
+import time
+import ./events { Delete, Event, Move, Write }
+import ./paths { TreePath }
+
+pub fn path(text: Str) -> TreePath { TreePath.read(text) else panic("that isn't a path") }
+
+pub fn date(day: Int) -> time.Date {
+  time.Date { year: 2026, month: 12, day: 31 }.plus_days(day) else panic("that isn't a date")
+}
+
+pub fn noon(day: Int) -> Moment { date(day).start_of_day() + 12h }
+
+pub fn write(day: Int, file: Str, size: Int) -> Event {
+  :create(Write { at: noon(day), path: path(file), size })
+}
+
+pub fn delete(day: Int, gone: Str) -> Event { :delete(Delete { at: noon(day), path: path(gone) }) }
+
+pub fn move(day: Int, from: Str, to: Str) -> Event {
+  :move(Move { at: noon(day), from: path(from), to: path(to) })
+}

@@ -1,0 +1,70 @@
+import random
+import ./model
+import ./samples { delete, move, path, write }
+
+fn tree_of(events: [Event]) -> Tree {
+  var tree = Tree {}
+  for event in events { expect tree.apply(event) == :applied }
+  tree
+}
+
+fn Tree.bytes(self, at: Str) -> i128 { @content_at(path(at)).total().bytes }
+
+test "a folder's total follows its files" {
+  tree = tree_of([
+    write(1, "/eng/a/x", 10),
+    write(1, "/eng/a/y", 20),
+    write(1, "/eng/z", 40),
+    write(2, "/eng/a/x", 15),
+    delete(2, "/eng/z"),
+    move(3, "/eng/a", "/old/eng/a"),
+  ])
+  expect tree.bytes("/") == 35 and tree.bytes("/eng") == 0 and tree.bytes("/old/eng/a/x") == 15
+}
+
+test "the largest files add up exactly" {
+  tree = tree_of([write(1, "/a", Int.max_value()), write(1, "/b", Int.max_value())])
+  expect tree.bytes("/").text() == "18446744073709551614"
+}
+
+test "what's in the way of a newer event is replaced" {
+  tree = tree_of([write(1, "/a", 1), write(2, "/a/x", 2), write(2, "/b/y", 4), move(3, "/b", "/a")])
+  expect tree.bytes("/") == 4 and tree.bytes("/a/y") == 4
+}
+
+test "a late event can't undo a newer one" {
+  var tree =
+    tree_of([write(1, "/a/x", 1), move(5, "/a", "/b"), write(5, "/c/y", 2), delete(5, "/d")])
+  late = each(
+    write(4, "/a/x", 9),
+    write(4, "/b/z", 9),
+    write(4, "/c/y", 9),
+    write(4, "/d/z", 9),
+    delete(4, "/c"),
+    move(4, "/c", "/e"),
+  )
+  expect tree.apply(late) == :stale
+  expect tree.bytes("/b") == 1 and tree.bytes("/c") == 2 and tree.bytes("/") == 3
+}
+
+test "a late event counts if nothing newer touches it" {
+  expect tree_of([write(5, "/a/x", 1), write(4, "/a/y", 2)]).bytes("/a") == 3
+}
+
+test "moving nothing doesn't replace anything" {
+  var tree = tree_of([write(1, "/a/x", 1), move(2, "/a", "/b")])
+  expect tree.apply(move(2, "/a", "/b")) == :missing
+  expect tree.bytes("/b") == 1
+}
+
+test "each folder holds what the model's does" (seed: u64) {
+  var rng = random.new(seed), tree = Tree {}, files = model.Files {}
+  for event in model.random_events(edit rng) {
+    if tree.apply(event) is :applied { files.apply(event) }
+  }
+
+  for folder in model.all_folders() {
+    if files.sizes.has(folder) { continue }
+    expect tree.bytes(folder) == files.beneath(folder).sum()
+  }
+}
