@@ -3,6 +3,7 @@ import codec
 import server/auth
 import server/config
 import server/http
+import server/verbs
 import ./paths { TreePath }
 import ./state { database }
 
@@ -20,6 +21,9 @@ pub type KeyRole = Role where it is not :admin, "must be owner or agent"
 pub data Key { name: Text, role: KeyRole, branches: List<TreePath>, hash: Text }
 
 pub type Admin = http.Staff<Text>
+
+// An agent or an administrator.
+pub type Agent = verbs.HasRole<Text, 1>
 
 // A caller's id is their key's, or an administrator's name.
 pub fn sign_in(admins: config.Tokens, request: http.SignInRequest) -> auth.SignIn<Text> {

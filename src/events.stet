@@ -25,6 +25,14 @@ pub fn Event.at(self) -> Moment {
   }
 }
 
+pub fn Event.name_count(self) -> Int {
+  match self {
+    :create(write) | :resize(write) => write.path.depth()
+    :delete(delete) => delete.path.depth()
+    :move(move) => move.from.depth() + move.to.depth()
+  }
+}
+
 // An event is `stale` if something newer is known of its path, and a move is `missing` if there's
 // nothing to move. Neither changes anything.
 pub type Outcome = applied | stale | missing

@@ -6,14 +6,20 @@ import system
 import server/config
 import server/http
 import server/saved_state
+import server/saved_state_disk
 import ./access { Role }
+import ./routes/events
 import ./routes/keys
 import ./state { database }
 
 fn add_routes(edit router: http.Router<Text>) {
   keys.add_routes(edit router)
+  events.add_routes(edit router)
   router.health("/healthz", () => true)
 }
+
+// An agent may post several batches a second all day, each under its own idempotency key.
+const store_options = saved_state.Options { max_idempotency_keys_per_caller: 5_000_000 }
 
 fn main() {
   system.private_file_modes()  // so that this machine's other users can't read what it saves
@@ -24,7 +30,7 @@ fn main() {
 
   // Check the settings first, since opening the data may upgrade it, and that can't be undone.
   http_config.validate(host)
-  with saved_state.Store = database.open() {
+  with saved_state.Store = saved_state_disk.open(database, store_options) {
     cores.each(config.core_count(port), _ => {
       http.serve(
         host,

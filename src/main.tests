@@ -1,6 +1,8 @@
 // These tests run the real server on a simulated network, disk and clock, starting on 2027-03-01.
 import json
-import server/scenarios { TestClient, anonymous, as_user, kill, start }
+import server/scenarios { Reply, TestClient, anonymous, as_user, kill, start }
+import ./events as file_events { Event }
+import ./samples { delete, move, write }
 
 const admin_token = "a-long-token-for-the-tests"
 
@@ -59,5 +61,44 @@ test "a key that makes no sense is refused" with scenarios {
     ] {
       expect admin().post("/keys", body).status() == 400
     }
+  })
+}
+
+fn send(agent: TestClient, batch: List<Event>) -> Reply {
+  agent.post("/events", json.object().put("events", batch).finish())
+}
+
+test "an agent is told which events were skipped" with scenarios {
+  with_server(() => {
+    reply = send(new_agent(), [write(2, "/a/x", 1), delete(1, "/a"), move(3, "/b", "/c")])
+    skipped = `[{"index":1,"reason":"stale"},{"index":2,"reason":"missing"}]`
+    expect reply.int_at("applied") == 1 and reply.json_at("skipped") == skipped
+    expect send(new_owner("/a"), [write(3, "/a/x", 2)]).status() == 403
+  })
+}
+
+test "one bad event refuses its whole batch" with scenarios {
+  with_server(() => {
+    agent = new_agent()
+    for bad in [
+      `{"type":"create","at":"2027-01-02T00:00:00Z","path":"/b","size":-1}`,
+      `{"type":"create","at":"2027-03-01T10:00:00Z","path":"/b","size":1}`,
+      `{"type":"resize","at":"1969-12-31T23:59:59Z","path":"/b","size":1}`,
+      `{"type":"delete","at":"2027-01-02T00:00:00Z","path":"/"}`,
+      `{"type":"move","at":"2027-01-02T00:00:00Z","from":"/a","to":"/a/b"}`,
+      `{"type":"move","at":"2027-01-02T00:00:00Z","from":"/a/x","to":"/a"}`,
+    ] {
+      body = `{"events":[` + json.encode(write(1, "/a/x", 1)) + ",{bad}]}"
+      expect agent.post("/events", body).status() == 400
+    }
+
+    expect send(agent, [move(3, "/a", "/b")]).text_at("skipped.0.reason") == "missing"
+  })
+}
+
+test "a batch is limited in length and in depth" with scenarios {
+  with_server(() => {
+    expect send(admin(), List.filled(1001, write(1, "/a", 1))).status() == 400
+    expect send(admin(), List.filled(25, write(1, "/a".repeat(2001), 1))).status() == 413
   })
 }

@@ -40,6 +40,8 @@ pub fn TreePath.contains(self, other: TreePath) -> Bool { other.prefix.starts_wi
 
 pub fn TreePath.overlaps(self, other: TreePath) -> Bool { @contains(other) or other.contains(self) }
 
+pub fn TreePath.depth(self) -> Int { @prefix.count("/") - 1 }
+
 // The names that lead here, starting with the root's, which is "".
 pub fn TreePath.names(self) -> List<Str> { @prefix.trim_suffix("/").split('/').list() }
 

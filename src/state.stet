@@ -3,6 +3,7 @@ import error
 import server/saved_state { Tx }
 import server/store
 import ./access { Key, Role }
+import ./tree { Tree }
 
 pub data KeyIndexes { hash: store.Index<Text> }
 
@@ -10,7 +11,10 @@ pub KeyIndexes is store.Indexes<Text, Key> {
   fn add_keys(edit self, _id: Text, key: Key) { @hash.add_unique(key.hash) }
 }
 
-pub type State { pub keys: store.Table<Text, Key, store.InMemory, KeyIndexes> = store.Table() }
+pub type State {
+  pub keys: store.Table<Text, Key, store.InMemory, KeyIndexes> = store.Table(),
+  pub tree: Tree = Tree.new(),
+}
 
 pub State is store.Tables
 
@@ -24,9 +28,13 @@ pub State is saved_state.Stored {
   }
 
   fn rules(before: State, after: State, edit tx: Tx) {
-    State { keys } = after  // A new table won't compile until it's listed here.
+    State { keys, tree } = after  // A new table won't compile until it's listed here.
 
     has_same_keys = keys.all_changes(before.keys, (_, _, _) => false)
     tx.guard_rule("only administrators change keys", has_same_keys or tx.role >= Role.admin.rank)
+
+    is_owner = tx.caller_id != "" and tx.role < Role.agent.rank
+    tx.guard_rule("owners change nothing", not is_owner)
+    tx.guard_rule("each folder's total is the sum of its entries", tree.adds_up_since(before.tree))
   }
 }

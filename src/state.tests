@@ -1,5 +1,6 @@
 // These tests break each rule on purpose. The routes never do, so nothing else would notice if a
 // rule were weakened.
+import ./samples { write }
 
 fn is_allowed(role: Role, make_edit: fn(edit State)) -> Bool {
   before = State {}
@@ -13,4 +14,10 @@ test "only administrators change keys" {
   role = each(Role.all)
   key = Key { name: "spare", role: :agent, branches: [], hash: "00" }
   expect is_allowed(role, state => state.keys.put("1", key)) == (role is :admin)
+}
+
+test "owners change nothing" {
+  role = each(Role.all)
+  expect is_allowed(role, state => { _ = state.tree.apply(write(1, "/a", 1)) })
+    == (role is not :owner)
 }

@@ -35,6 +35,8 @@ pub type Tree {
 
 pub Tree is store.Tables { may edit }
 
+pub fn Tree.new() -> Tree { Tree {} }
+
 pub fn Tree.apply(edit self, event: Event) -> Outcome {
   match event {
     :create(write) | :resize(write) => @overwrite(write.path, :file(write.size), write.at)
@@ -117,4 +119,29 @@ fn Tree.put(edit self, path: TreePath, content: Content, at: Moment) {
 fn Tree.new_folder(edit self) -> Folder {
   @last_id += 1
   Folder { id: @last_id }
+}
+
+// Whether each folder's total has moved by just as much as its entries' have. `before` is the tree
+// at the start of the same change. This works from the saved rows alone, as a check on `put`.
+pub fn Tree.adds_up_since(self, before: Tree) -> Bool {
+  var gains = Map<FolderId, Total>()
+  var old_totals = Map<FolderId, Total>(), new_totals = Map<FolderId, Total>()
+  _ = @entries.all_changes(before.entries, ((parent, _), old_entry, new_entry) => {
+    old_content = old_entry?.content else :nothing
+    new_content = new_entry?.content else :nothing
+    edit gain = gains.get_or_insert(parent, Total {})
+    gain = gain.plus(new_content.total()).minus(old_content.total())
+    if old_content is :folder(folder) { old_totals[folder.id] = folder.total }
+    if new_content is :folder(folder) { new_totals[folder.id] = folder.total }
+    true
+  })
+
+  // A folder that has been deleted has no new total to check.
+  is_noticed = gains.all((id, gain) => {
+    gain == Total {} or id == above_root or id > before.last_id or old_totals.has(id)
+  })
+
+  is_noticed and new_totals.all((id, total) => {
+    total == (old_totals.get(id) else Total {}).plus(gains.get(id) else Total {})
+  })
 }

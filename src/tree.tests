@@ -60,11 +60,24 @@ test "moving nothing doesn't replace anything" {
 test "each folder holds what the model's does" (seed: u64) {
   var rng = random.new(seed), tree = Tree {}, files = model.Files {}
   for event in model.random_events(edit rng) {
+    before = copy tree
     if tree.apply(event) is :applied { files.apply(event) }
+    expect tree.adds_up_since(before)
   }
 
   for folder in model.all_folders() {
     if files.sizes.has(folder) { continue }
     expect tree.bytes(folder) == files.beneath(folder).sum()
   }
+}
+
+test "a total that doesn't follow its entries is noticed" {
+  before = tree_of([write(1, "/a/x", 1)])
+  var after = copy before
+  _ = after.apply(write(2, "/b/y", 2))
+  expect after.adds_up_since(before)
+
+  forged_in = after.content_at(path(each("/", "/a", "/b"))).folder_id() else panic("it's a folder")
+  after.entries.put((forged_in, "z"), Entry { content: :file(4) })
+  expect not after.adds_up_since(before)
 }
