@@ -1,11 +1,12 @@
 // Who is calling, and what they may do.
 import codec
+import error
 import server/auth
 import server/config
 import server/http
 import server/verbs
 import ./paths { TreePath }
-import ./state { database }
+import ./state { State, database }
 
 // `rank` is the number that the server library knows a role by.
 pub table Role | rank: Int {
@@ -35,4 +36,22 @@ pub fn sign_in(admins: config.Tokens, request: http.SignInRequest) -> auth.SignI
     (id, key) = database.state().keys.find(it => it.hash, codec.hex(hash)) else return :unknown
     :found(id, key.role.rank)
   })
+}
+
+// The paths at and beneath which the caller may look.
+pub fn branches(state: State, caller: http.SignedIn<Text>) -> List<TreePath> {
+  if caller.role == Role.admin.rank { return [paths.root] }
+  state.keys.get(caller.id)?.branches else []
+}
+
+// A path that the caller may look at. Only `open` makes one.
+pub check Branch { pub readonly path: TreePath }
+
+// The answer doesn't depend on what's in the tree, so it can't show whether a folder exists.
+pub fn open(state: State, caller: http.SignedIn<Text>, path: TreePath) -> Branch {
+  if not branches(state, caller).any(branch => branch.contains(path)) {
+    fail error.forbidden("that path is outside your branches")
+  }
+
+  Branch { path }
 }

@@ -9,12 +9,14 @@ import server/saved_state
 import server/saved_state_disk
 import ./access { Role }
 import ./routes/events
+import ./routes/folders
 import ./routes/keys
 import ./state { database }
 
 fn add_routes(edit router: http.Router<Text>) {
   keys.add_routes(edit router)
   events.add_routes(edit router)
+  folders.add_routes(edit router)
   router.health("/healthz", () => true)
 }
 

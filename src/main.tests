@@ -1,5 +1,6 @@
 // These tests run the real server on a simulated network, disk and clock, starting on 2027-03-01.
 import json
+import tasks
 import server/scenarios { Reply, TestClient, anonymous, as_user, kill, start }
 import ./events as file_events { Event }
 import ./samples { delete, move, write }
@@ -100,5 +101,81 @@ test "a batch is limited in length and in depth" with scenarios {
   with_server(() => {
     expect send(admin(), List.filled(1001, write(1, "/a", 1))).status() == 400
     expect send(admin(), List.filled(25, write(1, "/a".repeat(2001), 1))).status() == 413
+  })
+}
+
+test "the tree is shown as it stood on any date" with scenarios {
+  with_server(() => {
+    _ = send(new_agent(), [
+      write(1, "/eng/a/x", 10),
+      write(2, "/eng/y", 5),
+      move(3, "/eng/a", "/eng/b"),
+    ])
+
+    before = admin().get("/folder?path=/eng&date=2027-01-01")
+    expect before.int_at("bytes") == 10
+    expect before.json_at("subfolders") == `[{"name":"a","bytes":10,"files":1}]`
+
+    today = admin().get("/folder?path=/eng")
+    expect today.text_at("date") == "2027-03-01" and today.int_at("bytes") == 15
+    expect today.json_at("subfolders") == `[{"name":"b","bytes":10,"files":1}]`
+
+    expect admin().get("/folder?path=/eng/a").status() == 404
+    expect admin().get("/folder?path=/&date=2026-12-31").int_at("bytes") == 0
+  })
+}
+
+test "subfolders come in pages" with scenarios {
+  with_server(() => {
+    _ = send(
+      admin(),
+      ["/a/x", "/b/x", "/c/x", "/d/x"].map(file => write(1, file, 1)) + [delete(1, "/d/x")],
+    )
+    first = admin().get("/folder?path=/&limit=2")
+    expect first.int_at("subfolders.size") == 2 and first.text_at("next") == "b"
+    second = admin().get("/folder?path=/&limit=1&after=b")
+    expect second.text_at("subfolders.0.name") == "c" and not second.contains(`"next"`)
+  })
+}
+
+test "an owner explores only their own branches, and an agent none" with scenarios {
+  with_server(() => {
+    (agent, ann) = (new_agent(), new_key("ann", "owner", ["/eng", "/labs/x"]))
+    _ = send(agent, ["/eng/a/f", "/england/f", "/labs/x/f"].map(file => write(1, file, 1)))
+    expect ann.get("/branches").json_at("branches") == `["/eng","/labs/x"]`
+    for own in ["/eng", "/eng/a", "/labs/x"] {
+      expect ann.get("/folder?path={own}").status() == 200
+    }
+
+    for other in ["/", "/england", "/labs", "/nowhere"] {
+      expect ann.get("/folder?path={other}").status() == 403
+    }
+
+    expect ann.get("/folder?path=/eng/../england").status() == 400
+    expect agent.get("/folder?path=/eng").status() == 403
+  })
+}
+
+// Applied a second time, this would replace the archive with the smaller folder.
+fn rotate_logs(agent: TestClient, number: Int) -> Reply {
+  send(agent.with_header("idempotency-key", "batch-{number}"), [
+    move(2, "/{number}/logs", "/{number}/archive"),
+    write(2, "/{number}/logs/new", 1),
+  ])
+}
+
+test "whatever fails, acknowledged events are kept, and a retry counts once" with scenarios {
+  with_server(() => {
+    agent = new_agent()
+    _ = send(agent, List.filled_by(3, number => write(1, "/{number}/logs/old", 10)))
+    replies = simulate(() => tasks.map_index(3, number => rotate_logs(agent, number)))
+    for number, reply in replies {
+      bytes = admin().get("/folder?path=/{number}").int_at("bytes")
+      expect bytes == 11 or (bytes == 10 and reply.end is not :status(200))
+    }
+
+    retries = tasks.map_index(3, number => rotate_logs(agent, number))
+    expect retries.all(reply => reply.int_at("applied") == 2)
+    expect admin().get("/folder?path=/").int_at("bytes") == 33
   })
 }

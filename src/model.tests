@@ -72,3 +72,13 @@ pub fn random_events(edit rng: random.Rng) -> List<Event> {
 
   events
 }
+
+// The files at the end of that day, had the events all come in order.
+pub fn files_on(events: [Event], day: Int) -> Files {
+  var files = Files {}
+  for event in events.sorted_by(event => event.at()) {
+    if event.at() < date(day + 1).start_of_day() { files.apply(event) }
+  }
+
+  files
+}

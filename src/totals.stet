@@ -1,4 +1,5 @@
 // How much a folder holds.
+import json { RawJson }
 
 pub type FileSize = Int where it >= 0
 
@@ -12,4 +13,9 @@ pub fn Total.plus(self, other: Total) -> Total {
 
 pub fn Total.minus(self, other: Total) -> Total {
   Total { bytes: @bytes - other.bytes, files: @files - other.files }
+}
+
+// JSON would otherwise put an i128 in quotes.
+pub fn json_number(bytes: i128) -> RawJson {
+  RawJson.read_json(bytes.text()) else panic("an integer is JSON")
 }

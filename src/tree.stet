@@ -1,7 +1,9 @@
 // The file tree as it now stands. An entry is stored under its folder's id and not its path, so
 // moving or deleting a folder takes the same work however much it holds.
+import time
 import server/store
 import ./events { Event, Move, Outcome }
+import ./history { History }
 import ./paths { TreePath }
 import ./totals { FileSize, Total }
 
@@ -31,6 +33,7 @@ data Entry {
 pub type Tree {
   entries: store.Table<(FolderId, Text), Entry, store.OnDisk> = store.Table(),
   last_id: FolderId = above_root,
+  pub readonly history: History = History.new(),
 }
 
 pub Tree is store.Tables { may edit }
@@ -108,12 +111,23 @@ fn Tree.put(edit self, path: TreePath, content: Content, at: Moment) {
     var folder = if entry.content is :folder(found) { found } else { @new_folder() }
     folder.total = folder.total.plus(change)
     changed_at = max(entry.changed_at, at)
-    @entries.put((parent, names[depth]), Entry { ..entry, content: :folder(folder), changed_at })
+    @save(parent, names[depth], entry, Entry { ..entry, content: :folder(folder), changed_at })
+    @history.add_gain(folder.id, time.date(at), change)
     parent = folder.id
   }
 
   changed_at = max(trail[last].changed_at, at)
-  @entries.put((parent, names[last]), Entry { content, replaced_at: at, changed_at })
+  @save(parent, names[last], trail[last], Entry { content, replaced_at: at, changed_at })
+}
+
+fn Tree.save(edit self, parent: FolderId, name: Str, was: Entry, entry: Entry) {
+  // A folder that's made on the way to a file is dated from when its name was last freed, so that a
+  // late event can still go in it. It's empty until its first file, and so isn't shown.
+  if entry.content.folder_id() != was.content.folder_id() {
+    @history.link(parent, name, time.date(entry.replaced_at), entry.content.folder_id())
+  }
+
+  @entries.put((parent, name), entry)
 }
 
 fn Tree.new_folder(edit self) -> Folder {
