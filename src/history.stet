@@ -3,6 +3,7 @@
 import time { Date }
 import server/store
 import ./access { Branch }
+import ./changes { Change, Item, Step }
 import ./paths { TreePath }
 import ./totals { Total }
 import ./tree { FolderId, above_root }
@@ -16,6 +17,10 @@ pub type History {
   // What each folder gained on each date. A running total would make a late event rewrite every
   // date after its own.
   gains: store.Table<(FolderId, Date), Total, store.OnDisk> = store.Table(),
+  // Every change, by its date and then the order that it came in. A late event only counts if it's
+  // independent of the later ones, so that order is as good as the order in time.
+  journal: store.Table<(Date, Int), Change, store.OnDisk> = store.Table(),
+  change_count: Int = 0,
 }
 
 pub History is store.Tables { may edit }
@@ -29,6 +34,35 @@ pub fn History.link(edit self, parent: FolderId, name: Str, date: Date, folder: 
 pub fn History.add_gain(edit self, folder: FolderId, date: Date, gain: Total) {
   if gain == Total {} { return }
   @gains.put((folder, date), gain.plus(@gains.get((folder, date)) else Total {}))
+}
+
+pub fn History.record(edit self, date: Date, take change: Change) {
+  @journal.put((date, @change_count), change)
+  @change_count += 1
+}
+
+// Visits what happened in the branch after the end of `from` and up to the end of `to`, newest
+// first.
+pub fn History.each_step_back(self, branch: Branch, from: Date, to: Date, visit: fn(Step)) {
+  for row in @journal.all().after(from).through(to).reversed() {
+    change = @narrow(row.value(), branch.path, row.key().0)
+    if change.seen_from(branch.path) is some(step) { visit(step) }
+  }
+}
+
+// Turns the deletion of a folder above the branch into that of the branch. Nothing changes inside a
+// deleted folder, so the end of that date shows what it held.
+fn History.narrow(self, take change: Change, branch: TreePath, date: Date) -> Change {
+  if change is :deleted(item) and item.path.is_above(branch) and item.folder is some(deleted) {
+    if @descend(deleted, branch.names()[item.path.depth() + 1..], date) is some(folder) {
+      total = @total_of(folder, date)
+      if total.files > 0 {
+        return :deleted(Item { path: branch, folder, bytes: total.bytes })
+      }
+    }
+  }
+
+  change
 }
 
 // What was beneath the branch at the end of that date.
@@ -68,8 +102,12 @@ fn History.total_of(self, folder: FolderId, date: Date) -> Total {
 }
 
 fn History.find(self, path: TreePath, date: Date) -> FolderId? {
-  var folder = above_root
-  for name in path.names() { folder = try @child(folder, name, date) }
+  @descend(above_root, path.names(), date)
+}
+
+fn History.descend(self, top: FolderId, names: [Str], date: Date) -> FolderId? {
+  var folder = top
+  for name in names { folder = try @child(folder, name, date) }
   folder
 }
 

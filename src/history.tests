@@ -26,3 +26,19 @@ test "on every date, each folder is the sum of the files that were beneath it" (
     }
   }
 }
+
+test "a folder's steps add up to what was written and deleted in it" (seed: u64) {
+  var rng = random.new(seed), tree = Tree.new()
+  applied = model.random_events(edit rng).filter(event => tree.apply(event) is :applied)
+  from = rng.below(model.last_day)
+  to = from + rng.below(model.last_day)
+
+  for folder in model.all_folders() {
+    var growth: i128 = 0
+    tree.history.each_step_back(any_branch(path(folder)), date(from), date(to), step => {
+      growth += step.amount().growth
+    })
+
+    expect growth == model.growth(applied, folder, from, to)
+  }
+}

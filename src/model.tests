@@ -82,3 +82,19 @@ pub fn files_on(events: [Event], day: Int) -> Files {
 
   files
 }
+
+// How much a folder grew between the ends of two days. A move only counts for what it replaces.
+pub fn growth(events: [Event], folder: Str, from: Int, to: Int) -> Int {
+  var files = Files {}, grown = 0
+  for event in events.sorted_by(event => event.at()) {
+    var counted = copy files
+    if event is :move(move) { counted.clear(move.to.text()) } else { counted.apply(event) }
+    if date(from + 1).start_of_day() <= event.at() < date(to + 1).start_of_day() {
+      grown += counted.beneath(folder).sum() - files.beneath(folder).sum()
+    }
+
+    files.apply(event)
+  }
+
+  grown
+}

@@ -38,6 +38,8 @@ pub fn TreePath.is_root(self) -> Bool { @prefix == "/" }
 // Whether `other` is this path, or is beneath it.
 pub fn TreePath.contains(self, other: TreePath) -> Bool { other.prefix.starts_with(@prefix) }
 
+pub fn TreePath.is_above(self, other: TreePath) -> Bool { @contains(other) and self != other }
+
 pub fn TreePath.overlaps(self, other: TreePath) -> Bool { @contains(other) or other.contains(self) }
 
 pub fn TreePath.depth(self) -> Int { @prefix.count("/") - 1 }

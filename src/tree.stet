@@ -2,7 +2,8 @@
 // moving or deleting a folder takes the same work however much it holds.
 import time
 import server/store
-import ./events { Event, Move, Outcome }
+import ./changes { Item }
+import ./events { Delete, Event, Move, Outcome, Write }
 import ./history { History }
 import ./paths { TreePath }
 import ./totals { FileSize, Total }
@@ -21,6 +22,14 @@ fn Content.total(self) -> Total {
     :file(size) => Total { bytes: size, files: 1 }
     :folder(folder) => folder.total
   }
+}
+
+fn Content.folder_id(self) -> FolderId? {
+  if self is :folder(folder) { folder.id } else { none }
+}
+
+fn Content.as_item(self, path: TreePath) -> Item {
+  Item { path, folder: @folder_id(), bytes: @total().bytes }
 }
 
 // A name in a folder. It's kept once its content has gone, so a late event can't bring that back.
@@ -42,68 +51,87 @@ pub fn Tree.new() -> Tree { Tree {} }
 
 pub fn Tree.apply(edit self, event: Event) -> Outcome {
   match event {
-    :create(write) | :resize(write) => @overwrite(write.path, :file(write.size), write.at)
-    :delete(delete) => @overwrite(delete.path, :nothing, delete.at)
+    :create(write) | :resize(write) => @write(write)
+    :delete(delete) => @delete(delete)
     :move(move) => @move(move)
   }
 }
 
-fn Tree.overwrite(edit self, path: TreePath, content: Content, at: Moment) -> Outcome {
-  if @is_stale(path, at) { return :stale }
-  @put(path, content, at)
+fn Tree.write(edit self, write: Write) -> Outcome {
+  Write { at, path, size } = write
+  trail = @trail(path)
+  if trail.is_newer_than(at) { return :stale }
+
+  old_size = if trail.end().content is :file(known) { known } else { none }
+  if old_size is none { @make_room(path, trail, at) }
+  @put(path, :file(size), at)
+  growth = size - (old_size else 0)
+  if growth != 0 { @history.record(time.date(at), :grew(path, growth)) }
+  :applied
+}
+
+fn Tree.delete(edit self, delete: Delete) -> Outcome {
+  Delete { at, path } = delete
+  trail = @trail(path)
+  if trail.is_newer_than(at) { return :stale }
+
+  @make_room(path, trail, at)
+  @put(path, :nothing, at)  // Even if nothing was there, its creation may still be on the way.
   :applied
 }
 
 fn Tree.move(edit self, move: Move) -> Outcome {
   Move { at, from, to } = move
-  if @is_stale(from, at) or @is_stale(to, at) { return :stale }
-  content = @content_at(from)
+  (source, target) = (@trail(from), @trail(to))
+  if source.is_newer_than(at) or target.is_newer_than(at) { return :stale }
+  content = source.end().content
   if content.total().files == 0 { return :missing }
 
+  @make_room(to, target, at)
   @put(from, :nothing, at)
   @put(to, content, at)
+  @history.record(time.date(at), :moved(content.as_item(from), to))
   :applied
 }
 
-// Whether a later event has touched this path or anything beneath it, or replaced a folder above
-// it. If not, an event has the same effect that it would have had if it had come on time.
-fn Tree.is_stale(self, path: TreePath, at: Moment) -> Bool {
-  trail = @trail(path)
-  trail.any(entry => entry.replaced_at > at) or trail[trail.size - 1].changed_at > at
+// Deletes what's at the path, or a file that's where one of the folders above it has to be.
+fn Tree.make_room(edit self, path: TreePath, trail: Trail, at: Moment) {
+  depth = trail.entries.find_where(entry => entry.content is :file(_)) else path.depth()
+  content = trail.entries[depth].content
+  if content.total().files == 0 { return }
+
+  in_the_way = paths.of_names(path.names()[..depth + 1])
+  @put(in_the_way, :nothing, at)
+  @history.record(time.date(at), :deleted(content.as_item(in_the_way)))
 }
 
-// The entry for each of the path's names, which is blank if there's none.
-fn Tree.trail(self, path: TreePath) -> List<Entry> {
-  var trail = List<Entry>(), parent: FolderId? = above_root
+// The entry for each of a path's names, which is blank if there's none.
+data Trail { entries: List<Entry> }
+
+fn Trail.end(self) -> Entry { @entries.last() else panic("every path starts at the root") }
+
+// Whether a later event has touched this path or anything beneath it, or replaced a folder above
+// it. If not, an event has the same effect that it would have had if it had come on time.
+fn Trail.is_newer_than(self, at: Moment) -> Bool {
+  @entries.any(entry => entry.replaced_at > at) or @end().changed_at > at
+}
+
+fn Tree.trail(self, path: TreePath) -> Trail {
+  var entries = List<Entry>(), parent: FolderId? = above_root
   for name in path.names() {
     entry = if parent is some(id) { @entries.get((id, name)) else Entry {} } else { Entry {} }
     parent = entry.content.folder_id()
-    trail.push(entry)
+    entries.push(entry)
   }
 
-  trail
+  Trail { entries }
 }
 
-fn Content.folder_id(self) -> FolderId? {
-  if self is :folder(folder) { folder.id } else { none }
-}
-
-fn Tree.content_at(self, path: TreePath) -> Content {
-  trail = @trail(path)
-  trail[trail.size - 1].content
-}
-
-// Every edit goes through here. It makes the folders above the path, and keeps their totals right.
+// Every edit goes through here. It makes the folders above the path, none of which may be a file,
+// and keeps their totals right.
 fn Tree.put(edit self, path: TreePath, content: Content, at: Moment) {
-  (names, trail) = (path.names(), @trail(path))
+  (names, trail) = (path.names(), @trail(path).entries)
   last = names.size - 1
-
-  // If there's a file where a folder has to be, its deletion was missed.
-  if trail[..last].find_where(entry => entry.content is :file(_)) is some(depth) {
-    @put(paths.of_names(names[..depth + 1]), :nothing, at)
-    return @put(path, content, at)
-  }
-
   change = content.total().minus(trail[last].content.total())
 
   var parent = above_root

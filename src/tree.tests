@@ -8,6 +8,7 @@ fn tree_of(events: [Event]) -> Tree {
   tree
 }
 
+fn Tree.content_at(self, at: TreePath) -> Content { @trail(at).end().content }
 fn Tree.bytes(self, at: Str) -> i128 { @content_at(path(at)).total().bytes }
 
 test "a folder's total follows its files" {

@@ -1,0 +1,59 @@
+// What events did to the tree, and how that looks from inside one branch. This is where growth is
+// told from moving.
+import ./paths { TreePath }
+import ./tree { FolderId }
+
+// A file, or a whole folder, and its size at the time.
+pub data Item { path: TreePath, folder: FolderId?, bytes: i128 }
+
+pub type Change = grew(file: TreePath, by: i128) | deleted(Item) | moved(item: Item, to: TreePath)
+
+// A change as one branch sees it.
+pub type Step =
+  | grew(file: TreePath, by: i128)
+  | deleted(Item)
+  | arrived(Item)
+  | left(Item)
+  | rearranged(item: Item, to: TreePath)
+  | carried  // The branch itself came or went, perhaps inside a larger folder.
+
+// Returns none if the change did nothing in the branch. The deletion of a folder above the branch
+// has to be narrowed to the branch first.
+pub fn Change.seen_from(take self, branch: TreePath) -> Step? {
+  match take self {
+    :grew(file, by) => if branch.is_above(file) { :grew(file, by) } else { none }
+    :deleted(item) => {
+      is_whole_branch = item.path == branch and item.folder is not none
+      if is_whole_branch or branch.is_above(item.path) { :deleted(item) } else { none }
+    }
+    :moved(item, to) => match (branch.is_above(item.path), branch.is_above(to)) {
+      (true, true) => :rearranged(item, to)
+      (true, false) => :left(item)
+      (false, true) => :arrived(Item { ..item, path: to })
+      (false, false) => if item.path.contains(branch) or to.contains(branch) {
+        :carried
+      } else {
+        none
+      }
+    }
+  }
+}
+
+// A change in size. `growth` is what was written less what was deleted, and `moved` is what came
+// into the branch less what left it.
+pub data Amount { growth: i128 = 0, moved: i128 = 0 }
+
+pub fn Amount.plus(self, other: Amount) -> Amount {
+  Amount { growth: @growth + other.growth, moved: @moved + other.moved }
+}
+
+// A `:carried` step has none, since a move doesn't record the size of each folder inside it.
+pub fn Step.amount(self) -> Amount {
+  match self {
+    :grew(_, by) => Amount { growth: by }
+    :deleted(item) => Amount { growth: -item.bytes }
+    :arrived(item) => Amount { moved: item.bytes }
+    :left(item) => Amount { moved: -item.bytes }
+    :rearranged(_, _) | :carried => Amount {}
+  }
+}
