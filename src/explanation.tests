@@ -1,0 +1,108 @@
+import random
+import ./access { any_branch }
+import ./events { Event }
+import ./model
+import ./samples { date, delete, move, path, write }
+import ./tree { Tree }
+
+// Explains what happened after day 1, as each listed folder's path, growth and moved bytes.
+fn summary(branch: Str, events: [Event]) -> Text {
+  var tree = Tree.new()
+  for event in events { expect tree.apply(event) == :applied }
+  found = explain(tree.history, any_branch(path(branch)), date(1), date(9), 10) else return "none"
+  found.causes.map(cause => "{cause.path} {cause.amount.growth} {cause.amount.moved}").join(", ")
+}
+
+test "a move is nothing to a folder that holds both ends, and isn't growth at either" {
+  events = [write(1, "/eng/a/x/f", 500), move(2, "/eng/a/x", "/eng/b/y")]
+  expect summary(each("/", "/eng"), events) == ""
+  expect summary("/eng/a", events) == "/eng/a/x 0 -500"
+  expect summary("/eng/b", events) == "/eng/b/y 0 500"
+}
+
+test "growth follows a renamed folder, and not its old name" {
+  events = [
+    write(1, "/logs/now/f", 500),
+    write(2, "/logs/now/f", 520),
+    move(3, "/logs/now", "/logs/jan"),
+    write(4, "/logs/jan/f", 530),
+    write(4, "/logs/now/f", 7),
+  ]
+  expect summary("/", events) == "/logs/jan 30 0, /logs/now 7 0"
+}
+
+test "growth follows a file out of the folder that it was uploaded to" {
+  events = [write(1, "/films/f", 30), write(2, "/inbox/f", 100), move(3, "/inbox/f", "/films/f")]
+  expect summary("/", events) == "/films 70 0"
+}
+
+test "a folder that has gone is listed whole" {
+  events = [write(1, "/eng/a/f", 50), write(2, "/eng/a/b/g", 20)]
+  expect summary("/eng", events + [delete(3, "/eng/a")]) == "/eng/a -50 0"
+  expect summary("/eng", events + [move(3, "/eng/a", "/hr/a")]) == "/eng/a 20 -70"
+}
+
+test "a branch can go, or come, inside a larger folder" {
+  events = [write(1, "/eng/a/f", 50), write(1, "/eng/b/f", 900)]
+  expect summary("/eng/a", events + [delete(3, "/eng")]) == "/eng/a -50 0"
+  expect summary("/eng/a", events + [move(3, "/eng", "/rd")]) == "/eng/a 0 -50"
+  expect summary("/rd/a", events + [move(3, "/eng", "/rd")]) == "/rd/a 0 50"
+  expect summary("/rd/c", events + [move(3, "/eng", "/rd")]) == "none"
+}
+
+test "what a folder went through before it came into the branch isn't shown" {
+  events = [
+    write(2, "/hr/x/layoffs/f", 9),
+    write(2, "/hr/x/f", 5),
+    delete(3, "/hr/x/layoffs"),
+    move(4, "/hr/x", "/eng/y"),
+  ]
+  expect summary("/eng", events) == "/eng/y 0 5"
+}
+
+test "an explanation stays in its branch, and accounts for every byte once" (seed: u64) {
+  var rng = random.new(seed), tree = Tree.new()
+  applied = model.random_events(edit rng).filter(event => tree.apply(event) is :applied)
+  (from, limit) = (rng.below(model.last_day), 1 + rng.below(6))
+  to = from + rng.below(model.last_day)
+  (before, after) = (model.files_on(applied, from), model.files_on(applied, to))
+
+  for folder in model.all_folders() {
+    growth = model.growth(applied, folder, from, to)
+    moved = after.beneath(folder).sum() - before.beneath(folder).sum() - growth
+    found = explain(tree.history, any_branch(path(folder)), date(from), date(to), limit) else {
+      expect growth == 0 and moved == 0
+      continue
+    }
+
+    var sum = found.other
+    for cause in found.causes {
+      expect model.is_within(cause.path.text(), folder)
+      expect found.causes.count(listed => listed.path == cause.path) == 1
+      sum = sum.plus(cause.amount)
+    }
+
+    expect found.whole == Amount { growth, moved } and sum == found.whole
+  }
+}
+
+// The period starts with no files, so each folder's growth has to be the files that it ends with.
+test "however they're moved, new files count for the folder that they end up in" (seed: u64) {
+  var rng = random.new(seed), tree = Tree.new(), files = model.Files {}
+  for event in model.random_events(edit rng) {
+    var next = copy files
+    next.apply(event)
+    is_new_file = event is :resize(written) and not files.sizes.has(written.path.text())
+    deletes_nothing = next.sizes.size == files.sizes.size + if is_new_file { 1 } else { 0 }
+    if deletes_nothing and tree.apply(event) is :applied { files = next }
+  }
+
+  var expected = Map<Text, i128>()
+  for file, size in files.sizes {
+    if size > 0 { expected.get_or_insert("{file.cut_last('/').0}/", 0) += size }
+  }
+
+  found = explain(tree.history, any_branch(paths.root), date(0), date(model.last_day), 99)
+  expect Map.of(found?.causes else [], cause => (cause.path.prefix, cause.amount.growth))
+    == expected
+}

@@ -1,0 +1,136 @@
+// Puts each step's bytes down to one folder, which goes by its name at the end of the period. So
+// growth follows a file or a folder that's later moved within the branch.
+//
+// It goes back through the steps, undoing each move, so it always knows where a path will end up.
+import ./changes { Amount, Item, Step }
+import ./paths { TreePath }
+import ./shortlist { Place }
+
+// A folder at the time that the tally has gone back to. If it's later deleted, or leaves the
+// branch, then its subfolders share its place, since all that they gained goes with it.
+data Folder { id: Int, place: Size, is_leaving: Bool = false }
+
+// A name in one of those folders.
+type Slot = (Int, Text)
+
+pub type Tally {
+  branch: TreePath,
+  pub readonly places: List<Place> = [Place { parent: shortlist.other, name: "" }],
+  places_by_name: Map<(Size, Text), Size> = Map(),
+  folders: Map<Slot, Folder> = Map(),
+  folder_count: Int = 0,
+  // The places of the files that are going to be moved to another folder.
+  files: Map<Slot, Size> = Map(),
+}
+
+pub fn Tally.new(branch: TreePath) -> Tally { Tally { branch } }
+
+// Steps have to be added newest first.
+pub fn Tally.add(edit self, step: Step) {
+  place = @undo(step)
+  @credit(place, step.amount())
+}
+
+// Counts what came or went when the branch itself was moved.
+pub fn Tally.add_carried(edit self, bytes: i128) {
+  branch = copy @branch
+  place = @folder(branch.names()).place
+  @credit(place, Amount { moved: bytes })
+}
+
+fn Tally.credit(edit self, place: Size, amount: Amount) {
+  @places[place].own = @places[place].own.plus(amount)
+}
+
+pub fn Tally.path_of(self, place: Size) -> TreePath {
+  var names = List<Str>(), at = place
+  while at != shortlist.other {
+    names.push(@places[at].name)
+    at = @places[at].parent
+  }
+
+  paths.of_names(@branch.names()[..@branch.depth()] + names.reversed())
+}
+
+// Goes back to just before the step, and returns the place that it counts for.
+fn Tally.undo(edit self, step: Step) -> Size {
+  match step {
+    :grew(file, _) => {
+      (parent, slot) = @locate(file)
+      @files.get(slot) else parent.place
+    }
+    :deleted(item) | :left(item) => @undo_leaving(item)
+    :arrived(item) => {
+      if item.folder is none { @take_file(item.path) } else { @take_folder(item.path).place }
+    }
+    :rearranged(item, to) => @undo_move(item, to)
+    :carried => shortlist.other
+  }
+}
+
+fn Tally.undo_leaving(edit self, item: Item) -> Size {
+  (parent, slot) = @locate(item.path)
+  if item.folder is none {
+    _ = @files.swap_remove(slot)  // That was a later file of the same name.
+    return parent.place
+  }
+
+  folder = Folder { ..@new_folder(parent, slot.1), is_leaving: true }
+  @folders[slot] = folder
+  folder.place
+}
+
+fn Tally.undo_move(edit self, item: Item, to: TreePath) -> Size {
+  (parent, slot) = @locate(item.path)
+  if item.folder is none {
+    place = @take_file(to)
+
+    // Programs often save by renaming a temporary file, and those needn't be remembered.
+    if place == parent.place { _ = @files.swap_remove(slot) } else { @files[slot] = place }
+    return place
+  }
+
+  folder = @take_folder(to)
+  @folders[slot] = folder
+  folder.place
+}
+
+fn Tally.take_file(edit self, path: TreePath) -> Size {
+  (parent, slot) = @locate(path)
+  @files.swap_remove(slot) else parent.place
+}
+
+fn Tally.take_folder(edit self, path: TreePath) -> Folder {
+  (parent, slot) = @locate(path)
+  @folders.swap_remove(slot) else @new_folder(parent, slot.1)
+}
+
+fn Tally.locate(edit self, path: TreePath) -> (Folder, Slot) {
+  names = path.names()
+  parent = @folder(names[..names.size - 1])
+  (parent, (parent.id, names[names.size - 1]))
+}
+
+fn Tally.folder(edit self, names: [Str]) -> Folder {
+  var folder = Folder { id: 0, place: shortlist.other }
+  for name in names[@branch.depth()..] {
+    slot: Slot = (folder.id, name)
+    if @folders.get(slot) is some(known) {
+      folder = known
+    } else {
+      folder = @new_folder(folder, name)
+      @folders[slot] = folder
+    }
+  }
+
+  folder
+}
+
+fn Tally.new_folder(edit self, parent: Folder, name: Str) -> Folder {
+  @folder_count += 1
+  if parent.is_leaving { return Folder { ..parent, id: @folder_count } }
+
+  place = @places_by_name.get_or_insert((parent.place, name), @places.size)
+  if place == @places.size { @places.push(Place { parent: parent.place, name }) }
+  Folder { id: @folder_count, place }
+}
