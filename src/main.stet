@@ -10,6 +10,7 @@ import server/saved_state_disk
 import ./access { Role }
 import ./routes/events
 import ./routes/folders
+import ./routes/growth
 import ./routes/keys
 import ./state { database }
 
@@ -17,6 +18,7 @@ fn add_routes(edit router: http.Router<Text>) {
   keys.add_routes(edit router)
   events.add_routes(edit router)
   folders.add_routes(edit router)
+  growth.add_routes(edit router)
   router.health("/healthz", () => true)
 }
 

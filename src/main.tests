@@ -179,3 +179,33 @@ test "whatever fails, acknowledged events are kept, and a retry counts once" wit
     expect admin().get("/folder?path=/").int_at("bytes") == 33
   })
 }
+
+test "an owner is told what grew in their branch, and what was only moved" with scenarios {
+  with_server(() => {
+    _ = send(new_agent(), [
+      write(1, "/eng/old/f", 40),
+      write(1, "/hr/video/f", 300),
+      write(2, "/eng/builds/nightly/f", 1000),
+      write(2, "/eng/builds/f", 200),
+      write(2, "/eng/docs/f", 3),
+      move(3, "/eng/old", "/eng/renamed"),
+      move(3, "/hr/video", "/eng/talks"),
+      write(4, "/eng/docs/f", 9000),
+    ])
+
+    ann = new_owner("/eng")
+    reply = ann.get("/growth?path=/eng&from=2027-01-01&to=2027-01-03&limit=3")
+    expect reply.int_at("bytes_before") == 40 and reply.int_at("bytes_after") == 1543
+    expect reply.int_at("growth") == 1203 and reply.int_at("moved") == 300
+    expect List.filled_by(3, at => reply.json_at("folders.{at}")) == [
+      `{"path":"/eng/builds/nightly","growth":1000,"moved":0,"excluding":[]}`,
+      `{"path":"/eng/talks","growth":0,"moved":300,"excluding":[]}`,
+      `{"path":"/eng/builds","growth":200,"moved":0,"excluding":["/eng/builds/nightly"]}`,
+    ]
+    expect reply.json_at("other") == `{"growth":3,"moved":0}`
+
+    expect ann.get("/growth?path=/&from=2027-01-01&to=2027-01-03").status() == 403
+    expect ann.get("/growth?path=/eng&from=2027-01-03&to=2027-01-01").status() == 400
+    expect ann.get("/growth?path=/eng/typo&from=2027-01-01&to=2027-01-03").status() == 404
+  })
+}

@@ -1,0 +1,65 @@
+// Asking which folders grew.
+import error
+import json { Json, RawJson }
+import time { Date }
+import server/http { Request, SignedIn }
+import server/verbs { Verbs }
+import /src/access
+import /src/changes { Amount }
+import /src/explanation { Cause, Explanation }
+import /src/paths { TreePath }
+import /src/state { database }
+import /src/totals { json_number }
+
+pub fn add_routes(edit router: http.Router<Text>) {
+  // This reads every change in the period, and remembers every folder that had one.
+  options = http.Options { time_limit: 10m, memory: 2 << 30 }
+  router.with(options, group => group.read("GET /growth", show))
+}
+
+type ListSize = Int where 1 <= it <= 100
+data Wanted is http.Query { path: TreePath, from: Date, to: Date, limit: ListSize = 10 }
+
+data AmountView { growth: RawJson, moved: RawJson }
+data CauseView { path: TreePath, growth: RawJson, moved: RawJson, excluding: List<TreePath> }
+
+data GrowthView is Json {
+  bytes_before: RawJson,
+  bytes_after: RawJson,
+  growth: RawJson,
+  moved: RawJson,
+  folders: List<CauseView>,
+  other: AmountView,
+}
+
+fn show(caller: SignedIn<Text>, request: Request, wanted: Wanted) -> GrowthView {
+  error.check(wanted.from <= wanted.to, "from can't be after to")
+  database.read(request, state => {
+    branch = access.open(state, caller, wanted.path)
+    found = explanation.explain(state.tree.history, branch, wanted.from, wanted.to, wanted.limit)
+      else fail error.not_found("there were no files beneath that path between those dates")
+    view(found)
+  })
+}
+
+fn view(found: Explanation) -> GrowthView {
+  AmountView { growth, moved } = amount_view(found.whole)
+  GrowthView {
+    bytes_before: json_number(found.bytes_before),
+    bytes_after: json_number(found.bytes_after),
+    growth,
+    moved,
+    folders: found.causes.map(cause => cause_view(cause, found.causes)),
+    other: amount_view(found.other),
+  }
+}
+
+fn cause_view(cause: Cause, causes: [Cause]) -> CauseView {
+  AmountView { growth, moved } = amount_view(cause.amount)
+  excluding = causes.map(listed => listed.path).filter(path => cause.path.is_above(path))
+  CauseView { path: cause.path, growth, moved, excluding }
+}
+
+fn amount_view(amount: Amount) -> AmountView {
+  AmountView { growth: json_number(amount.growth), moved: json_number(amount.moved) }
+}
