@@ -44,6 +44,8 @@ pub fn TreePath.overlaps(self, other: TreePath) -> Bool { @contains(other) or ot
 
 pub fn TreePath.depth(self) -> Int { @prefix.count("/") - 1 }
 
+pub fn TreePath.name(self) -> Str { @prefix.trim_suffix("/").cut_last('/').1 else "" }
+
 // The names that lead here, starting with the root's, which is "".
 pub fn TreePath.names(self) -> List<Str> { @prefix.trim_suffix("/").split('/').list() }
 

@@ -24,6 +24,10 @@ fn Content.total(self) -> Total {
   }
 }
 
+fn Content.file_size(self) -> FileSize? {
+  if self is :file(size) { size } else { none }
+}
+
 fn Content.folder_id(self) -> FolderId? {
   if self is :folder(folder) { folder.id } else { none }
 }
@@ -62,7 +66,7 @@ fn Tree.write(edit self, write: Write) -> Outcome {
   trail = @trail(path)
   if trail.is_newer_than(at) { return :stale }
 
-  old_size = if trail.end().content is :file(known) { known } else { none }
+  old_size = trail.end().content.file_size()
   if old_size is none { @make_room(path, trail, at) }
   @put(path, :file(size), at)
   growth = size - (old_size else 0)
@@ -105,6 +109,40 @@ fn Tree.make_room(edit self, path: TreePath, trail: Trail, at: Moment) {
   @history.record(time.date(at), :deleted(content.as_item(in_the_way)))
 }
 
+// Makes stale any event in this folder from before `at`, since a listing has taken its place.
+pub fn Tree.seal(edit self, folder: TreePath, at: Moment) {
+  trail = @trail(folder)
+  if trail.was_replaced_after(at) { return }
+
+  if trail.end().content is :folder(_) {
+    @put(folder, trail.end().content, at)
+  } else {
+    @make_room(folder, trail, at)
+    @put(folder, :nothing, at)
+  }
+}
+
+pub fn Tree.is_stale(self, path: TreePath, at: Moment) -> Bool { @trail(path).is_newer_than(at) }
+
+pub fn Tree.file_size(self, path: TreePath) -> FileSize? { @trail(path).end().content.file_size() }
+
+// The path that follows this one in a walk of everything beneath `top`, parents first. It includes
+// some that now hold nothing, so that each call's work is bounded.
+pub fn Tree.next_after(self, path: TreePath, top: TreePath) -> TreePath? {
+  (names, trail) = (path.names(), @trail(path))
+  for depth in reverse top.depth()..names.size {
+    :folder(folder) = trail.entries[depth].content else continue
+    if folder.total.files == 0 { continue }
+
+    last_seen = names.get(depth + 1) else ""
+    rest = @entries.all().under(folder.id).after((folder.id, last_seen))
+    [(_, name)] = rest.limit(1).keys() else continue
+    return paths.of_names(names[..depth + 1] + [name])
+  }
+
+  none
+}
+
 // The entry for each of a path's names, which is blank if there's none.
 data Trail { entries: List<Entry> }
 
@@ -113,7 +151,11 @@ fn Trail.end(self) -> Entry { @entries.last() else panic("every path starts at t
 // Whether a later event has touched this path or anything beneath it, or replaced a folder above
 // it. If not, an event has the same effect that it would have had if it had come on time.
 fn Trail.is_newer_than(self, at: Moment) -> Bool {
-  @entries.any(entry => entry.replaced_at > at) or @end().changed_at > at
+  @was_replaced_after(at) or @end().changed_at > at
+}
+
+fn Trail.was_replaced_after(self, at: Moment) -> Bool {
+  @entries.any(entry => entry.replaced_at > at)
 }
 
 fn Tree.trail(self, path: TreePath) -> Trail {
