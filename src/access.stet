@@ -5,6 +5,7 @@ import server/auth
 import server/config
 import server/http
 import server/verbs
+import ./listings { Listing }
 import ./paths { TreePath }
 import ./state { State, database }
 
@@ -54,4 +55,14 @@ pub fn open(state: State, caller: http.SignedIn<Text>, path: TreePath) -> Branch
   }
 
   Branch { path }
+}
+
+// Another agent's listing gets 404, as if it didn't exist.
+pub fn listing(state: State, agent: Agent, id: Str) -> Listing {
+  found = error.found(state.listings.get(id))
+  if found.agent != agent.caller.id and agent.caller.role != Role.admin.rank {
+    fail error.not_found()
+  }
+
+  found
 }

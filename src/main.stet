@@ -12,11 +12,13 @@ import ./routes/events
 import ./routes/folders
 import ./routes/growth
 import ./routes/keys
+import ./routes/listings
 import ./state { database }
 
 fn add_routes(edit router: http.Router<Text>) {
   keys.add_routes(edit router)
   events.add_routes(edit router)
+  listings.add_routes(edit router)
   folders.add_routes(edit router)
   growth.add_routes(edit router)
   router.health("/healthz", () => true)

@@ -1,9 +1,12 @@
 // These tests run the real server on a simulated network, disk and clock, starting on 2027-03-01.
 import json
 import tasks
-import server/scenarios { Reply, TestClient, anonymous, as_user, kill, start }
+import server/scenarios {
+  Reply, TestClient, anonymous, as_user, becomes_true, day, kill, start, wait,
+}
 import ./events as file_events { Event }
-import ./samples { delete, move, write }
+import ./listings as stored_listings { File }
+import ./samples { date, delete, move, noon, path, write }
 
 const admin_token = "a-long-token-for-the-tests"
 
@@ -207,5 +210,106 @@ test "an owner is told what grew in their branch, and what was only moved" with 
     expect ann.get("/growth?path=/&from=2027-01-01&to=2027-01-03").status() == 403
     expect ann.get("/growth?path=/eng&from=2027-01-03&to=2027-01-01").status() == 400
     expect ann.get("/growth?path=/eng/typo&from=2027-01-01&to=2027-01-03").status() == 404
+  })
+}
+
+// Returns the listing's address.
+fn open_listing(agent: TestClient, top: Str, on_day: Int) -> Text {
+  opened = agent.post("/listings", json.object().put("path", top).put("at", noon(on_day)).finish())
+  "/listings/{opened.text_at("id")}"
+}
+
+fn add_files(agent: TestClient, listing: Str, files: [(Text, Int)]) -> Reply {
+  part = files.map(((file, size)) => File { path: path(file), size })
+  agent.post("{listing}/files", json.object().put("files", part).finish())
+}
+
+fn finish(agent: TestClient, listing: Str, file_count: Int) -> Reply {
+  agent.post("{listing}/finish", json.object().put("file_count", file_count).finish())
+}
+
+fn becomes_done(listing: Str) -> Bool {
+  becomes_true(5m, () => admin().get(listing).text_at("status") == "done")
+}
+
+test "a listing comes in parts, and counts only once they've all come" with scenarios {
+  with_server(() => {
+    agent = new_agent()
+    _ = send(agent, [write(1, "/eng/gone", 1), write(1, "/eng/a", 2)])
+    listing = open_listing(agent, "/eng", 5)
+    for _ in 0..2 {
+      expect add_files(agent, listing, [("/eng/b", 40)]).int_at("file_count") == 1
+    }
+
+    expect add_files(agent, listing, [("/eng/c", 1), ("/hr/f", 1)]).status() == 400
+    expect add_files(agent, listing, [("/eng/b/f", 1)]).status() == 400
+    expect finish(agent, listing, 2).text_at("error") == "wrong_count"
+    expect finish(new_agent(), listing, 1).status() == 404
+
+    _ = add_files(agent, listing, [("/eng/a", 20)])
+    expect admin().get("/folder?path=/eng").int_at("bytes") == 3
+    expect finish(agent, listing, 2).status() == 202
+    expect becomes_done(listing)
+
+    expect agent.get(listing).json_at("corrections")
+      == `{"created":1,"resized":1,"moved":0,"deleted":1,"stale":0}`
+    expect admin().get("/folder?path=/eng&date=2027-01-04").int_at("bytes") == 3
+    expect admin().get("/folder?path=/eng&date=2027-01-05").int_at("bytes") == 60
+    expect add_files(agent, listing, [("/eng/c", 1)]).text_at("error") == "not_open"
+  })
+}
+
+test "a listing that isn't finished in a week is forgotten, and deletes nothing" with scenarios {
+  with_server(() => {
+    _ = send(admin(), [write(1, "/a", 1)])
+    listing = open_listing(admin(), "/", 5)
+    wait(6 * day)
+    expect add_files(admin(), listing, [("/b", 2)]).status() == 200
+    wait(day + 1h)
+    expect finish(admin(), listing, 1).status() == 404
+    expect admin().get("/folder?path=/").int_at("bytes") == 1
+  })
+}
+
+// Long paths make this many files take several steps to reconcile.
+fn many_files(size: Int) -> List<(Text, Int)> {
+  List.filled_by(40, number => ("/{"x".repeat(4000)}/{number}", size))
+}
+
+test "listings that are finished together each count on their own date, and spare a newer event"
+    with scenarios {
+  with_server(() => {
+    agent = new_agent()
+    (first, second) = (open_listing(agent, "/", 1), open_listing(agent, "/", 2))
+    _ = add_files(agent, first, many_files(1))
+    _ = add_files(agent, second, many_files(2))
+    _ = simulate(only: [], () => tasks.map_index(2, task => {
+      if task == 0 { return send(agent, [write(3, "/new", 5)]) }
+      _ = finish(agent, first, 40)
+      finish(agent, second, 40)
+    }))
+
+    expect becomes_done(first) and becomes_done(second)
+    sizes =
+      [1, 2, 3].map(on_day => admin().get("/folder?path=/&date={date(on_day)}").int_at("bytes"))
+    expect sizes == [40, 80, 85]
+  })
+}
+
+test "whatever fails, a listing that was accepted is reconciled to the end" with scenarios {
+  set_time_limit(5m)
+  with_server(() => {
+    listing = open_listing(admin(), "/", 1)
+    _ = add_files(admin(), listing, many_files(3))
+    reply = simulate(() => {
+      finished = finish(admin(), listing, 40)
+      wait(1s)
+      finished
+    })
+
+    if reply.end is not :status(202) { _ = finish(admin(), listing, 40) }
+    expect becomes_done(listing)
+    expect admin().get(listing).int_at("corrections.created") == 40
+    expect admin().get("/folder?path=/").int_at("bytes") == 120
   })
 }

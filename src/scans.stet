@@ -50,11 +50,16 @@ pub fn Scans.add(edit self, scan: Scan, path: TreePath, size: FileSize) -> Added
   if is_repeat { :repeated } else { :added }
 }
 
+// Returns false once there's nothing left of that scan.
+pub fn Scans.forget_some(edit self, id: Str) -> Bool {
+  not @files.remove_range(:under(id), 2000).is_empty()
+}
+
 // Making the tree match takes three passes.
 // - `resizing` goes through the listed files, corrects their sizes, and marks those that are new.
 // - `removing` goes through the tree's files, and moves or deletes those that aren't listed.
 // - `creating` adds the new files that weren't moved there, and forgets the listed ones.
-type Pass = resizing | removing | creating | done
+pub type Pass = resizing | removing | creating | done
 
 // `stale` counts the differences that were left alone, because something newer is known.
 pub data Corrections {
@@ -71,6 +76,8 @@ pub data Progress {
   corrections: Corrections = Corrections {},
 }
 
+pub fn Progress.is_done(self) -> Bool { @pass is :done }
+
 // Goes on from `progress`, and stops once it has done about `budget` of work.
 pub fn Scans.reconcile(
   edit self,
@@ -82,7 +89,7 @@ pub fn Scans.reconcile(
   if progress == Progress {} { tree.seal(scan.path, scan.at) }
 
   var spent = 0
-  while spent < budget and progress.pass is not :done {
+  while spent < budget and not progress.is_done() {
     after = progress.last_seen else scan.path
     next = if progress.pass is :removing {
       tree.next_after(after, scan.path)

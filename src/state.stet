@@ -3,6 +3,7 @@ import error
 import server/saved_state { Tx }
 import server/store
 import ./access { Key, Role }
+import ./listings { Listings }
 import ./tree { Tree }
 
 pub data KeyIndexes { hash: store.Index<Text> }
@@ -14,6 +15,7 @@ pub KeyIndexes is store.Indexes<Text, Key> {
 pub type State {
   pub keys: store.Table<Text, Key, store.InMemory, KeyIndexes> = store.Table(),
   pub tree: Tree = Tree.new(),
+  pub listings: Listings = Listings.new(),
 }
 
 pub State is store.Tables
@@ -28,7 +30,7 @@ pub State is saved_state.Stored {
   }
 
   fn rules(before: State, after: State, edit tx: Tx) {
-    State { keys, tree } = after  // A new table won't compile until it's listed here.
+    State { keys, tree, listings: _ } = after  // A new table won't compile until it's listed here.
 
     has_same_keys = keys.all_changes(before.keys, (_, _, _) => false)
     tx.guard_rule("only administrators change keys", has_same_keys or tx.role >= Role.admin.rank)
