@@ -1,10 +1,13 @@
 // These tests run the real server on a simulated network, disk and clock, starting on 2027-03-01.
 import json
 import tasks
+import server/access_test { Customer }
+import server/request_search
+import server/two_worlds
 import server/scenarios {
   Reply, TestClient, anonymous, as_user, becomes_true, day, kill, start, wait,
 }
-import ./events as file_events { Event }
+import ./events as file_events { Event, Write }
 import ./listings as stored_listings { File }
 import ./samples { date, delete, move, noon, path, write }
 
@@ -26,7 +29,7 @@ fn new_key(name: Str, role: Str, branches: List<Text>) -> TestClient {
 }
 
 fn new_agent() -> TestClient { new_key("scanner", "agent", []) }
-fn new_owner(branch: Str) -> TestClient { new_key("owner", "owner", [branch]) }
+fn new_owner(branch: Str) -> TestClient { new_key("owner of {branch}", "owner", [branch]) }
 
 test "a key outlasts a crash, and works until it's revoked" with scenarios {
   with_server(() => {
@@ -311,5 +314,54 @@ test "whatever fails, a listing that was accepted is reconciled to the end" with
     expect becomes_done(listing)
     expect admin().get(listing).int_at("corrections.created") == 40
     expect admin().get("/folder?path=/").int_at("bytes") == 120
+  })
+}
+
+// A department and its owner. The next tests find each route by themselves, starting from these
+// requests.
+fn set_up_department(name: Str) -> Customer {
+  (agent, owner) = (new_agent(), new_key(name, "owner", ["/{name}"]))
+  for event in [
+    write(1, "/{name}/{name}-a/f", 5),
+    :resize(Write { at: noon(1), path: path("/{name}/g"), size: 2 }),
+    move(2, "/{name}/{name}-a", "/{name}/{name}-b"),
+    delete(2, "/{name}/g"),
+  ] {
+    _ = send(agent, [event])
+  }
+
+  listing = open_listing(agent, "/{name}", 3)
+  _ = add_files(agent, listing, [("/{name}/{name}-c/f", 5)])
+  _ = finish(agent, listing, 1)
+  expect becomes_done(listing)
+  _ = owner.get("/folder?path=/{name}")
+  _ = owner.get("/growth?path=/{name}&from=2026-12-31&to=2027-01-05")
+
+  Customer {
+    people: [owner],
+    staff: [admin(), agent],
+    staff_only: ["/keys/*", "/events", "/listings/*"],
+  }
+}
+
+test "each route keeps departments apart" with scenarios {
+  set_time_limit(5m)
+  access_test.run(with_server, set_up_department)
+}
+
+test "no sequence of requests breaks a rule" (seed: request_search.Seed) with scenarios {
+  request_search.run(with_server, seed, set_up_department)
+}
+
+// This tries every combination of the scene's words in /growth's inputs, so the scene is small.
+test "one department can't tell that another has a new folder" with scenarios {
+  set_time_limit(5m)
+  two_worlds.run(with_server, worlds => {
+    (hr, eng) = (new_owner("/hr"), new_owner("/eng"))
+    _ = send(admin(), [write(1, "/eng/f", 5)])
+    _ = worlds.secretly(owner: hr, outsiders: [eng, anonymous()], () => send(admin(), [
+      write(1, "/hr/layoffs/f", 5),
+    ]))
+    worlds.also_get(["/folder?path=/hr/layoffs", "/growth?path=/eng&from=2026-12-31&to=2027-01-05"])
   })
 }
