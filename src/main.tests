@@ -274,6 +274,15 @@ test "a listing that isn't finished in a week is forgotten, and deletes nothing"
   })
 }
 
+test "a listing can have the longest name" with scenarios {
+  with_server(() => {
+    listing = open_listing(admin(), "/", 1)
+    _ = add_files(admin(), listing, [("/" + each("x", "\u{1}").repeat(4095), 1)])
+    _ = finish(admin(), listing, 1)
+    expect becomes_done(listing)
+  })
+}
+
 // Long paths make this many files take several steps to reconcile.
 fn many_files(size: Int) -> List<(Text, Int)> {
   List.filled_by(40, number => ("/{"x".repeat(4000)}/{number}", size))

@@ -1,5 +1,6 @@
 // Holds the files of full listings, and makes the tree match them. Each difference becomes an
 // ordinary event at the time of the scan, so it can't undo anything newer.
+import sha256
 import server/store
 import ./events { BelowRoot, Delete, Move, Write }
 import ./paths { TreePath }
@@ -15,13 +16,18 @@ data Listed { size: FileSize, is_new: Bool = false }
 // A scan's id and a path's prefix. In that order, everything beneath a path comes right after it.
 type FileKey = (Text, Text)
 
-data ListedIndexes { new_by_name_and_size: store.Index<(Text, Text, Int)> }
+// A scan's id, and a file's name and size. The name is hashed, or a long one wouldn't fit in a key.
+type TwinKey = (Text, [u8; 32], Int)
+
+fn twin_key(id: Str, path: TreePath, size: FileSize) -> TwinKey {
+  (id, sha256.sha256(path.name()), size)
+}
+
+data ListedIndexes { new_files: store.Index<TwinKey> }
 
 ListedIndexes is store.Indexes<FileKey, Listed> {
   fn add_keys(edit self, key: FileKey, file: Listed) {
-    if file.is_new {
-      @new_by_name_and_size.add((key.0, path_in(key).name(), file.size))
-    }
+    if file.is_new { @new_files.add(twin_key(key.0, path_in(key), file.size)) }
   }
 }
 
@@ -165,7 +171,7 @@ fn Scans.remove(
 
 // Finds a new file with that name and size. Each is only found once, and isn't created afterward.
 fn Scans.take_twin(edit self, scan: Scan, gone: TreePath, size: FileSize) -> TreePath? {
-  twins = @files.all_with_key(it => it.new_by_name_and_size, (scan.id, gone.name(), size))
+  twins = @files.all_with_key(it => it.new_files, twin_key(scan.id, gone, size))
   [key] = twins.limit(1).keys() else return none
   if path_in(key).overlaps(gone) { return none }
 
