@@ -126,21 +126,32 @@ pub fn Tree.is_stale(self, path: TreePath, at: Moment) -> Bool { @trail(path).is
 
 pub fn Tree.file_size(self, path: TreePath) -> FileSize? { @trail(path).end().content.file_size() }
 
-// The path that follows this one in a walk of everything beneath `top`, parents first. It includes
-// some that now hold nothing, so that each call's work is bounded.
+// The file that follows this path in a walk of everything beneath `top`. The walk also stops at
+// names that now hold nothing, so that one call can't take long.
 pub fn Tree.next_after(self, path: TreePath, top: TreePath) -> TreePath? {
   (names, trail) = (path.names(), @trail(path))
   for depth in reverse top.depth()..names.size {
-    :folder(folder) = trail.entries[depth].content else continue
-    if folder.total.files == 0 { continue }
-
-    last_seen = names.get(depth + 1) else ""
-    rest = @entries.all().under(folder.id).after((folder.id, last_seen))
-    [(_, name)] = rest.limit(1).keys() else continue
-    return paths.of_names(names[..depth + 1] + [name])
+    below = @way_down(trail.entries[depth].content, names.get(depth + 1) else "")
+    if not below.is_empty() {
+      return paths.of_names(names[..depth + 1] + below.map(name => name[..]))
+    }
   }
 
   none
+}
+
+// The name of the folder's next entry, then that of the first entry in that, and so on down.
+fn Tree.way_down(self, take start: Content, after: Str) -> List<Text> {
+  var names = List<Text>(), content = start
+  while content is :folder(folder) and folder.total.files > 0 {
+    skipped = if names.is_empty() { after } else { "" }
+    rest = @entries.all().under(folder.id).after((folder.id, skipped))
+    [((_, name), entry)] = rest.limit(1).to_list() else break
+    names.push(name)
+    content = entry.content
+  }
+
+  names
 }
 
 // The entry for each of a path's names, which is blank if there's none.

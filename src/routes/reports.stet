@@ -3,7 +3,7 @@ import error
 import server/http
 
 // This leaves room for 1,000 moves between the longest paths.
-pub const options = http.Options { max_body: 10 << 20, cpu: 5s }
+pub const options = http.Options { max_body: 10 << 20, cpu: 10s }
 
 pub const max_items = 1000
 

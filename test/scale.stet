@@ -1,0 +1,159 @@
+// Runs the built server on a large tree and on the largest requests, and kills it partway. Set
+// FILES to a multiple of 1,000 to try another size.
+import exec
+import json { Json }
+import settings
+import tasks
+import web
+
+const token = "a-long-token-for-the-tests"
+const part_size = 1000
+
+data File is Json { path: Text, size: Int }
+data Write { at: Text, path: Text, size: Int }
+data Move { at: Text, from: Text, to: Text }
+type Event = resize(Write) | move(Move)
+Event is Json { tag = :member("type") }
+
+data Listing is Json { id: Text, status: Text }
+data Receipt is Json { applied: Int }
+data Folder is Json { bytes: Int, files: Int }
+data Cause { path: Text, growth: Int }
+data Growth is Json { growth: Int, folders: List<Cause> }
+
+// Starts the server, and waits until it says that it's ready.
+fn start() -> exec.Child {
+  program = settings.program("PROGRAM") else panic("PROGRAM isn't set")
+  options = exec.Start {
+    output: :pipe,
+    error: :inherit,
+    env: [exec.Variable { name: "ADMIN_TOKENS", value: "root:{token}" }],
+    overrides: exec.any_environment(),
+  }
+
+  :started(server) = exec.start(program, options) else panic("the server didn't start")
+  if Exec.stream(server, :output)?.next() is none { panic("the server didn't start") }
+  server
+}
+
+fn timed<E>(job: Str, work: fn() fails E) {
+  began = Clock.monotonic()
+  work()
+  Console.print("{job}: {(Clock.monotonic() - began).ms()} ms")
+}
+
+fn noon(day: Int) -> Text { "2020-01-0{day}T12:00:00Z" }
+
+fn file_path(top: Str, number: Int) -> Text {
+  "/{top}/team-{number / 10_000}/project-{number / 500}/run-{number / 20}/data-{number % 20}.bin"
+}
+
+fn send(api: web.Client, events: List<Event>) {
+  receipt = api.post_json<Receipt>("/events", json.object().put("events", events).finish())
+  if receipt.applied != events.size { panic("an event was skipped") }
+}
+
+// Lists files of 10 bytes each, and returns the listing's id.
+fn send_listing(api: web.Client, day: Int, file_count: Int, path_of: fn(Int) -> Text) -> Text {
+  opening = json.object().put("path", "/").put("at", noon(day)).finish()
+  id = api.post_json<Listing>("/listings", opening).id
+  for first in 0..file_count by part_size {
+    files = List.filled_by(part_size, at => File { path: path_of(first + at), size: 10 })
+    _ = api.post_json<Listing>("/listings/{id}/files", json.object().put("files", files).finish())
+  }
+
+  ending = json.object().put("file_count", file_count).finish()
+  api.post_json<Listing>("/listings/{id}/finish", ending).id
+}
+
+fn wait_for(api: web.Client, listing: Str) {
+  deadline = Clock.monotonic() + 10m
+  while api.get_json<Listing>("/listings/{listing}").status != "done" {
+    if Clock.monotonic() > deadline { panic("the listing is stuck") }
+    _ = tasks.sleep(100ms)
+  }
+}
+
+fn growth_on(api: web.Client, day: Int) -> Growth {
+  api.get_json<Growth>("/growth?path=/&from=2020-01-0{day - 1}&to=2020-01-0{day}")
+}
+
+fn try_large_tree(api: web.Client, file_count: Int) {
+  timed("a rename of everything", () => {
+    send(api, [:move(Move { at: noon(2), from: "/a", to: "/b" })])
+  })
+
+  timed("a rename that only a listing shows", () => {
+    wait_for(api, send_listing(api, 3, file_count, number => file_path("c", number)))
+  })
+
+  timed("a resize of every file", () => {
+    for first in 0..file_count by part_size {
+      send(api, List.filled_by(part_size, at => {
+        Event.resize(Write { at: noon(4), path: file_path("c", first + at), size: 11 })
+      }))
+    }
+  })
+
+  timed("explaining the resizes", () => {
+    if growth_on(api, 4).growth != file_count { panic("the growth is wrong") }
+  })
+
+  for day in [2, 3] {
+    if growth_on(api, day) != Growth { growth: 0, folders: [] } { panic("a rename was growth") }
+  }
+}
+
+// A path of 4,096 bytes, which shares no folder with another number's.
+fn longest_path(number: Int, depth: Int) -> Text {
+  ("/{number}" + "/{"x".repeat(4085 / depth - 1)}".repeat(depth - 1)).pad_end(4096, 'x')
+}
+
+fn try_largest_requests(api: web.Client) {
+  timed("the largest batches", () => {
+    send(api, List.filled_by(1000, n => Event.resize(Write {
+      at: noon(5),
+      path: longest_path(n, 50),
+      size: 1,
+    })))
+
+    send(api, List.filled_by(1000, n => Event.resize(Write {
+      at: noon(5),
+      path: longest_path(n, 25),
+      size: 1,
+    })))
+
+    send(api, List.filled_by(1000, n => {
+      Event.move(Move { at: noon(5), from: longest_path(n, 25), to: longest_path(n + 1000, 25) })
+    }))
+
+    if growth_on(api, 5).growth != 2000 { panic("the growth is wrong") }
+  })
+
+  timed("the deepest paths", () => {
+    wait_for(api, send_listing(api, 6, 1000, n => longest_path(n, if n < 20 { 2040 } else { 1 })))
+    wait_for(api, send_listing(api, 7, 0, _ => ""))
+    if growth_on(api, 7).growth != -10_000 { panic("an empty listing didn't delete everything") }
+  })
+}
+
+fn main() {
+  url = settings.url("URL") else panic("URL isn't set")
+  file_count = settings.int("FILES", part_size) else 50_000
+  api = web.Client { site: web.site(url), auth: web.bearer_from_secret(token, url), timeout: 10m }
+  var server = start()
+
+  timed("a first listing, with a kill as it's reconciled", () => {
+    listing = send_listing(api, 1, file_count, number => file_path("a", number))
+    _ = exec.stop(server, :kill, 0s)
+    server = start()
+    wait_for(api, listing)
+  })
+
+  whole = Folder { bytes: 10 * file_count, files: file_count }
+  if api.get_json<Folder>("/folder?path=/") != whole { panic("files were lost") }
+
+  try_large_tree(api, file_count)
+  try_largest_requests(api)
+  if exec.stop(server, :term, 30s) is not :exited(0) { panic("the server didn't stop cleanly") }
+}
