@@ -50,6 +50,14 @@ pub check Branch { pub readonly path: TreePath }
 
 // The answer doesn't depend on what's in the tree, so it can't show whether a folder exists.
 pub fn open(state: State, caller: http.SignedIn<Text>, path: TreePath) -> Branch {
+  spec owns_it = state.keys.row(caller.id) is some(key)
+    and any branch in key.branches { path.prefix.starts_with(branch.prefix) }
+  claim if succeeds {
+    result.path == path and (owns_it or caller.role == Role.admin.rank)
+  }
+
+  claim if owns_it and caller.role != Role.admin.rank { succeeds }
+
   if not branches(state, caller).any(branch => branch.contains(path)) {
     fail error.forbidden("that path is outside your branches")
   }

@@ -17,10 +17,36 @@ pub type Step =
   | rearranged(item: Item, to: TreePath)
   | carried  // The branch itself came or went, perhaps inside a larger folder.
 
+spec fn Step.is_within(self, branch: TreePath) -> Bool {
+  match self {
+    :grew(file, _) => branch.contains(file)
+    :deleted(item) | :arrived(item) | :left(item) => branch.contains(item.path)
+    :rearranged(item, to) => branch.contains(item.path) and branch.contains(to)
+    :carried => true
+  }
+}
+
 // Returns none if the change did nothing in the branch. The deletion of a folder above the branch
 // has to be narrowed to the branch first.
-pub fn Change.seen_from(take self, branch: TreePath) -> Step? {
-  match take self {
+pub fn Change.seen_from(self, branch: TreePath) -> Step? {
+  // A move is never growth for any folder, and nothing at all for one that holds both of its ends.
+  claim if self is :moved(_, _) and result is some(step) { step.amount().growth == 0 }
+  claim if self is :moved(item, to) and branch.is_above(item.path) and branch.is_above(to) {
+    result is some(step) and step.amount() == Amount {}
+  }
+
+  // A file's growth counts in full for the folders above it, and for no others.
+  claim if self is :grew(file, by) {
+    if branch.is_above(file) {
+      result is some(step) and step.amount() == Amount { growth: by }
+    } else {
+      result is none
+    }
+  }
+
+  claim if result is some(step) { step.is_within(branch) }
+
+  match self {
     :grew(file, by) => if branch.is_above(file) { :grew(file, by) } else { none }
     :deleted(item) => {
       is_whole_branch = item.path == branch and item.folder is not none

@@ -8,16 +8,35 @@ pub data Place { parent: Size, name: Text, own: Amount = Amount {} }
 // and its share is whatever the listed folders don't explain.
 pub const other = 0
 
+pub fn is_tree(places: [Place]) -> Bool {
+  places.size > 0 and every at in 1..places.size { places[at].parent < at }
+}
+
 pub data Share { place: Size, amount: Amount }
 pub data Shortlist { listed: List<Share>, other: Amount }
 
 // Lists up to `limit` folders, the largest change first.
 pub fn of(places: [Place], limit: Size) -> Shortlist {
+  require is_tree(places)
+  claim result.listed.size <= limit
+
+  // No byte is counted twice, or lost, and no moved byte is turned into growth.
+  claim result.listed.sum(share => share.amount.growth) + result.other.growth
+    == places.sum(place => place.own.growth)
+  claim result.listed.sum(share => share.amount.moved) + result.other.moved
+    == places.sum(place => place.own.moved)
+
   is_listed = choose(places, limit)
   shares = share_out(places, is_listed)
 
   var listed = List<Share>()
   for place in 1..places.size {
+    invariant listed.size <= is_listed[..place].count(is_chosen => is_chosen)
+    invariant listed.sum(share => share.amount.growth) + shares[other].growth
+      == shares[..place].sum(share => share.growth)
+    invariant listed.sum(share => share.amount.moved) + shares[other].moved
+      == shares[..place].sum(share => share.moved)
+
     if is_listed[place] { listed.push(Share { place, amount: shares[place] }) }
   }
 
@@ -31,6 +50,8 @@ fn weight(amount: Amount) -> i128 { amount.growth.abs() + amount.moved.abs() }
 // Bisects for a low threshold at which few enough folders stand out. The lower it is, the more
 // specific they are.
 fn choose(places: [Place], limit: Size) -> List<Bool> {
+  claim result.size == places.size and result.count(is_listed => is_listed) <= limit
+
   var too_low: i128 = 0, high_enough = places.sum(place => weight(place.own)) + 1
   var chosen = List.filled(places.size, false)
   while high_enough - too_low > 1 {
@@ -63,10 +84,57 @@ fn standing_out(places: [Place], threshold: i128) -> List<Bool> {
   is_listed
 }
 
-// Gives each place's bytes to the nearest listed folder at or above it.
+// The nearest listed folder at or above a place, or else `other`.
+spec fn holder_of(places: [Place], is_listed: [Bool], at: Int) -> Int {
+  decreases max(at, 0)
+
+  place = places.get(at) else return other
+  if is_listed.get(at) == true { return at }
+  if place.parent < at { holder_of(places, is_listed, place.parent) } else { other }
+}
+
+spec fn growth_held(places: [Place], is_listed: [Bool], holder: Int, count: Int) -> Int {
+  range_list(0, count).sum(at => {
+    if holder_of(places, is_listed, at) == holder { places.get(at)?.own.growth else 0 } else { 0 }
+  })
+}
+
+spec fn moved_held(places: [Place], is_listed: [Bool], holder: Int, count: Int) -> Int {
+  range_list(0, count).sum(at => {
+    if holder_of(places, is_listed, at) == holder { places.get(at)?.own.moved else 0 } else { 0 }
+  })
+}
+
 fn share_out(places: [Place], is_listed: [Bool]) -> List<Amount> {
+  proved require is_tree(places) and is_listed.size == places.size
+  claim result.size == places.size
+
+  // Each place has one holder, and its bytes are in that share alone.
+  claim every holder, share in result {
+    share.growth == growth_held(places, is_listed, holder, places.size)
+      and share.moved == moved_held(places, is_listed, holder, places.size)
+  }
+
+  claim every at in 1..places.size { is_listed[at] or result[at] == Amount {} }
+  claim result.sum(share => share.growth) == places.sum(place => place.own.growth)
+  claim result.sum(share => share.moved) == places.sum(place => place.own.moved)
+
   var holders = List<Size>(), shares = List.filled(places.size, Amount {})
   for at, place in places {
+    invariant holders.size == at and shares.size == places.size
+    invariant every done in 0..at {
+      holders[done] == holder_of(places, is_listed, done)
+        and holders[done] <= done
+        and (holders[done] == other or is_listed[holders[done]])
+    }
+
+    invariant every each, share in shares {
+      share.growth == growth_held(places, is_listed, each, at)
+        and share.moved == moved_held(places, is_listed, each, at)
+    }
+
+    invariant every each in 1..places.size { is_listed[each] or shares[each] == Amount {} }
+
     holder = if at == other or is_listed[at] { at } else { holders[place.parent] }
     holders.push(holder)
     shares[holder] = shares[holder].plus(place.own)

@@ -25,8 +25,14 @@ pub type Tally {
 
 pub fn Tally.new(branch: TreePath) -> Tally { Tally { branch } }
 
+spec fn Tally.growth(self) -> Int { @places.sum(place => place.own.growth) }
+spec fn Tally.moved(self) -> Int { @places.sum(place => place.own.moved) }
+
 // Steps have to be added newest first.
 pub fn Tally.add(edit self, step: Step) {
+  claim @growth() == (old self).growth() + step.amount().growth
+  claim @moved() == (old self).moved() + step.amount().moved
+
   place = @undo(step)
   @credit(place, step.amount())
 }
@@ -54,6 +60,8 @@ pub fn Tally.path_of(self, place: Size) -> TreePath {
 
 // Goes back to just before the step, and returns the place that it counts for.
 fn Tally.undo(edit self, step: Step) -> Size {
+  claim @growth() == (old self).growth() and @moved() == (old self).moved()
+
   match step {
     :grew(file, _) => {
       (parent, slot) = @locate(file)
@@ -112,6 +120,8 @@ fn Tally.locate(edit self, path: TreePath) -> (Folder, Slot) {
 }
 
 fn Tally.folder(edit self, names: [Str]) -> Folder {
+  claim @growth() == (old self).growth() and @moved() == (old self).moved()
+
   var folder = Folder { id: 0, place: shortlist.other }
   for name in names[@branch.depth()..] {
     slot: Slot = (folder.id, name)

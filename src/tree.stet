@@ -54,6 +54,8 @@ pub Tree is store.Tables { may edit }
 pub fn Tree.new() -> Tree { Tree {} }
 
 pub fn Tree.apply(edit self, event: Event) -> Outcome {
+  claim if result is not :applied { identical(self, old self) }
+
   match event {
     :create(write) | :resize(write) => @write(write)
     :delete(delete) => @delete(delete)
