@@ -24,7 +24,7 @@ pub data Key { name: Text, role: KeyRole, branches: List<TreePath>, hash: Text }
 
 pub type Admin = http.Staff<Text>
 
-// An agent or an administrator.
+// An agent, whose rank is 1, or an administrator.
 pub type Agent = verbs.HasRole<Text, 1>
 
 // A caller's id is their key's, or an administrator's name.

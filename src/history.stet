@@ -36,6 +36,19 @@ pub fn History.add_gain(edit self, folder: FolderId, date: Date, gain: Total) {
   @gains.put((folder, date), gain.plus(@gains.get((folder, date)) else Total {}))
 }
 
+// What each folder has gained, over all dates, since the start of this change.
+pub fn History.gains_since(self, before: History) -> Map<FolderId, Total> {
+  var gains = Map<FolderId, Total>()
+  _ = @gains.all_changes(before.gains, ((folder, _), old_gain, new_gain) => {
+    edit gain = gains.get_or_insert(folder, Total {})
+    gain = gain.plus(new_gain else Total {}).minus(old_gain else Total {})
+    true
+  })
+
+  gains.retain((_, gain) => gain != Total {})
+  gains
+}
+
 pub fn History.record(edit self, date: Date, take change: Change) {
   @journal.put((date, @change_count), change)
   @change_count += 1

@@ -218,8 +218,9 @@ fn Tree.new_folder(edit self) -> Folder {
   Folder { id: @last_id }
 }
 
-// Whether each folder's total has moved by just as much as its entries' have. `before` is the tree
-// at the start of the same change. This works from the saved rows alone, as a check on `put`.
+// Whether each folder's total, and its history, have moved by just as much as its entries have.
+// `before` is the tree at the start of the same change. This works from the saved rows alone, as a
+// check on `put`.
 pub fn Tree.adds_up_since(self, before: Tree) -> Bool {
   var gains = Map<FolderId, Total>()
   var old_totals = Map<FolderId, Total>(), new_totals = Map<FolderId, Total>()
@@ -233,11 +234,11 @@ pub fn Tree.adds_up_since(self, before: Tree) -> Bool {
     true
   })
 
-  // A folder that has been deleted has no new total to check.
-  is_noticed = gains.all((id, gain) => {
-    gain == Total {} or id == above_root or id > before.last_id or old_totals.has(id)
-  })
+  gains.retain((id, gain) => id != above_root and gain != Total {})
+  if gains != @history.gains_since(before.history) { return false }
 
+  // A folder that has been deleted has no new total to check.
+  is_noticed = gains.all((id, _) => id > before.last_id or old_totals.has(id))
   is_noticed and new_totals.all((id, total) => {
     total == (old_totals.get(id) else Total {}).plus(gains.get(id) else Total {})
   })

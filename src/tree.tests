@@ -80,5 +80,13 @@ test "a total that doesn't follow its entries is noticed" {
 
   forged_in = after.content_at(path(each("/", "/a", "/b"))).folder_id() else panic("it's a folder")
   after.entries.put((forged_in, "z"), Entry { content: :file(4) })
+  after.history.add_gain(forged_in, samples.date(2), Total { bytes: 4, files: 1 })
+  expect not after.adds_up_since(before)
+}
+
+test "a history that doesn't follow the entries is noticed" {
+  before = tree_of([write(1, "/a/x", 1)])
+  var after = copy before
+  after.history.add_gain(after.last_id, samples.date(1), Total { bytes: 1 })
   expect not after.adds_up_since(before)
 }
