@@ -18,3 +18,25 @@
 4. A department owner sees nothing outside their own branches, and changes nothing.
 5. Old news never overwrites newer news, whether it's a late event or a slow listing.
 6. Events that were acknowledged are never lost, and a retry doesn't count them twice.
+
+## Other rules
+- A path is like /eng/builds, of up to 4,096 bytes, with no empty, `.` or `..` part. Paths are
+  compared byte for byte, so an agent on a file system that ignores case has to use one spelling.
+- A folder exists while there's a file beneath it. Otherwise it gets 404, except for the root's size.
+- The newer report wins. A file or a folder that's in its way is deleted, which is negative growth.
+- An event is stale if a later one touched its path or anything beneath it, or if a folder above it
+  was later moved, deleted or listed. Events with the same time count in the order that they come.
+- A move from a path that holds nothing is skipped as missing, and leaves no trace.
+- A time before 1970 or over five minutes ahead is refused. One bad event refuses its whole batch,
+  and so do paths with over 50,000 parts in all.
+- An idempotency key lasts a day. Without one, a repeated move can be applied twice.
+- A listing's corrections count on its own date, so the first listing is all growth on that date.
+- Within one listing, a file that has gone counts as moved if a new one has its name and size.
+- Finished listings are reconciled one at a time, oldest first. Reads meanwhile see part of the work.
+- Only its agent or an administrator may use a listing. One that isn't finished in a week is
+  `expired`, and then forgotten.
+- An explanation names a folder as it was called at the end of the period, and growth follows a file
+  or a folder that's moved within the branch. One that was deleted or left is listed whole.
+- Data that leaves a branch and comes back elsewhere made two moves, which cancel out in the total.
+- Folders are ranked by the size of their growth plus the size of their moves, whatever the signs.
+- History is kept forever. Agents may report on any path, and can't read sizes.

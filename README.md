@@ -2,3 +2,97 @@
 
 An HTTP service that keeps folder sizes through time from file events, and tells real growth from
 data that was only moved or renamed.
+
+## Running it
+
+    stet build
+    export ADMIN=$(od -An -N24 -tx1 /dev/urandom | tr -d ' \n')
+    ADMIN_TOKENS=root:$ADMIN tmp/main &
+
+`ADMIN_TOKENS` lists the administrators as `name:token,name:token`. It listens on `HOST` and `PORT`
+(127.0.0.1:8080), and keeps its data in the folder `DATA` (data/). To serve other machines, put it
+behind a TLS proxy, and set `HOSTS` to the names that it's called by.
+
+    api() { curl -s -H "Authorization: Bearer $ADMIN" "127.0.0.1:8080$@"; echo; }
+
+    api /events --json '{"events": [
+      {"type": "create", "at": "2026-11-20T09:00:00Z", "path": "/hr/video/a.mp4", "size": 7000},
+      {"type": "create", "at": "2026-12-02T09:00:00Z", "path": "/eng/ci/out.tar", "size": 100},
+      {"type": "resize", "at": "2026-12-09T09:00:00Z", "path": "/eng/ci/out.tar", "size": 900},
+      {"type": "move", "at": "2026-12-10T09:00:00Z", "from": "/eng/ci", "to": "/eng/builds"},
+      {"type": "move", "at": "2026-12-11T09:00:00Z", "from": "/hr/video", "to": "/eng/talks"}]}'
+
+    api '/growth?path=/eng&from=2026-11-30&to=2026-12-31'
+
+/eng is 7,900 bytes larger, but only 900 of them are growth:
+
+```json
+{"bytes_before":0,"bytes_after":7900,"growth":900,"moved":7000,
+ "folders":[{"path":"/eng/talks","growth":0,"moved":7000,"excluding":[]},
+            {"path":"/eng/builds","growth":900,"moved":0,"excluding":[]}],
+ "other":{"growth":0,"moved":0}}
+```
+
+## The API
+Every route but `GET /healthz` takes a bearer token, and administrators may use them all. A date
+means the end of that day in UTC. An error is `{"error": CODE, "message": TEXT}`.
+
+| For department owners | |
+|-|-|
+| `GET /branches` | The paths that you may explore. Any other gets 403 |
+| `GET /folder?path=&date=` | A folder's `bytes`, `files` and `subfolders` on a date, or today. Subfolders come by name, `limit` at a time (100, up to 1,000). If there's a `next`, pass it as `after` |
+| `GET /growth?path=&from=&to=` | Why its size changed, in at most `limit` folders (10, up to 100) |
+
+`growth` is what was written beneath `path` less what was deleted, and `moved` is what came in less
+what left. A move inside `path` is neither. The deepest folders with the largest changes are listed,
+and a parent is named for a change that's spread over many children. A folder's numbers leave out
+the listed folders in its `excluding`, so `folders` and `other` add up exactly to the whole.
+
+| For agents | |
+|-|-|
+| `POST /events` | Up to 1,000 `events`, in the order that they happened. A `create` or a `resize` gives a file's whole `size`. A `delete` (`path`) or a `move` (`from`, `to`) is of a file or a whole folder. The reply lists any that were `skipped`, as `stale` or `missing` |
+| `POST /listings` | Opens a listing of everything beneath `path`. `at` is when the scan began |
+| `POST /listings/ID/files` | Adds up to 1,000 `files`, each with a whole `path` and a `size`, in any order |
+| `POST /listings/ID/finish` | Takes the `file_count`, and starts to make the tree match. Unlisted files are deleted |
+| `GET /listings/ID` | Its `status` (`open`, `reconciling` or `done`), and its `corrections` so far |
+
+An agent should send an `Idempotency-Key` header with each batch, and reuse it on a retry. It should
+post the events that it has before it finishes a listing, except for its very first listing, which
+should be `done` before any events follow.
+
+| For administrators | |
+|-|-|
+| `POST /keys` | Takes a `name` and a `role`, which is `agent`, or `owner` with `branches`. Only this reply has the `token` |
+| `GET /keys`, `DELETE /keys/ID` | Lists keys, and revokes one |
+
+    api /keys --json '{"name": "Ann", "role": "owner", "branches": ["/eng"]}'
+
+On four cores with a million files, a first listing took about a minute, a million events 18 s, and
+explaining them 0.3 s. Renaming the whole tree took 1 ms. An explanation's time grows with the
+number of events in its period, on the whole server.
+
+## How sure it is
+The rules are in NOTES.md.
+
+**Proved**
+- A recorded move adds no growth to any folder, and nothing at all to one that holds both its ends.
+  Recording events as the right changes is only tested.
+- Each change's bytes enter an explanation's tally once. Each folder's bytes go to just the nearest
+  listed folder at or above it, or to `other`, and the list keeps to its limit. Which folder a change
+  is put down to, and which are chosen, is only tested.
+- An event that's skipped changes nothing. Which ones are stale is only tested.
+- A path is opened for reading only for an administrator, or for a key with a branch that contains
+  it, and the changes that an explanation is given name no path outside it. That a folder's size and
+  subfolders are looked up at the opened path is only tested.
+
+**Checked as it runs**
+- No change is saved unless each folder's total, and its history, moved by as much as its contents.
+- No change by an owner is saved, and none to the keys except by an administrator.
+- Each explanation has to add up to the difference in size. If the folder itself was moved in the
+  period, what's left over is what that move carried, so it isn't checked.
+
+**Only tested**
+- Reading paths and telling whether one is beneath another, which the proofs above rely on.
+- Sizes on every date, growth and listings, against a plain model on random and late events.
+- Crashes, disk faults, retries, callers who act at once, and leaks between departments, in
+  simulation. test/scale.stet runs the built server on a large tree and the largest requests.
