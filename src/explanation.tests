@@ -106,3 +106,43 @@ test "however they're moved, new files count for the folder that they end up in"
   expect Map.of(found?.causes else [], cause => (cause.path.prefix, cause.amount.growth))
     == expected
 }
+
+// A day of November 2026, in which day 0 is 31 October.
+fn november(day: Int) -> Int { day - 61 }
+
+fn explain_november(branch: Str, events: [Event], limit: Size = 10) -> Explanation {
+  var tree = Tree.new()
+  for event in events.sorted_by(event => event.at()) { expect tree.apply(event) == :applied }
+  explain(tree.history, any_branch(path(branch)), date(november(0)), date(november(30)), limit)
+    else panic("the branch held no files")
+}
+
+// Each night, a backup from October is deleted and a new one is written. A night's folders are
+// named like "{top}/oct{joint}7", and `sizes` gives its old size and its new one.
+fn backups(top: Str, joint: Str, sizes: fn(Int) -> (Int, Int)) -> List<Event> {
+  var events = List<Event>()
+  for night in 1..=30 {
+    (old_size, new_size) = sizes(night)
+    events.push(write(november(0), "{top}/oct{joint}{night}/db", old_size))
+    events.push(delete(november(night), "{top}/oct{joint}{night}"))
+    events.push(write(november(night), "{top}/nov{joint}{night}/db", new_size))
+  }
+
+  events
+}
+
+test "a folder is listed although too many tie for the places" {
+  found = explain_november("/backup", backups("/backup", "-", _ => (1000, 1001)))
+  expect found.whole == Amount { growth: 30 } and not found.causes.is_empty()
+}
+
+test "a folder is listed although there's only one place" {
+  events = [
+    write(november(0), "/old/f", 150),
+    delete(november(2), "/old"),
+    write(november(2), "/a/f", 120),
+    write(november(2), "/b/f", 100),
+  ]
+  found = explain_november("/", events, limit: 1)
+  expect found.whole == Amount { growth: 70 } and found.causes.size == 1
+}
