@@ -29,6 +29,11 @@ pub fn explain(
 ) -> Explanation? {
   require from <= to
 
+  // A difference is always put down to some folder.
+  claim if result is some(found) and found.whole != Amount {} and limit > 0 {
+    not found.causes.is_empty()
+  }
+
   var tally = Tally(branch.path), whole = Amount {}, was_carried = false, has_changed = false
   history.each_step_back(branch, from, to, step => {
     tally.add(step)

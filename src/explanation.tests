@@ -83,6 +83,7 @@ test "an explanation stays in its branch, and accounts for every byte once" (see
     }
 
     expect found.whole == Amount { growth, moved } and sum == found.whole
+    expect found.whole == Amount {} or not found.causes.is_empty()
   }
 }
 

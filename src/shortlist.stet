@@ -5,8 +5,9 @@ import ./changes { Amount }
 pub data Place { parent: Size, name: Text, own: Amount = Amount {} }
 
 // Places make a tree, in which a parent comes before its children. The first is above the branch,
-// and its share is whatever the listed folders don't explain.
+// and its share is whatever the listed folders don't explain. The second is the branch.
 pub const other = 0
+pub const branch = 1
 
 pub fn is_tree(places: [Place]) -> Bool {
   places.size > 0 and every at in 1..places.size { places[at].parent < at }
@@ -17,8 +18,11 @@ pub data Shortlist { listed: List<Share>, other: Amount }
 
 // Lists up to `limit` folders, the largest change first.
 pub fn of(places: [Place], limit: Size) -> Shortlist {
-  require is_tree(places)
+  require is_tree(places) and places.size > branch
   claim result.listed.size <= limit
+
+  // `other` is only left with everything if that comes to nothing.
+  claim if limit > 0 and result.listed.is_empty() { result.other == Amount {} }
 
   // No byte is counted twice, or lost, and no moved byte is turned into growth.
   claim result.listed.sum(share => share.amount.growth) + result.other.growth
