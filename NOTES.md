@@ -18,6 +18,7 @@
 4. A department owner sees nothing outside their own branches, and changes nothing.
 5. Old news never overwrites newer news, whether it's a late event or a slow listing.
 6. Events that were acknowledged are never lost, and a retry doesn't count them twice.
+7. If a folder's `growth` or `moved` isn't zero, its explanation names at least one folder.
 
 ## Other rules
 - A path is like /eng/builds, of up to 4,096 bytes, with no empty, `.` or `..` part. Paths are

@@ -47,6 +47,8 @@ means the end of that day in UTC. An error is `{"error": CODE, "message": TEXT}`
 what left. A move inside `path` is neither. The deepest folders with the largest changes are listed,
 and a parent is named for a change that's spread over many children. A folder's numbers leave out
 the listed folders in its `excluding`, so `folders` and `other` add up exactly to the whole.
+The list is never empty unless `growth` and `moved` are both 0. If no folder stands out, it has the
+one that changed most in the same direction as the whole.
 
 | For agents | |
 |-|-|
@@ -80,6 +82,7 @@ The rules are in NOTES.md.
 - Each change's bytes enter an explanation's tally once. Each folder's bytes go to just the nearest
   listed folder at or above it, or to `other`, and the list keeps to its limit. Which folder a change
   is put down to, and which are chosen, is only tested.
+- An explanation whose `growth` or `moved` isn't 0 names at least one folder.
 - An event that's skipped changes nothing. Which ones are stale is only tested.
 - A path is opened for reading only for an administrator, or for a key with a branch that contains
   it, and the changes that an explanation is given name no path outside it. That a folder's size and

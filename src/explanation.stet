@@ -34,10 +34,9 @@ pub fn explain(
     not found.causes.is_empty()
   }
 
-  var tally = Tally(branch.path), whole = Amount {}, was_carried = false, has_changed = false
+  var tally = Tally(branch.path), was_carried = false, has_changed = false
   history.each_step_back(branch, from, to, step => {
     tally.add(step)
-    whole = whole.plus(step.amount())
     if step is :carried { was_carried = true } else { has_changed = true }
   })
 
@@ -45,10 +44,10 @@ pub fn explain(
   if before.files == 0 and after.files == 0 and not has_changed { return none }
 
   // The sizes are kept apart from the journal, so each is a check on the other.
-  carried = after.bytes - before.bytes - whole.growth - whole.moved
+  recorded = shortlist.total(tally.places)
+  carried = after.bytes - before.bytes - recorded.growth - recorded.moved
   if carried != 0 and not was_carried { panic("the journal doesn't match the totals") }
   tally.add_carried(carried)
-  whole.moved += carried
 
   chosen = shortlist.of(tally.places, limit)
   causes =
@@ -56,7 +55,7 @@ pub fn explain(
   Explanation {
     bytes_before: before.bytes,
     bytes_after: after.bytes,
-    whole,
+    whole: shortlist.total(tally.places),
     causes,
     other: chosen.other,
   }

@@ -145,5 +145,6 @@ test "a folder is listed although there's only one place" {
     write(november(2), "/b/f", 100),
   ]
   found = explain_november("/", events, limit: 1)
-  expect found.whole == Amount { growth: 70 } and found.causes.size == 1
+  expect found.whole == Amount { growth: 70 }
+  expect found.causes == [Cause { path: path("/a"), amount: Amount { growth: 120 } }]
 }

@@ -36,6 +36,7 @@ pub fn of(places: [Place], limit: Size) -> Shortlist {
   var listed = List<Share>()
   for place in 1..places.size {
     invariant listed.size <= is_listed[..place].count(is_chosen => is_chosen)
+    invariant listed.is_empty() == not is_listed[branch..place].has(true)
     invariant listed.sum(share => share.amount.growth) + shares[other].growth
       == shares[..place].sum(share => share.growth)
     invariant listed.sum(share => share.amount.moved) + shares[other].moved
@@ -44,6 +45,7 @@ pub fn of(places: [Place], limit: Size) -> Shortlist {
     if is_listed[place] { listed.push(Share { place, amount: shares[place] }) }
   }
 
+  prove if limit > 0 and listed.is_empty() { total(places) == Amount {} }
   listed.sort_by(share => -weight(share.amount))
   Shortlist { listed, other: shares[other] }
 }
@@ -51,9 +53,51 @@ pub fn of(places: [Place], limit: Size) -> Shortlist {
 // Shrinking explains as much as growing does.
 fn weight(amount: Amount) -> i128 { amount.growth.abs() + amount.moved.abs() }
 
+fn choose(places: [Place], limit: Size) -> List<Bool> {
+  proved require places.size > branch
+  claim result.size == places.size and result.count(is_listed => is_listed) <= limit
+  claim limit == 0 or result[branch..].has(true) or total(places) == Amount {}
+
+  var is_listed = most_specific(places, limit)
+
+  // It can be that too many folders stand out at one threshold, and none at the next.
+  if limit > 0 and not is_listed[branch..].has(true) and total(places) != Amount {} {
+    is_listed = List.filled(places.size, false)
+    is_listed[main_cause(places)] = true
+  }
+
+  is_listed
+}
+
+pub fn total(places: [Place]) -> Amount {
+  Amount {
+    growth: places.sum(place => place.own.growth),
+    moved: places.sum(place => place.own.moved),
+  }
+}
+
+// The folder that changed most in the same direction as the branch, counting its subfolders. Of
+// two that tie, it's never the one above.
+fn main_cause(places: [Place]) -> Size {
+  proved require places.size > branch
+  claim branch <= result < places.size
+
+  whole = total(places)
+  var gains = places.map(
+    place => place.own.growth * whole.growth.sign() + place.own.moved * whole.moved.sign()
+  )
+  var best: Size = places.size - 1
+  for place in reverse branch..places.size {
+    if gains[place] > gains[best] { best = place }
+    gains[places[place].parent] += gains[place]
+  }
+
+  best
+}
+
 // Bisects for a low threshold at which few enough folders stand out. The lower it is, the more
 // specific they are.
-fn choose(places: [Place], limit: Size) -> List<Bool> {
+fn most_specific(places: [Place], limit: Size) -> List<Bool> {
   claim result.size == places.size and result.count(is_listed => is_listed) <= limit
 
   var too_low: i128 = 0, high_enough = places.sum(place => weight(place.own)) + 1

@@ -32,6 +32,12 @@ test "growth isn't hidden by as much shrinking elsewhere" {
   expect summary([(1, "a", 70), (1, "b", -70), (1, "c", 0)], 5) == "a 70, b -70, other 0"
 }
 
+test "if no folder stands out, the one that went furthest the same way as the branch is named" {
+  expect summary([(1, "old", -150), (1, "a", 0), (3, "x", 120), (1, "b", 100)], 1)
+    == "x 120, other -50"
+  expect summary([(1, "new", 150), (1, "a", -120), (1, "b", -100)], 1) == "a -120, other 50"
+}
+
 test "nothing is listed if nothing changed" { expect summary([], 5) == "other 0" }
 
 test "the list is short, and adds up" (folders: List<(u8, i16)>, limit: u8) {

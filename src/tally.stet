@@ -39,6 +39,8 @@ pub fn Tally.add(edit self, step: Step) {
 
 // Counts what came or went when the branch itself was moved.
 pub fn Tally.add_carried(edit self, bytes: i128) {
+  claim @growth() == (old self).growth() and @moved() == (old self).moved() + bytes
+
   branch = copy @branch
   place = @folder(branch.names()).place
   @credit(place, Amount { moved: bytes })
