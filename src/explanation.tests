@@ -148,3 +148,45 @@ test "a folder is listed although there's only one place" {
   expect found.whole == Amount { growth: 70 }
   expect found.causes == [Cause { path: path("/a"), amount: Amount { growth: 120 } }]
 }
+
+fn Explanation.lists(self, folder: Str, growth: Int) -> Bool {
+  @causes.has(Cause { path: path(folder), amount: Amount { growth } })
+}
+
+fn build() -> Event { write(november(30), "/eng/builds/out", 800) }
+
+fn varying(night: Int) -> (Int, Int) { (1000 + night, 1001 + night) }
+
+test "backups of one size don't hide a build" {
+  found = explain_november("/", backups("/backup", "-", _ => (1000, 1000)) + [build()], each(1, 10))
+  expect found.whole == Amount { growth: 800 } and found.lists("/eng/builds", 800)
+}
+
+test "backups of many sizes don't hide a build, whether or not each month has a folder" {
+  found =
+    explain_november("/", backups("/backup", each("-", "/"), varying) + [build()], each(1, 10))
+  expect found.whole == Amount { growth: 830 } and found.lists("/eng/builds", 800)
+}
+
+test "backups don't hide the growth that's beside them" {
+  events = backups("/srv/backup", "-", varying) + [
+    write(november(30), "/srv/eng/builds/out", 800),
+    write(november(30), "/srv/hr/video/out", 700),
+    write(november(30), "/srv/lab/scans/out", 600),
+  ]
+  found = explain_november("/", events, each(3, 10))
+  expect found.whole == Amount { growth: 2130 } and found.lists("/srv/eng/builds", 800)
+  expect found.lists("/srv/hr/video", 700) and found.lists("/srv/lab/scans", 600)
+}
+
+// Deletes a project of 5,000 bytes, while twelve other folders grow a little.
+fn project_deleted() -> List<Event> {
+  List.filled_by(12, at => write(november(2), "/d{at + 1}/f", 10 * (at + 1)))
+    + [write(november(0), "/lab/old/f", 5000), delete(november(2), "/lab/old")]
+}
+
+test "a few large changes that offset each other are listed" {
+  found = explain_november("/", project_deleted() + [write(november(2), "/lab/new/f", 5000)])
+  expect found.whole == Amount { growth: 780 }
+  expect found.lists("/lab/new", 5000) and found.lists("/lab/old", -5000)
+}
