@@ -190,3 +190,43 @@ test "a few large changes that offset each other are listed" {
   expect found.whole == Amount { growth: 780 }
   expect found.lists("/lab/new", 5000) and found.lists("/lab/old", -5000)
 }
+
+// Up to `depth` folders, each with one of three names, as in /1/0.
+fn random_folders(edit rng: random.Rng, depth: Int) -> Text {
+  List.filled_by(rng.below(depth + 1), _ => "/{rng.below(3)}").join("")
+}
+
+// The rotating folder is at any depth, with any arrangement of subfolders, and the folders that
+// really changed are around it. There may be no more places than those need.
+test "many changes that cancel out never hide the folders that grew" (seed: u64) {
+  var rng = random.new(seed), events = List<Event>()
+  top = "/srv{random_folders(edit rng, 4)}/rotating"
+  (old_top, new_top) = if rng.below(2) == 0 { (top, top) } else { ("{top}/oct", "{top}/nov") }
+  (depth, scale) = (rng.below(5), 1000 * 10.pow(rng.below(6)))
+  for night in 1..=4 + rng.below(27) {
+    gone = "{old_top}{random_folders(edit rng, depth)}/oct-{night}"
+    new = "{new_top}{random_folders(edit rng, depth)}/nov-{night}"
+    size = scale + rng.below(scale)
+    events.push(write(november(0), "{gone}/db", size))
+    events.push(delete(november(night), gone))
+    events.push(write(november(night), "{new}/db", size + rng.below(3) - 1))
+  }
+
+  // Some are far smaller than a backup, and some are as large or larger.
+  var grown = List.filled_by(1 + rng.below(5), at => {
+    ("/srv{random_folders(edit rng, 4)}/grown-{at}", [200, scale, 9 * scale][rng.below(3)] + at)
+  })
+
+  for (folder, size) in grown { events.push(write(november(30), "{folder}/f", size)) }
+
+  // A project that's replaced is still news.
+  if rng.below(2) == 0 {
+    (lab, size) = ("/srv{random_folders(edit rng, 4)}/lab", 5 * scale)
+    events.push(write(november(0), "{lab}/old/f", size))
+    events.extend([delete(november(2), "{lab}/old"), write(november(2), "{lab}/new/f", size)])
+    grown.extend([("{lab}/old", -size), ("{lab}/new", size)])
+  }
+
+  found = explain_november(["/", "/srv"][rng.below(2)], events, grown.size + rng.below(3))
+  for (folder, size) in grown { expect found.lists(folder, size) }
+}
