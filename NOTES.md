@@ -19,6 +19,7 @@
 5. Old news never overwrites newer news, whether it's a late event or a slow listing.
 6. Events that were acknowledged are never lost, and a retry doesn't count them twice.
 7. If a folder's `growth` or `moved` isn't zero, its explanation names at least one folder.
+8. Many changes that cancel out beneath one folder never hide the folders that really grew.
 
 ## Other rules
 - A path is like /eng/builds, of up to 4,096 bytes, with no empty, `.` or `..` part. Paths are
@@ -40,4 +41,5 @@
   or a folder that's moved within the branch. One that was deleted or left is listed whole.
 - Data that leaves a branch and comes back elsewhere made two moves, which cancel out in the total.
 - Folders are ranked by the size of their growth plus the size of their moves, whatever the signs.
+  In telling churn, bytes that were moved cancel out bytes that were written or deleted.
 - History is kept forever. Agents may report on any path, and can't read sizes.

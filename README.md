@@ -50,6 +50,20 @@ the listed folders in its `excluding`, so `folders` and `other` add up exactly t
 The list is never empty unless `growth` and `moved` are both 0. If no folder stands out, it has the
 one that changed most in the same direction as the whole.
 
+**Churn,** such as rotating backups, doesn't crowd the list. A *change* is what one folder gained or
+lost, apart from its subfolders, and a folder that was deleted whole is one change. The rule is:
+
+> Where there are **eight or more** changes in a folder and beneath it, any that's over **twice the
+> eighth largest** is news, and is ranked as usual. The rest are churn if they cancel out to **a
+> fifth** of their total size, or less. Churn is ranked as one change, of that folder.
+
+So thirty backups replaced by thirty others are just what /backup gained overall, while one project
+that replaces another is listed as two folders. Real growth in /backup that's too small to be news
+counts with the churn.
+- Folders are judged from the deepest up, so the churn in /srv/backup doesn't make /srv churn. But
+  if /srv has under eight other changes, and each is at least half the size of that eighth largest,
+  they're judged by it too. That's how a few weekly backups join the nightly ones.
+
 | For agents | |
 |-|-|
 | `POST /events` | Up to 1,000 `events`, in the order that they happened. A `create` or a `resize` gives a file's whole `size`. A `delete` (`path`) or a `move` (`from`, `to`) is of a file or a whole folder. The reply lists any that were `skipped`, as `stale` or `missing` |
@@ -97,5 +111,6 @@ The rules are in NOTES.md.
 **Only tested**
 - Reading paths and telling whether one is beneath another, which the proofs above rely on.
 - Sizes on every date, growth and listings, against a plain model on random and late events.
+- That churn doesn't hide the folders that grew, on rotating folders of random depth and shape.
 - Crashes, disk faults, retries, callers who act at once, and leaks between departments, in
   simulation. test/scale.stet runs the built server on a large tree and the largest requests.

@@ -73,6 +73,9 @@ pub fn Amount.plus(self, other: Amount) -> Amount {
   Amount { growth: @growth + other.growth, moved: @moved + other.moved }
 }
 
+// Shrinking explains as much as growing does.
+pub fn Amount.weight(self) -> i128 { @growth.abs() + @moved.abs() }
+
 // A `:carried` step has none, since a move doesn't record the size of each folder inside it.
 pub fn Step.amount(self) -> Amount {
   match self {

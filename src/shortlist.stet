@@ -1,5 +1,6 @@
 // Chooses the few folders that best explain a change, and shares the bytes out among them.
 import ./changes { Amount }
+import ./churn { Churn }
 
 // A folder, and what's put down to it and not to any of its subfolders.
 pub data Place { parent: Size, name: Text, own: Amount = Amount {} }
@@ -46,24 +47,28 @@ pub fn of(places: [Place], limit: Size) -> Shortlist {
   }
 
   prove if limit > 0 and listed.is_empty() { total(places) == Amount {} }
-  listed.sort_by(share => -weight(share.amount))
+  listed.sort_by(share => -share.amount.weight())
   Shortlist { listed, other: shares[other] }
 }
 
-// Shrinking explains as much as growing does.
-fn weight(amount: Amount) -> i128 { amount.growth.abs() + amount.moved.abs() }
-
 fn choose(places: [Place], limit: Size) -> List<Bool> {
-  proved require places.size > branch
+  proved require is_tree(places) and places.size > branch
   claim result.size == places.size and result.count(is_listed => is_listed) <= limit
   claim limit == 0 or result[branch..].has(true) or total(places) == Amount {}
 
-  var is_listed = most_specific(places, limit)
+  churn = Churn(places)
+  var is_listed = most_specific(places, churn.fold(places), limit)
+
+  // A folder that stood out still holds the churn that's beneath it, which may leave it nothing.
+  shares = share_out(places, is_listed)
+  for place in branch..places.size {
+    if shares[place] == Amount {} { is_listed[place] = false }
+  }
 
   // It can be that too many folders stand out at one threshold, and none at the next.
   if limit > 0 and not is_listed[branch..].has(true) and total(places) != Amount {} {
     is_listed = List.filled(places.size, false)
-    is_listed[main_cause(places)] = true
+    is_listed[main_cause(places, churn)] = true
   }
 
   is_listed
@@ -77,8 +82,8 @@ pub fn total(places: [Place]) -> Amount {
 }
 
 // The folder that changed most in the same direction as the branch, counting its subfolders. Of
-// two that tie, it's never the one above.
-fn main_cause(places: [Place]) -> Size {
+// two that tie, it's never the one above. It's never beneath a churning folder either.
+fn main_cause(places: [Place], churn: Churn) -> Size {
   proved require places.size > branch
   claim branch <= result < places.size
 
@@ -86,10 +91,12 @@ fn main_cause(places: [Place]) -> Size {
   var gains = places.map(
     place => place.own.growth * whole.growth.sign() + place.own.moved * whole.moved.sign()
   )
-  var best: Size = places.size - 1
-  for place in reverse branch..places.size {
-    if gains[place] > gains[best] { best = place }
-    gains[places[place].parent] += gains[place]
+  for place in reverse branch..places.size { gains[places[place].parent] += gains[place] }
+
+  is_covered = churn.covers(places)
+  var best: Size = branch
+  for place in branch..places.size {
+    if gains[place] >= gains[best] and not is_covered[place] { best = place }
   }
 
   best
@@ -97,14 +104,14 @@ fn main_cause(places: [Place]) -> Size {
 
 // Bisects for a low threshold at which few enough folders stand out. The lower it is, the more
 // specific they are.
-fn most_specific(places: [Place], limit: Size) -> List<Bool> {
+fn most_specific(places: [Place], amounts: [Amount], limit: Size) -> List<Bool> {
   claim result.size == places.size and result.count(is_listed => is_listed) <= limit
 
-  var too_low: i128 = 0, high_enough = places.sum(place => weight(place.own)) + 1
+  var too_low: i128 = 0, high_enough = amounts.sum(amount => amount.weight()) + 1
   var chosen = List.filled(places.size, false)
   while high_enough - too_low > 1 {
     threshold = (too_low + high_enough) / 2
-    candidates = standing_out(places, threshold)
+    candidates = standing_out(places, amounts, threshold)
     if candidates.count(is_listed => is_listed) <= limit {
       high_enough = threshold
       chosen = candidates
@@ -118,10 +125,10 @@ fn most_specific(places: [Place], limit: Size) -> List<Bool> {
 
 // A folder stands out if its change reaches the threshold without the help of any subfolder that
 // stands out itself. So a parent is only named for a change that's spread over its children.
-fn standing_out(places: [Place], threshold: i128) -> List<Bool> {
-  var unexplained = places.map(place => place.own), is_listed = List.filled(places.size, false)
+fn standing_out(places: [Place], amounts: [Amount], threshold: i128) -> List<Bool> {
+  var unexplained = copy amounts, is_listed = List.filled(places.size, false)
   for place in reverse 1..places.size {
-    if weight(unexplained[place]) >= threshold {
+    if unexplained[place].weight() >= threshold {
       is_listed[place] = true
     } else {
       parent = places[place].parent

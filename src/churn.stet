@@ -1,0 +1,120 @@
+// Finds the folders in which many changes cancel out, such as one of rotating backups, so that
+// those changes can count as one. README.md gives the rule.
+import ./changes { Amount }
+import ./shortlist { Place, branch }
+
+const many = 8
+
+// One change, or the sum of several. `size` ignores their signs.
+data Change { size: i128 = 0, net: i128 = 0 }
+
+fn Change.plus(self, other: Change) -> Change {
+  Change { size: @size + other.size, net: @net + other.net }
+}
+
+fn Change.minus(self, other: Change) -> Change {
+  Change { size: @size - other.size, net: @net - other.net }
+}
+
+fn Change.cancels_out(self) -> Bool { @size > 0 and @net.abs() * 5 <= @size }
+
+// The changes in a folder and beneath it. The churn of a subfolder only adds its net to `sum`.
+data Changes {
+  sum: Change = Change {},
+  // Up to `many` of those that aren't churn so far, the largest first.
+  largest: List<Change> = [],
+  // The highest cutoff of any churn that's among them.
+  churn_cutoff: i128 = 0,
+}
+
+fn Changes.of(place: Place) -> Changes {
+  change = Change { size: place.own.weight(), net: place.own.growth + place.own.moved }
+  Changes { sum: change, largest: if change.size > 0 { [change] } else { [] } }
+}
+
+fn Changes.add(edit self, subfolder: Changes) {
+  @sum = @sum.plus(subfolder.sum)
+  @churn_cutoff = max(@churn_cutoff, subfolder.churn_cutoff)
+  @largest.extend(subfolder.largest)
+  @largest.sort_by(change => -change.size)
+  @largest.truncate(many)
+}
+
+// A change that's larger than this is news. It's 0 if the changes are too few to be churn.
+fn Changes.cutoff(self) -> i128 {
+  if @largest.size == many { return 2 * @largest[many - 1].size }
+
+  // Churn may be spread unevenly, so a few changes of about its size are judged as it was.
+  if @largest.all(change => change.size * 4 >= @churn_cutoff) { @churn_cutoff } else { 0 }
+}
+
+fn Changes.without_news(self, cutoff: i128) -> Change {
+  var rest = @sum
+  for change in @largest {
+    if change.size > cutoff { rest = rest.minus(change) }
+  }
+
+  rest
+}
+
+// Counts everything but the news as one change.
+fn Changes.fold(edit self, cutoff: i128) {
+  churn = @without_news(cutoff)
+  @sum = @sum.minus(churn).plus(Change { size: churn.net.abs(), net: churn.net })
+  @largest.retain(change => change.size > cutoff)
+  @churn_cutoff = max(@churn_cutoff, cutoff)
+}
+
+// For each place, the size up to which the changes in it and beneath it are churn, or else 0.
+pub type Churn { cutoffs: List<i128> }
+
+pub fn Churn.new(places: [Place]) -> Churn {
+  var changes = places.map(place => Changes.of(place))
+  var cutoffs = List.filled(places.size, i128(0))
+  for place in reverse branch..places.size {
+    cutoff = changes[place].cutoff()
+    if cutoff > 0 and changes[place].without_news(cutoff).cancels_out() {
+      cutoffs[place] = cutoff
+      changes[place].fold(cutoff)
+    }
+
+    changes.edit_two(places[place].parent, place, (parent, child) => parent.add(child))
+  }
+
+  Churn { cutoffs }
+}
+
+// The outermost churning folder at or above a place, or else the place itself, and the highest
+// cutoff on the way there.
+data Pool { place: Size, cutoff: i128 }
+
+fn Churn.pools(self, places: [Place]) -> List<Pool> {
+  var pools = List<Pool>()
+  for at, place in places {
+    if pools.get(place.parent) is some(above) and above.cutoff > 0 {
+      pools.push(Pool { place: above.place, cutoff: max(above.cutoff, @cutoffs[at]) })
+    } else {
+      pools.push(Pool { place: at, cutoff: @cutoffs[at] })
+    }
+  }
+
+  pools
+}
+
+// Each place's own amount, once churn is put down to the folder in which it cancels out.
+pub fn Churn.fold(self, places: [Place]) -> List<Amount> {
+  var amounts = List.filled(places.size, Amount {})
+  for at, pool in @pools(places) {
+    own = places[at].own
+    holder = if own.weight() <= pool.cutoff { pool.place } else { at }
+    amounts[holder] = amounts[holder].plus(own)
+  }
+
+  amounts
+}
+
+// Whether each place is beneath a churning folder.
+pub fn Churn.covers(self, places: [Place]) -> List<Bool> {
+  pools = @pools(places)
+  List.filled_by(places.size, at => pools[at].place != at)
+}

@@ -1,0 +1,74 @@
+import ./shortlist
+
+// Explains a branch in which each of these folders changed by that much.
+fn summary(folders: [(Text, Amount)], limit: Size) -> Text {
+  var places: List<Place> = [Place { parent: 0, name: "" }, Place { parent: 0, name: "/" }]
+  for (folder, amount) in folders {
+    var at: Size = branch, name = ""
+    for part in folder[1..].split('/') {
+      name.add("/{part}")
+      if not places.any(place => place.name == name) { places.push(Place { parent: at, name }) }
+      at = places.find_where(place => place.name == name) else panic("it was just added")
+    }
+
+    places[at].own = amount
+  }
+
+  listed = shortlist.of(places, limit).listed
+  listed.map(share => "{places[share.place].name} {share.amount.growth}").join(", ")
+}
+
+fn grew(folder: Str, growth: Int) -> List<(Text, Amount)> { [(folder, Amount { growth })] }
+
+// Folders that are named by adding a number to `stem`.
+fn several(count: Size, stem: Str, growth: Int) -> List<(Text, Amount)> {
+  List.filled_by(count, at => ("{stem}{at}", Amount { growth }))
+}
+
+fn rotation(count: Size, top: Str, size: Int) -> List<(Text, Amount)> {
+  several(count, "{top}/old", -size) + several(count, "{top}/new", size)
+}
+
+test "eight changes are many, and seven are few" {
+  seven = rotation(3, "/b", 1000) + grew("/b/last", 1000)
+  expect not summary(seven + grew("/eng", 80), 7).contains("/eng")
+  expect summary(rotation(4, "/b", 1000) + grew("/eng", 80), 1) == "/eng 80"
+}
+
+test "changes cancel out if no more than a fifth of their size is left" {
+  others = several(30, "/b/old", -1000) + grew("/eng", 80)
+  expect summary(others + several(30, "/b/new", 1500), 2) == "/b 15000, /eng 80"
+  expect summary(others + several(30, "/b/new", 1501), 2) == "/b 15030"
+}
+
+test "a change amid churn is news if it's over twice the eighth largest" {
+  others = rotation(30, "/home", 1000) + grew("/eng", 80)
+  expect summary(others + grew("/home/di", 2001), 2) == "/home/di 2001, /eng 80"
+  expect summary(others + grew("/home/di", 2000), 2) == "/home 2000, /eng 80"
+}
+
+test "small churn doesn't hide a project that was replaced beside it" {
+  folders = rotation(30, "/lab", 10) + grew("/lab/a", -5000) + grew("/lab/b", 5001)
+  expect summary(folders + grew("/eng", 80), 3) == "/lab/b 5001, /lab/a -5000, /eng 80"
+}
+
+test "a few changes that cancel out beside churn of their size are part of it" {
+  folders = rotation(26, "/b/daily", 1000) + rotation(3, "/b/weekly", 1100)
+  expect summary(folders + grew("/eng", 80), 1) == "/eng 80"
+}
+
+test "backups that are moved away cancel out the new ones" {
+  gone: List<(Text, Amount)> = List.filled_by(30, at => ("/srv/b/old{at}", Amount { moved: -1000 }))
+  expect summary(gone + several(30, "/srv/b/new", 1000) + grew("/srv/eng", 80), 2)
+    == "/srv/b 30000, /srv/eng 80"
+}
+
+test "churn isn't named as the main cause" {
+  folders = rotation(30, "/b", 1000) + grew("/old", -15) + grew("/x", 12) + grew("/y", 10)
+  expect summary(folders, 1) == "/x 12"
+}
+
+test "news isn't listed if the churn beneath it leaves it nothing" {
+  folders = grew("/b/x", 5000) + several(5, "/b/x/old", -1000) + several(5, "/b/y/new", 1000)
+  expect summary(folders + grew("/eng", 80), 2) == "/eng 80"
+}
