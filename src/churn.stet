@@ -118,3 +118,16 @@ pub fn Churn.covers(self, places: [Place]) -> List<Bool> {
   pools = @pools(places)
   List.filled_by(places.size, at => pools[at].place != at)
 }
+
+// Stops counting a folder's churn as one change. That of its subfolders still is.
+pub fn Churn.open(edit self, place: Size) { @cutoffs[place] = 0 }
+
+// The churning folders that aren't beneath another.
+pub fn Churn.outermost(self, places: [Place]) -> List<Size> {
+  var found = List<Size>()
+  for at, pool in @pools(places) {
+    if pool.place == at and pool.cutoff > 0 { found.push(at) }
+  }
+
+  found
+}

@@ -72,3 +72,19 @@ test "news isn't listed if the churn beneath it leaves it nothing" {
   folders = grew("/b/x", 5000) + several(5, "/b/x/old", -1000) + several(5, "/b/y/new", 1000)
   expect summary(folders + grew("/eng", 80), 2) == "/eng 80"
 }
+
+test "churn gets the places that are left over" {
+  folders = several(20, "/lab/old/", -100) + several(20, "/lab/new/", 101) + grew("/eng", 8)
+  expect summary(folders, 2) == "/lab 20, /eng 8"
+  expect summary(folders, 3) == "/lab/new 2020, /lab/old -2000, /eng 8"
+}
+
+test "the outermost churn gets them first" {
+  folders = rotation(30, "/srv/b", 1000) + several(4, "/srv/up", 11) + several(4, "/srv/down", -10)
+  listed = summary(folders + grew("/eng", 2), 10)
+  expect listed.count("/srv/up") == 4 and listed.count("/srv/down") == 4 and listed.contains("/eng")
+}
+
+test "churn in the folder that's asked about is ranked change by change" {
+  expect summary(rotation(30, "", 1000) + grew("/di", 1500), 1) == "/di 1500"
+}

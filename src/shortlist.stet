@@ -57,7 +57,7 @@ fn choose(places: [Place], limit: Size) -> List<Bool> {
   claim limit == 0 or result[branch..].has(true) or total(places) == Amount {}
 
   churn = Churn(places)
-  var is_listed = most_specific(places, churn.fold(places), limit)
+  var is_listed = most_specific(places, contenders(places, churn, limit), limit)
 
   // A folder that stood out still holds the churn that's beneath it, which may leave it nothing.
   shares = share_out(places, is_listed)
@@ -102,16 +102,36 @@ fn main_cause(places: [Place], churn: Churn) -> Size {
   best
 }
 
+// The amount that a place is ranked by. One that's kept is listed however small that is.
+data Contender { amount: Amount, is_kept: Bool = false }
+
+// Churn is ranked as one change. But while that would leave places over, the folders that have a
+// place keep it, and the outermost churn is opened up to fill the rest.
+fn contenders(places: [Place], take churn: Churn, limit: Size) -> List<Contender> {
+  churn.open(branch)  // There's nothing outside it to make room for.
+
+  var amounts = churn.fold(places), is_kept = List.filled(places.size, false)
+  while amounts.count(amount => amount != Amount {}) < limit {
+    closed = churn.outermost(places)
+    if closed.is_empty() { break }
+    for place in closed { churn.open(place) }
+    is_kept = amounts.map(amount => amount != Amount {})
+    amounts = churn.fold(places)
+  }
+
+  List.filled_by(places.size, at => Contender { amount: amounts[at], is_kept: is_kept[at] })
+}
+
 // Bisects for a low threshold at which few enough folders stand out. The lower it is, the more
 // specific they are.
-fn most_specific(places: [Place], amounts: [Amount], limit: Size) -> List<Bool> {
+fn most_specific(places: [Place], ranked: [Contender], limit: Size) -> List<Bool> {
   claim result.size == places.size and result.count(is_listed => is_listed) <= limit
 
-  var too_low: i128 = 0, high_enough = amounts.sum(amount => amount.weight()) + 1
+  var too_low: i128 = 0, high_enough = ranked.sum(each => each.amount.weight()) + 1
   var chosen = List.filled(places.size, false)
   while high_enough - too_low > 1 {
     threshold = (too_low + high_enough) / 2
-    candidates = standing_out(places, amounts, threshold)
+    candidates = standing_out(places, ranked, threshold)
     if candidates.count(is_listed => is_listed) <= limit {
       high_enough = threshold
       chosen = candidates
@@ -125,10 +145,11 @@ fn most_specific(places: [Place], amounts: [Amount], limit: Size) -> List<Bool> 
 
 // A folder stands out if its change reaches the threshold without the help of any subfolder that
 // stands out itself. So a parent is only named for a change that's spread over its children.
-fn standing_out(places: [Place], amounts: [Amount], threshold: i128) -> List<Bool> {
-  var unexplained = copy amounts, is_listed = List.filled(places.size, false)
+fn standing_out(places: [Place], ranked: [Contender], threshold: i128) -> List<Bool> {
+  var unexplained = ranked.map(each => each.amount), is_listed = List.filled(places.size, false)
   for place in reverse 1..places.size {
-    if unexplained[place].weight() >= threshold {
+    needed = if ranked[place].is_kept { 1 } else { threshold }
+    if unexplained[place].weight() >= needed {
       is_listed[place] = true
     } else {
       parent = places[place].parent
