@@ -63,6 +63,9 @@ counts with the churn.
 - Folders are judged from the deepest up, so the churn in /srv/backup doesn't make /srv churn. But
   if /srv has under eight other changes, and each is at least half the size of that eighth largest,
   they're judged by it too. That's how a few weekly backups join the nightly ones.
+- It may be the news that cancels the rest out, as when last month's backups are deleted in one go.
+  If a subfolder, such as a new project, holds over a quarter of such churn, then that subfolder
+  churns instead.
 - The subfolders of a churning folder get only the places that are left over. To see more of them,
   ask about that folder.
 

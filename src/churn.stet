@@ -16,7 +16,7 @@ fn Change.minus(self, other: Change) -> Change {
   Change { size: @size - other.size, net: @net - other.net }
 }
 
-fn Change.cancels_out(self) -> Bool { @size > 0 and @net.abs() * 5 <= @size }
+fn Change.cancels_down_to(self, net: i128) -> Bool { @size > 0 and net.abs() * 5 <= @size }
 
 // The changes in a folder and beneath it. The churn of a subfolder only adds its net to `sum`.
 data Changes {
@@ -40,9 +40,11 @@ fn Changes.add(edit self, subfolder: Changes) {
   @largest.truncate(many)
 }
 
+fn Changes.are_many(self) -> Bool { @largest.size == many }
+
 // A change that's larger than this is news. It's 0 if the changes are too few to be churn.
 fn Changes.cutoff(self) -> i128 {
-  if @largest.size == many { return 2 * @largest[many - 1].size }
+  if @are_many() { return 2 * @largest[many - 1].size }
 
   // Churn may be spread unevenly, so a few changes of about its size are judged as it was.
   if @largest.all(change => change.size * 4 >= @churn_cutoff) { @churn_cutoff } else { 0 }
@@ -57,12 +59,22 @@ fn Changes.without_news(self, cutoff: i128) -> Change {
   rest
 }
 
-// Counts everything but the news as one change.
-fn Changes.fold(edit self, cutoff: i128) {
-  churn = @without_news(cutoff)
-  @sum = @sum.minus(churn).plus(Change { size: churn.net.abs(), net: churn.net })
+// The changes up to `cutoff` in a folder and beneath it are churn, and come to `sum`.
+data Finding { cutoff: i128, sum: Change }
+
+// If all but the news is churn, counts it as one change from here on.
+fn Changes.take_churn(edit self) -> Finding? {
+  cutoff = @cutoff()
+  rest = @without_news(cutoff)
+
+  // Many changes may cancel each other out, or be cancelled out by the news.
+  cancels_out = rest.cancels_down_to(rest.net) or (@are_many() and rest.cancels_down_to(@sum.net))
+  if cutoff == 0 or not cancels_out { return none }
+
+  @sum = @sum.minus(rest).plus(Change { size: rest.net.abs(), net: rest.net })
   @largest.retain(change => change.size > cutoff)
   @churn_cutoff = max(@churn_cutoff, cutoff)
+  Finding { cutoff, sum: rest }
 }
 
 // For each place, the size up to which the changes in it and beneath it are churn, or else 0.
@@ -70,15 +82,25 @@ pub type Churn { cutoffs: List<i128> }
 
 pub fn Churn.new(places: [Place]) -> Churn {
   var changes = places.map(place => Changes.of(place))
-  var cutoffs = List.filled(places.size, i128(0))
+  var findings = List<Finding?>.filled(places.size, none)
   for place in reverse branch..places.size {
-    cutoff = changes[place].cutoff()
-    if cutoff > 0 and changes[place].without_news(cutoff).cancels_out() {
-      cutoffs[place] = cutoff
-      changes[place].fold(cutoff)
-    }
-
+    findings[place] = changes[place].take_churn()
     changes.edit_two(places[place].parent, place, (parent, child) => parent.add(child))
+  }
+
+  // What only the news cancels out may be a few new projects, which should keep their names.
+  var cutoffs = findings.map(found => found?.cutoff else 0)
+  for place in branch..places.size {
+    parent = places[place].parent
+    found = findings[parent] else continue
+    part = changes[place].without_news(found.cutoff)
+    if not found.sum.cancels_down_to(found.sum.net) and part.net.abs() * 4 > found.sum.size {
+      cutoffs[parent] = 0
+      if findings[place] is none {
+        findings[place] = found
+        cutoffs[place] = found.cutoff
+      }
+    }
   }
 
   Churn { cutoffs }

@@ -88,3 +88,22 @@ test "the outermost churn gets them first" {
 test "churn in the folder that's asked about is ranked change by change" {
   expect summary(rotation(30, "", 1000) + grew("/di", 1500), 1) == "/di 1500"
 }
+
+test "many changes are churn too if one large change cancels them out" {
+  others = grew("/b/oct", -30_000) + grew("/eng", 80)
+  expect summary(others + several(30, "/b/nov-", 1001), 3) == "/b 30030, /b/oct -30000, /eng 80"
+  expect summary(others + several(30, "/b/nov/", 1001), 3) == "/b/nov 30030, /b/oct -30000, /eng 80"
+}
+
+test "a project of many subfolders is listed by name when it replaces another" {
+  folders =
+    several(30, "/lab/new/", 1001) + grew("/lab/notes", 5) + grew(each("/lab/old", "/old"), -30_000)
+  listed = summary(folders + grew("/eng", 80), 3)
+  expect listed.starts_with("/lab/new 30030, ") and listed.ends_with("/old -30000, /eng 80")
+}
+
+test "two such projects are both listed when they replace one" {
+  folders = several(20, "/lab/a/", 1000) + several(10, "/lab/b/", 1000) + grew("/lab/old", -30_000)
+  expect summary(folders + grew("/eng", 80), 4)
+    == "/lab/old -30000, /lab/a 20000, /lab/b 10000, /eng 80"
+}
