@@ -1,15 +1,9 @@
 # Notes
 
 ## Open questions
-- **Is data that moves into a branch growth for that branch?** Decided: no. It's reported as
-  `moved`, beside `growth`, and the two add up to the change in size.
-- **Does a department's branch follow its folder when that's renamed?** Decided: no. A path names a
-  place, in a key and in a question alike, so nobody gains access to a place by a move. After a
-  rename, an administrator issues a new key, and the earlier history is under the old path.
-- **What if an event arrives late?** Decided: it counts on its own date, so past totals can change.
-  But it's skipped, and the agent is told, if something newer is known of its path. The next
-  listing then puts the sizes right, as of the listing's date.
-- **Whose midnight ends a date?** Decided: UTC's.
+- **Can growth be told from churn that's in the very same folder?** Decided: only by its size. If
+  the nightly folders are directly in /srv, a build in /srv/eng that's too small to be news counts
+  with them. It's then in the line for /srv, and competes with them for any places that are left.
 
 ## Rules that must always hold
 1. A folder's size on any date is the exact sum of the files that were beneath it.
@@ -20,8 +14,14 @@
 6. Events that were acknowledged are never lost, and a retry doesn't count them twice.
 7. If a folder's `growth` or `moved` isn't zero, its explanation names at least one folder.
 8. Many changes that cancel out beneath one folder never hide the folders that really grew.
+   README.md says what counts as many.
 
 ## Other rules
+- A path names a place, in a key and in a question alike, so nobody gains access to a place by a
+  move. After a rename, an administrator issues a new key, and the earlier history is under the old
+  path.
+- A late event counts on its own date, so past totals can change. If it's skipped as stale, the next
+  listing puts the sizes right, as of the listing's date.
 - A path is like /eng/builds, of up to 4,096 bytes, with no empty, `.` or `..` part. Paths are
   compared byte for byte, so an agent on a file system that ignores case has to use one spelling.
 - A folder exists while there's a file beneath it. Otherwise it gets 404, except for the root's size.
