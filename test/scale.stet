@@ -137,6 +137,24 @@ fn try_largest_requests(api: web.Client) {
   })
 }
 
+// Each of many folders is emptied, and another gains as much.
+fn try_churn(api: web.Client, file_count: Int) {
+  for (day, top, size) in [(8, "old", 1000), (9, "old", 0), (9, "new", 1000)] {
+    for first in 0..file_count / 5 by part_size {
+      send(api, List.filled_by(part_size, at => {
+        Event.resize(Write { at: noon(day), path: "/backup/{top}-{first + at}/db", size })
+      }))
+    }
+  }
+
+  send(api, [:resize(Write { at: noon(9), path: "/eng/builds/out", size: 800 })])
+  timed("explaining churn", () => {
+    if not growth_on(api, 9).folders.has(Cause { path: "/eng/builds", growth: 800 }) {
+      panic("churn hid the growth")
+    }
+  })
+}
+
 fn main() {
   url = settings.url("URL") else panic("URL isn't set")
   file_count = settings.int("FILES", part_size) else 50_000
@@ -155,5 +173,6 @@ fn main() {
 
   try_large_tree(api, file_count)
   try_largest_requests(api)
+  try_churn(api, file_count)
   if exec.stop(server, :term, 30s) is not :exited(0) { panic("the server didn't stop cleanly") }
 }
