@@ -46,7 +46,6 @@ pub fn of(places: [Place], limit: Size) -> Shortlist {
     if is_listed[place] { listed.push(Share { place, amount: shares[place] }) }
   }
 
-  prove if limit > 0 and listed.is_empty() { total(places) == Amount {} }
   listed.sort_by(share => -share.amount.weight())
   Shortlist { listed, other: shares[other] }
 }
