@@ -48,7 +48,7 @@ what left. A move inside `path` is neither. The deepest folders with the largest
 and a parent is named for a change that's spread over many children. A folder's numbers leave out
 the listed folders in its `excluding`, so `folders` and `other` add up exactly to the whole.
 The list is never empty unless `growth` and `moved` are both 0. If no folder stands out, it has the
-one that changed most in the same direction as the whole.
+one that changed most in the same direction as the whole, without looking inside churn.
 
 **Churn,** such as rotating backups, doesn't crowd the list. A *change* is what one folder gained or
 lost, apart from its subfolders, and a folder that was deleted whole is one change. The rule is:
@@ -67,7 +67,7 @@ counts with the churn.
   If a subfolder, such as a new project, holds over a quarter of such churn, then that subfolder
   churns instead.
 - The subfolders of a churning folder get only the places that are left over. To see more of them,
-  ask about that folder.
+  ask about that folder, since churn in `path` itself is ranked change by change.
 
 | For agents | |
 |-|-|
