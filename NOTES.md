@@ -27,7 +27,8 @@
 - A folder exists while there's a file beneath it. Otherwise it gets 404, except for the root's size.
 - The newer report wins. A file or a folder that's in its way is deleted, which is negative growth.
 - An event is stale if a later one touched its path or anything beneath it, or if a folder above it
-  was later moved, deleted or listed. Events with the same time count in the order that they come.
+  was later moved, replaced, deleted or listed. Events with the same time count in the order that
+  they come.
 - A move from a path that holds nothing is skipped as missing, and leaves no trace.
 - A time before 1970 or over five minutes ahead is refused. One bad event refuses its whole batch,
   and so do paths with over 50,000 parts in all.

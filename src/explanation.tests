@@ -62,7 +62,7 @@ test "what a folder went through before it came into the branch isn't shown" {
 
 test "an explanation stays in its branch, and accounts for every byte once" (seed: u64) {
   var rng = random.new(seed), tree = Tree.new()
-  applied = model.random_events(edit rng).filter(event => tree.apply(event) is :applied)
+  applied = model.feed(model.random_events(edit rng), event => tree.apply(event))
   (from, limit) = (rng.below(model.last_day), 1 + rng.below(6))
   to = from + rng.below(model.last_day)
   (before, after) = (model.files_on(applied, from), model.files_on(applied, to))
@@ -89,17 +89,17 @@ test "an explanation stays in its branch, and accounts for every byte once" (see
 
 // The period starts with no files, so each folder's growth has to be the files that it ends with.
 test "however they're moved, new files count for the folder that they end up in" (seed: u64) {
-  var rng = random.new(seed), tree = Tree.new(), files = model.Files {}
+  var rng = random.new(seed), tree = Tree.new(), judge = model.Judge {}
   for event in model.random_events(edit rng) {
-    var next = copy files
+    var next = copy judge.files
     next.apply(event)
-    is_new_file = event is :resize(written) and not files.sizes.has(written.path.text())
-    deletes_nothing = next.sizes.size == files.sizes.size + if is_new_file { 1 } else { 0 }
-    if deletes_nothing and tree.apply(event) is :applied { files = next }
+    is_new_file = event is :resize(written) and not judge.files.sizes.has(written.path.text())
+    deletes_nothing = next.sizes.size == judge.files.sizes.size + if is_new_file { 1 } else { 0 }
+    if deletes_nothing { expect tree.apply(event) == judge.apply(event) }
   }
 
   var expected = Map<Text, i128>()
-  for file, size in files.sizes {
+  for file, size in judge.files.sizes {
     if size > 0 { expected.get_or_insert("{file.cut_last('/').0}/", 0) += size }
   }
 

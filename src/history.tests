@@ -11,7 +11,7 @@ fn total_in(files: model.Files, folder: Str) -> Total {
 
 test "on every date, each folder is the sum of the files that were beneath it" (seed: u64) {
   var rng = random.new(seed), tree = Tree.new()
-  applied = model.random_events(edit rng).filter(event => tree.apply(event) is :applied)
+  applied = model.feed(model.random_events(edit rng), event => tree.apply(event))
 
   for day in 0..=model.last_day + 1 {
     files = model.files_on(applied, day)
@@ -29,7 +29,7 @@ test "on every date, each folder is the sum of the files that were beneath it" (
 
 test "a folder's steps add up to what was written and deleted in it" (seed: u64) {
   var rng = random.new(seed), tree = Tree.new()
-  applied = model.random_events(edit rng).filter(event => tree.apply(event) is :applied)
+  applied = model.feed(model.random_events(edit rng), event => tree.apply(event))
   from = rng.below(model.last_day)
   to = from + rng.below(model.last_day)
 

@@ -1,6 +1,6 @@
 // A slow, obvious file server to compare the real one with, and random events to feed them both.
 import random
-import ./events { Delete, Event, Move, Write }
+import ./events { Delete, Event, Move, Outcome, Write }
 import ./samples { date, path }
 
 // Each file's size, by its whole path. There are no folders, and no totals to keep right.
@@ -10,13 +10,13 @@ pub fn is_beneath(file: Str, folder: Str) -> Bool { folder == "/" or file.starts
 
 pub fn is_within(file: Str, top: Str) -> Bool { file == top or is_beneath(file, top) }
 
+pub fn overlap(one: Str, other: Str) -> Bool { is_within(one, other) or is_within(other, one) }
+
 pub fn Files.beneath(self, folder: Str) -> List<Int> {
   @sizes.filter_map((file, size) => if is_beneath(file, folder) { size } else { none })
 }
 
-fn Files.clear(edit self, top: Str) {
-  @sizes.retain((file, _) => not is_within(file, top) and not is_beneath(top, file))
-}
+fn Files.clear(edit self, top: Str) { @sizes.retain((file, _) => not overlap(file, top)) }
 
 pub fn Files.apply(edit self, event: Event) {
   match event {
@@ -34,6 +34,50 @@ pub fn Files.apply(edit self, event: Event) {
       }
     }
   }
+}
+
+pub fn paths_of(event: Event) -> List<Text> {
+  match event {
+    :create(write) | :resize(write) => [write.path.text()]
+    :delete(delete) => [delete.path.text()]
+    :move(move) => [move.from.text(), move.to.text()]
+  }
+}
+
+// Decides which events count, by the rules in NOTES.md. It remembers every path that was touched.
+pub data Judge { files: Files = Files {}, touched: List<(Text, Moment)> = [] }
+
+pub fn Judge.is_stale(self, place: Str, at: Moment) -> Bool {
+  @touched.any(((other, when)) => when > at and overlap(place, other))
+}
+
+// A file that's in the way of that path is deleted, so it's touched too.
+pub fn Judge.touch(edit self, place: Str, at: Moment) {
+  in_the_way = @files.sizes.keys().first_where(file => is_beneath(place, file))
+  @touched.push((in_the_way else place, at))
+}
+
+pub fn Judge.apply(edit self, event: Event) -> Outcome {
+  places = paths_of(event)
+  if places.any(place => @is_stale(place, event.at())) { return :stale }
+  if event is :move(_) and not @files.sizes.any((file, _) => is_within(file, places[0])) {
+    return :missing
+  }
+
+  for place in places { @touch(place, event.at()) }
+  @files.apply(event)
+  :applied
+}
+
+// Gives the events to the real code, which has to skip just those that the model does. Returns the
+// ones that count.
+pub fn feed(events: [Event], apply: fn(Event) -> Outcome) -> List<Event> {
+  var judge = Judge {}
+  events.filter(event => {
+    outcome = judge.apply(event)
+    expect apply(event) == outcome
+    outcome is :applied
+  })
 }
 
 pub const last_day = 6
@@ -62,7 +106,7 @@ pub fn random_events(edit rng: random.Rng) -> List<Event> {
     quarter_days = if rng.below(4) == 0 { rng.below(number / 2 + 1) } else { number / 2 }
     at = date(1).start_of_day() + 6h * quarter_days
     (from, to) = (random_path(edit rng), random_path(edit rng))
-    can_move = not is_within(from, to) and not is_within(to, from)
+    can_move = not overlap(from, to)
     events.push(match rng.below(8) {
       0 => :delete(Delete { at, path: path(to) })
       1..=3 if can_move => :move(Move { at, from: path(from), to: path(to) })

@@ -68,7 +68,7 @@ test "a path can't be listed as both a file and a folder" {
 
 test "any tree is made to match any listing, and its past is left alone" (seed: u64) {
   var rng = random.new(seed), tree = Tree.new()
-  applied = model.random_events(edit rng).filter(event => tree.apply(event) is :applied)
+  applied = model.feed(model.random_events(edit rng), event => tree.apply(event))
   before = model.files_on(applied, model.last_day)
   top = ["/", "/a", "/a/ab"][rng.below(3)]
 

@@ -59,16 +59,39 @@ test "moving nothing doesn't replace anything" {
 }
 
 test "each folder holds what the model's does" (seed: u64) {
-  var rng = random.new(seed), tree = Tree {}, files = model.Files {}
+  var rng = random.new(seed), tree = Tree {}, judge = model.Judge {}
   for event in model.random_events(edit rng) {
     before = copy tree
-    if tree.apply(event) is :applied { files.apply(event) }
+    expect tree.apply(event) == judge.apply(event)
     expect tree.adds_up_since(before)
   }
 
   for folder in model.all_folders() {
-    if files.sizes.has(folder) { continue }
-    expect tree.bytes(folder) == files.beneath(folder).sum()
+    if judge.files.sizes.has(folder) { continue }
+    expect tree.bytes(folder) == judge.files.beneath(folder).sum()
+  }
+}
+
+// The next two say what harm skipping could do, without the model's rule for it.
+test "no event is stale if they come in order" (seed: u64) {
+  var rng = random.new(seed), tree = Tree {}
+  for event in model.random_events(edit rng).sorted_by(event => event.at()) {
+    expect tree.apply(event) != :stale
+  }
+}
+
+test "agents who watch different folders lose nothing, however far one falls behind" (seed: u64) {
+  var rng = random.new(seed)
+  events = model.random_events(edit rng).sorted_by(event => event.at())
+  var streams = ["/a/a", "/a/ab", "/ab"].map(top => {
+    events.filter(event => model.paths_of(event).all(place => model.is_within(place, top)))
+  })
+
+  rng.shuffle(edit streams)
+  var tree = Tree {}
+  for stream in streams {
+    var alone = Tree {}
+    for event in stream { expect tree.apply(event) == alone.apply(event) }
   }
 }
 
