@@ -4,11 +4,6 @@ import ./model
 import ./samples { date, path }
 import ./tree { Tree }
 
-fn total_in(files: model.Files, folder: Str) -> Total {
-  sizes = files.beneath(folder)
-  Total { bytes: sizes.sum(), files: sizes.size }
-}
-
 test "on every date, each folder is the sum of the files that were beneath it" (seed: u64) {
   var rng = random.new(seed), tree = Tree.new()
   applied = model.feed(model.random_events(edit rng), event => tree.apply(event))
@@ -17,10 +12,10 @@ test "on every date, each folder is the sum of the files that were beneath it" (
     files = model.files_on(applied, day)
     for folder in model.all_folders() {
       branch = any_branch(path(folder))
-      expect tree.history.total(branch, date(day)) == total_in(files, folder)
+      expect tree.history.total(branch, date(day)) == files.total(folder)
 
       expected = ["a", "ab"]
-        .map(name => Subfolder { name, total: total_in(files, branch.path.prefix + name) })
+        .map(name => Subfolder { name, total: files.total(branch.path.prefix + name) })
         .filter(subfolder => subfolder.total.files > 0)
       expect tree.history.subfolders(branch, date(day), "", 9) == expected
     }

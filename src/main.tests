@@ -308,6 +308,23 @@ test "listings that are finished together each count on their own date, and spar
   })
 }
 
+test "events that come while a listing is reconciled win if they're newer, and lose if they're older"
+    with scenarios {
+  with_server(() => {
+    (agent, files) = (new_agent(), many_files(2))
+    listing = open_listing(agent, "/", 2)
+    _ = add_files(agent, listing, files)
+    _ = simulate(only: [], () => tasks.map_index(3, task => match task {
+      0 => finish(agent, listing, 40)
+      1 => send(agent, [write(3, files[0].0, 100), delete(3, files[9].0), write(3, "/new", 1000)])
+      else => send(agent, [write(1, files[5].0, 7), write(1, "/gone", 7)])
+    }))
+
+    expect becomes_done(listing)
+    expect admin().get("/folder?path=/").int_at("bytes") == 38 * 2 + 100 + 1000
+  })
+}
+
 test "whatever fails, a listing that was accepted is reconciled to the end" with scenarios {
   set_time_limit(5m)
   with_server(() => {

@@ -2,6 +2,7 @@
 import random
 import ./events { Delete, Event, Move, Outcome, Write }
 import ./samples { date, path }
+import ./totals { Total }
 
 // Each file's size, by its whole path. There are no folders, and no totals to keep right.
 pub data Files { sizes: Map<Text, Int> = Map() }
@@ -14,6 +15,11 @@ pub fn overlap(one: Str, other: Str) -> Bool { is_within(one, other) or is_withi
 
 pub fn Files.beneath(self, folder: Str) -> List<Int> {
   @sizes.filter_map((file, size) => if is_beneath(file, folder) { size } else { none })
+}
+
+pub fn Files.total(self, folder: Str) -> Total {
+  sizes = @beneath(folder)
+  Total { bytes: sizes.sum(), files: sizes.size }
 }
 
 fn Files.clear(edit self, top: Str) { @sizes.retain((file, _) => not overlap(file, top)) }

@@ -91,3 +91,87 @@ test "any tree is made to match any listing, and its past is left alone" (seed: 
     expect tree.history.total(branch, date(10)).files == after.beneath(folder).size
   }
 }
+
+// A listing that's being reconciled as events come, and what the model makes of it all.
+data Race {
+  scan: Scan,
+  listed: model.Files,
+  judge: model.Judge = model.Judge {},
+  // The events that counted, and the listing's corrections.
+  applied: List<Event> = [],
+}
+
+fn Race.send(edit self, edit tree: Tree, event: Event) {
+  outcome = @judge.apply(event)
+  expect tree.apply(event) == outcome
+  if outcome is :applied { @applied.push(event) }
+}
+
+fn Race.known_files(self) -> List<Text> { @judge.files.sizes.keys() + @listed.sizes.keys() }
+
+// A listing may only correct a file in its own folder, of which nothing newer is known, and only to
+// what it says.
+fn Race.check_corrections(edit self, tree: Tree) {
+  (top, at) = (@scan.path.text(), @scan.at)
+  if not @judge.touched.has((top, at)) { @judge.touch(top, at) }
+
+  for file in @known_files() {
+    size = tree.file_size(path(file))
+    if size == @judge.files.sizes.get(file) { continue }
+    expect model.overlap(file, top) and size == @listed.sizes.get(file)
+
+    correction: Event = match size {
+      some(listed) => :create(Write { at, path: path(file), size: listed })
+      none => :delete(Delete { at, path: path(file) })
+    }
+
+    expect @judge.apply(correction) == :applied
+    @applied.push(correction)
+  }
+}
+
+test "a listing corrects all that it may and no more, whenever older and newer events come" (
+  seed: u64,
+) {
+  var rng = random.new(seed), tree = Tree.new(), scans = Scans {}, progress = Progress {}
+  events = model.random_events(edit rng)
+  top = ["/", "/a", "/a/ab"][rng.below(3)]
+  scan = Scan { id: "1", path: path(top), at: noon(1 + rng.below(model.last_day)) + 1h }
+
+  // The scan saw some changes that no event reported.
+  var listed = model.files_on(events.filter(event => event.at() < scan.at), model.last_day)
+  for event in model.random_events(edit rng).first_items(rng.below(20)) { listed.apply(event) }
+  listed.sizes.retain((file, _) => model.is_beneath(file, top))
+  for file, size in listed.sizes { expect scans.add(scan, path(file), size) == :added }
+
+  // It starts at about its own time, with an event after every few paths.
+  var race = Race { scan, listed }
+  on_time = events.find_where(event => event.at() > scan.at) else events.size
+  early = events.first_items(max(on_time + rng.below(12) - 4, 0))
+  var waiting = events[early.size..].reversed()
+  for event in early { race.send(edit tree, event) }
+  while not progress.is_done() {
+    scans.reconcile(scan, edit progress, edit tree, 1)
+    race.check_corrections(tree)
+    if rng.below(3) == 0 and waiting.pop() is some(event) { race.send(edit tree, event) }
+  }
+
+  for file in race.known_files() {
+    if model.overlap(file, top) and not race.judge.is_stale(file, scan.at) {
+      expect tree.file_size(path(file)) == race.listed.sizes.get(file)
+    }
+  }
+
+  for place in model.all_folders() {
+    expect tree.is_stale(path(place), scan.at - 1ms) == race.judge.is_stale(place, scan.at - 1ms)
+  }
+
+  while waiting.pop() is some(event) { race.send(edit tree, event) }
+  for day in 0..=model.last_day {
+    files = model.files_on(race.applied, day)
+    for folder in model.all_folders() {
+      total = tree.history.total(any_branch(path(folder)), date(day))
+      expect total == files.total(folder)
+    }
+  }
+}
