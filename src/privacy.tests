@@ -1,0 +1,60 @@
+// An owner's answers may depend only on what happened in their branch. So a second tree is told of
+// nothing else, and has to give the same ones.
+import random
+import ./access { any_branch }
+import ./events { Delete, Event, Move, Write }
+import ./explanation { explain }
+import ./model { is_within }
+import ./samples { date, path }
+import ./tree { Tree }
+
+// The event as an owner would tell it, given the files that it left. What came in was made a moment
+// before in `nowhere`, what left went there, and nothing ever happened to a folder above.
+fn retold(event: Event, after: model.Files, branch: Str, nowhere: Str) -> List<Event> {
+  (at, places) = (event.at(), model.paths_of(event))
+  if places.all(place => is_within(place, branch)) { return [event] }
+
+  var told = List<Event>()
+  for index, place in places {
+    if not model.overlap(place, branch) { continue }
+    part = if is_within(place, branch) { place[..] } else { branch }
+    if event is :move(_) and index == 0 {
+      told.push(:move(Move { at, from: path(part), to: path("{nowhere}/out") }))
+      continue
+    }
+
+    told.push(:delete(Delete { at, path: path(part) }))
+    for file, size in after.sizes {
+      if is_within(file, part) {
+        told.push(:create(Write { at, path: path("{nowhere}/in{file[part.size..]}"), size }))
+      }
+    }
+
+    told.push(:move(Move { at, from: path("{nowhere}/in"), to: path(part) }))
+  }
+
+  told
+}
+
+test "nothing outside a branch changes what its owner is told" (seed: u64) {
+  var rng = random.new(seed), tree = Tree.new(), plain = Tree.new(), files = model.Files {}
+  top = ["/a", "/a/ab", "/ab/a/a"][rng.below(3)]
+  for number, event in model.feed(model.random_events(edit rng), event => tree.apply(event)) {
+    files.apply(event)
+    for told in retold(event, files, top, "/nowhere/{number}") {
+      expect plain.apply(told) != :stale
+    }
+  }
+
+  for folder in model.all_folders().filter(folder => is_within(folder, top)) {
+    branch = any_branch(path(folder))
+    for day in 0..=model.last_day {
+      (from, to, limit) = (date(rng.below(day + 1)), date(day), 1 + rng.below(4))
+      expect tree.history.total(branch, to) == plain.history.total(branch, to)
+      expect tree.history.subfolders(branch, to, "", 9)
+        == plain.history.subfolders(branch, to, "", 9)
+      expect explain(tree.history, branch, from, to, limit)
+        == explain(plain.history, branch, from, to, limit)
+    }
+  }
+}
