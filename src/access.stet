@@ -67,6 +67,10 @@ pub fn open(state: State, caller: http.SignedIn<Text>, path: TreePath) -> Branch
 
 // Another agent's listing gets 404, as if it didn't exist.
 pub fn listing(state: State, agent: Agent, id: Str) -> Listing {
+  claim if succeeds {
+    result.agent == agent.caller.id or agent.caller.role == Role.admin.rank
+  }
+
   found = error.found(state.listings.get(id))
   if found.agent != agent.caller.id and agent.caller.role != Role.admin.rank {
     fail error.not_found()

@@ -44,6 +44,16 @@ pub fn Change.seen_from(self, branch: TreePath) -> Step? {
     }
   }
 
+  // So does a deletion, and a move across the branch's edge counts in full as moved.
+  claim if self is :deleted(item) and branch.is_above(item.path) {
+    result is some(step) and step.amount().growth == -item.bytes and step.amount().moved == 0
+  }
+
+  claim if self is :moved(item, to) and branch.is_above(item.path) != branch.is_above(to) {
+    result is some(step)
+      and step.amount().moved == if branch.is_above(to) { item.bytes } else { -item.bytes }
+  }
+
   claim if result is some(step) { step.is_within(branch) }
 
   match self {
@@ -63,6 +73,15 @@ pub fn Change.seen_from(self, branch: TreePath) -> Step? {
       }
     }
   }
+}
+
+// A branch is told nothing of where something came from, or of where it went.
+pub proof fn far_end_is_hidden(branch: TreePath, item: Item, far: TreePath, other_far: TreePath) {
+  require branch.is_above(item.path), not branch.contains(far), not branch.contains(other_far)
+
+  claim Change.moved(item, far).seen_from(branch) == Change.moved(item, other_far).seen_from(branch)
+  claim Change.moved(Item { ..item, path: far }, item.path).seen_from(branch)
+    == Change.moved(Item { ..item, path: other_far }, item.path).seen_from(branch)
 }
 
 // A change in size. `growth` is what was written less what was deleted, and `moved` is what came
