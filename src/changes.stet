@@ -15,19 +15,19 @@ pub type Step =
   | arrived(Item)
   | left(Item)
   | rearranged(item: Item, to: TreePath)
-  | carried  // The branch itself came or went, perhaps inside a larger folder.
+  | carried(bytes: i128)  // The branch itself came or went, perhaps inside a larger folder.
 
 spec fn Step.is_within(self, branch: TreePath) -> Bool {
   match self {
     :grew(file, _) => branch.contains(file)
     :deleted(item) | :arrived(item) | :left(item) => branch.contains(item.path)
     :rearranged(item, to) => branch.contains(item.path) and branch.contains(to)
-    :carried => true
+    :carried(_) => true
   }
 }
 
-// Returns none if the change did nothing in the branch. The deletion of a folder above the branch
-// has to be narrowed to the branch first.
+// Returns none if the change did nothing in the branch, or moved all of it, which `carried` counts.
+// The deletion of a folder above the branch has to be narrowed to the branch first.
 pub fn Change.seen_from(self, branch: TreePath) -> Step? {
   // A move is never growth for any folder, and nothing at all for one that holds both of its ends.
   claim if self is :moved(_, _) and result is some(step) { step.amount().growth == 0 }
@@ -66,13 +66,18 @@ pub fn Change.seen_from(self, branch: TreePath) -> Step? {
       (true, true) => :rearranged(item, to)
       (true, false) => :left(item)
       (false, true) => :arrived(Item { ..item, path: to })
-      (false, false) => if item.path.contains(branch) or to.contains(branch) {
-        :carried
-      } else {
-        none
-      }
+      (false, false) => none
     }
   }
+}
+
+// What the branch gained by being moved itself. Returns none if it was a folder above it that was
+// moved, since a move doesn't record the size of each folder inside it.
+pub fn Change.carried(self, branch: TreePath) -> i128? {
+  :moved(item, to) = self else return 0
+  if item.folder is none { return 0 }
+  if item.path.is_above(branch) or to.is_above(branch) { return none }
+  if item.path == branch { -item.bytes } else if to == branch { item.bytes } else { 0 }
 }
 
 // A branch is told nothing of where something came from, or of where it went.
@@ -95,13 +100,15 @@ pub fn Amount.plus(self, other: Amount) -> Amount {
 // Shrinking explains as much as growing does.
 pub fn Amount.weight(self) -> i128 { @growth.abs() + @moved.abs() }
 
-// A `:carried` step has none, since a move doesn't record the size of each folder inside it.
+pub fn Amount.net(self) -> i128 { @growth + @moved }
+
 pub fn Step.amount(self) -> Amount {
   match self {
     :grew(_, by) => Amount { growth: by }
     :deleted(item) => Amount { growth: -item.bytes }
     :arrived(item) => Amount { moved: item.bytes }
     :left(item) => Amount { moved: -item.bytes }
-    :rearranged(_, _) | :carried => Amount {}
+    :rearranged(_, _) => Amount {}
+    :carried(bytes) => Amount { moved: bytes }
   }
 }

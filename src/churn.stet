@@ -28,7 +28,7 @@ data Changes {
 }
 
 fn Changes.of(place: Place) -> Changes {
-  change = Change { size: place.own.weight(), net: place.own.growth + place.own.moved }
+  change = Change { size: place.own.weight(), net: place.own.net() }
   Changes { sum: change, largest: if change.size > 0 { [change] } else { [] } }
 }
 

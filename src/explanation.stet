@@ -19,7 +19,7 @@ pub data Explanation {
   other: Amount,
 }
 
-// Returns none if the branch held no files at any time between the two dates.
+// Returns none if the branch held no files on either date, and nothing happened in it between them.
 pub fn explain(
   history: History,
   branch: Branch,
@@ -34,20 +34,26 @@ pub fn explain(
     not found.causes.is_empty()
   }
 
-  var tally = Tally(branch.path), was_carried = false, has_changed = false
+  // The list and `other` add up to the whole, and that's the difference between the two sizes.
+  claim if result is some(found) {
+    found.causes.sum(cause => cause.amount.growth) + found.other.growth == found.whole.growth
+      and found.causes.sum(cause => cause.amount.moved) + found.other.moved == found.whole.moved
+      and found.whole.growth + found.whole.moved == found.bytes_after - found.bytes_before
+  }
+
+  claim if result is some(found) { found.causes.size <= limit }
+
+  var tally = Tally(branch.path), has_changed = false
   history.each_step_back(branch, from, to, step => {
     tally.add(step)
-    if step is :carried { was_carried = true } else { has_changed = true }
+    has_changed = true
   })
 
-  (before, after) = (history.total(branch, from), history.total(branch, to))
-  if before.files == 0 and after.files == 0 and not has_changed { return none }
-
   // The sizes are kept apart from the journal, so each is a check on the other.
-  recorded = shortlist.total(tally.places)
-  carried = after.bytes - before.bytes - recorded.growth - recorded.moved
-  if carried != 0 and not was_carried { panic("the journal doesn't match the totals") }
-  tally.add_carried(carried)
+  (before, after) = (history.total(branch, from), history.total(branch, to))
+  whole = shortlist.total(tally.places)
+  if whole.net() != after.bytes - before.bytes { panic("the journal doesn't match the totals") }
+  if before.files == 0 and after.files == 0 and not has_changed { return none }
 
   chosen = shortlist.of(tally.places, limit)
   causes =
@@ -55,7 +61,7 @@ pub fn explain(
   Explanation {
     bytes_before: before.bytes,
     bytes_after: after.bytes,
-    whole: shortlist.total(tally.places),
+    whole,
     causes,
     other: chosen.other,
   }

@@ -1,4 +1,6 @@
 import random
+import sim
+import tasks
 import ./access { any_branch }
 import ./events { Event }
 import ./model
@@ -50,6 +52,28 @@ test "a branch can go, or come, inside a larger folder" {
   expect summary("/rd/c", events + [move(3, "/eng", "/rd")]) == "none"
 }
 
+test "a branch that only passed through is explained, since it held files for a time" {
+  events = [write(1, "/eng/a/f", 50), move(3, "/eng", "/rd"), move(5, "/rd", "/eng")]
+  expect summary("/rd/a", events) == ""
+}
+
+test "a journal that doesn't match the sizes isn't passed off as a move" {
+  (branch, day) = (each("/eng", "/eng/a", "/rd", "/rd/a"), each(2, 3, 4))
+
+  // What leaves inside a larger folder is worked out from that date's journal, so can't check it.
+  if branch == "/eng/a" and day == 3 { return }
+
+  var tree = Tree.new()
+  for event in [write(1, "/eng/a/f", 50), move(3, "/eng", "/rd")] { _ = tree.apply(event) }
+  var history = copy tree.history
+  history.record(date(day), :grew(path("{branch}/forged"), 7))
+
+  sim.allow_panics(1)
+  expect tasks.isolated(
+    () => explain(history, any_branch(path(branch)), date(1), date(9), 10)
+  ) fails tasks.StopReport { .. }
+}
+
 test "what a folder went through before it came into the branch isn't shown" {
   events = [
     write(2, "/hr/x/layoffs/f", 9),
@@ -72,6 +96,7 @@ test "an explanation stays in its branch, and accounts for every byte once" (see
     moved = after.beneath(folder).sum() - before.beneath(folder).sum() - growth
     found = explain(tree.history, any_branch(path(folder)), date(from), date(to), limit) else {
       expect growth == 0 and moved == 0
+      for day in from..=to { expect model.files_on(applied, day).total(folder).bytes == 0 }
       continue
     }
 
@@ -82,6 +107,7 @@ test "an explanation stays in its branch, and accounts for every byte once" (see
       sum = sum.plus(cause.amount)
     }
 
+    expect found.bytes_before == before.total(folder).bytes
     expect found.whole == Amount { growth, moved } and sum == found.whole
     expect found.whole == Amount {} or not found.causes.is_empty()
   }

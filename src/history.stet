@@ -57,10 +57,50 @@ pub fn History.record(edit self, date: Date, take change: Change) {
 // Visits what happened in the branch after the end of `from` and up to the end of `to`, newest
 // first.
 pub fn History.each_step_back(self, branch: Branch, from: Date, to: Date, visit: fn(Step)) {
-  for row in @journal.all().after(from).through(to).reversed() {
-    change = @narrow(row.value(), branch.path, row.key().0)
-    if change.seen_from(branch.path) is some(step) { visit(step) }
+  var last = to
+  while @journal.all().after(from).through(last).reversed().limit(1).keys() is [(date, _)] {
+    @each_step_on(branch.path, date, visit)
+    last = day_before(date)
   }
+}
+
+fn day_before(date: Date) -> Date { date.plus_days(-1) else panic("no event is before 1970") }
+
+// All of a date's moves of the branch itself make one step. So it doesn't show whether the branch
+// went alone or inside a larger folder.
+fn History.each_step_on(self, branch: TreePath, date: Date, visit: fn(Step)) {
+  var changed: i128 = 0, carried: i128 = 0, was_moved_above = false
+  for row in @journal.all().under(date).reversed() {
+    change = @narrow(row.value(), branch, date)
+    if change.carried(branch) is some(bytes) { carried += bytes } else { was_moved_above = true }
+    step = change.seen_from(branch) else continue
+    changed += step.amount().net()
+    visit(step)
+  }
+
+  if was_moved_above {
+    carried = @replayed_size(branch, date) - @total_at(branch, day_before(date)).bytes - changed
+  }
+
+  if carried != 0 { visit(:carried(carried)) }
+}
+
+// A folder's size at the end of a date, worked out from that date's journal and the sizes of the
+// day before. It follows the folder back through any moves that brought it there.
+fn History.replayed_size(self, folder: TreePath, date: Date) -> i128 {
+  var place = folder, gained: i128 = 0
+  for row in @journal.all().under(date).reversed() {
+    change = row.value()
+    match change {
+      :moved(item, to) if to.contains(place) => {
+        place = paths.of_names(item.path.names() + place.names()[to.depth() + 1..])
+      }
+      :moved(item, _) | :deleted(item) if item.path.contains(place) => return gained
+      else => if change.seen_from(place) is some(step) { gained += step.amount().net() }
+    }
+  }
+
+  gained + @total_at(place, day_before(date)).bytes
 }
 
 // Turns the deletion of a folder above the branch into that of the branch. Nothing changes inside a
@@ -79,8 +119,10 @@ fn History.narrow(self, take change: Change, branch: TreePath, date: Date) -> Ch
 }
 
 // What was beneath the branch at the end of that date.
-pub fn History.total(self, branch: Branch, date: Date) -> Total {
-  folder = @find(branch.path, date) else return Total {}
+pub fn History.total(self, branch: Branch, date: Date) -> Total { @total_at(branch.path, date) }
+
+fn History.total_at(self, path: TreePath, date: Date) -> Total {
+  folder = @find(path, date) else return Total {}
   @total_of(folder, date)
 }
 

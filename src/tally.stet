@@ -23,7 +23,11 @@ pub type Tally {
   files: Map<Slot, Size> = Map(),
 }
 
-pub fn Tally.new(branch: TreePath) -> Tally { Tally { branch } }
+pub fn Tally.new(branch: TreePath) -> Tally {
+  var tally = Tally { branch }
+  _ = tally.branch_place()  // It has one even if nothing happened.
+  tally
+}
 
 spec fn Tally.growth(self) -> Int { @places.sum(place => place.own.growth) }
 spec fn Tally.moved(self) -> Int { @places.sum(place => place.own.moved) }
@@ -37,13 +41,9 @@ pub fn Tally.add(edit self, step: Step) {
   @credit(place, step.amount())
 }
 
-// Counts what came or went when the branch itself was moved.
-pub fn Tally.add_carried(edit self, bytes: i128) {
-  claim @growth() == (old self).growth() and @moved() == (old self).moved() + bytes
-
+fn Tally.branch_place(edit self) -> Size {
   branch = copy @branch
-  place = @folder(branch.names()).place
-  @credit(place, Amount { moved: bytes })
+  @folder(branch.names()).place
 }
 
 fn Tally.credit(edit self, place: Size, amount: Amount) {
@@ -74,7 +74,7 @@ fn Tally.undo(edit self, step: Step) -> Size {
       if item.folder is none { @take_file(item.path) } else { @take_folder(item.path).place }
     }
     :rearranged(item, to) => @undo_move(item, to)
-    :carried => shortlist.other
+    :carried(_) => @branch_place()
   }
 }
 
