@@ -17,6 +17,10 @@ pub fn is_tree(places: [Place]) -> Bool {
 pub data Share { place: Size, amount: Amount }
 pub data Shortlist { listed: List<Share>, other: Amount }
 
+spec fn Shortlist.flags(self, places: [Place]) -> List<Bool> {
+  range_list(0, places.size).map(at => @listed.any(share => share.place == at))
+}
+
 // Lists up to `limit` folders, the largest change first.
 pub fn of(places: [Place], limit: Size) -> Shortlist {
   require is_tree(places) and places.size > branch
@@ -31,12 +35,27 @@ pub fn of(places: [Place], limit: Size) -> Shortlist {
   claim result.listed.sum(share => share.amount.moved) + result.other.moved
     == places.sum(place => place.own.moved)
 
+  // No folder is listed twice, and each has just the bytes of which it's the nearest listed holder.
+  claim every share in result.listed { result.listed.count(each => each.place == share.place) == 1 }
+  claim every share in result.listed {
+    share.amount.growth == growth_held(places, result.flags(places), share.place, places.size)
+      and share.amount.moved == moved_held(places, result.flags(places), share.place, places.size)
+  }
+
   is_listed = choose(places, limit)
   shares = share_out(places, is_listed)
 
   var listed = List<Share>()
   for place in 1..places.size {
     invariant listed.size <= is_listed[..place].count(is_chosen => is_chosen)
+    invariant every share in listed {
+      1 <= share.place < place and share.amount == shares[share.place]
+    }
+
+    invariant every at in 1..places.size {
+      listed.count(each => each.place == at) == if at < place and is_listed[at] { 1 } else { 0 }
+    }
+
     invariant listed.is_empty() == not is_listed[branch..place].has(true)
     invariant listed.sum(share => share.amount.growth) + shares[other].growth
       == shares[..place].sum(share => share.growth)
@@ -46,13 +65,23 @@ pub fn of(places: [Place], limit: Size) -> Shortlist {
     if is_listed[place] { listed.push(Share { place, amount: shares[place] }) }
   }
 
+  // This step spares the prover a long search.
+  prove if limit > 0 and listed.is_empty() { shares[other] == Amount {} } by {
+    prove not is_listed[branch..].has(true)
+    prove places.sum(place => place.own.growth) == 0 and places.sum(place => place.own.moved) == 0
+  }
+
   listed.sort_by(share => -share.amount.weight())
-  Shortlist { listed, other: shares[other] }
+  chosen = Shortlist { listed, other: shares[other] }
+  prove every at in 1..places.size { chosen.flags(places)[at] == is_listed[at] }
+  prove chosen.flags(places) == is_listed
+  chosen
 }
 
 fn choose(places: [Place], limit: Size) -> List<Bool> {
   proved require is_tree(places) and places.size > branch
   claim result.size == places.size and result.count(is_listed => is_listed) <= limit
+  claim not result[other]
   claim limit == 0 or result[branch..].has(true) or total(places) == Amount {}
 
   churn = Churn(places)
@@ -125,6 +154,7 @@ fn contenders(places: [Place], take churn: Churn, limit: Size) -> List<Contender
 // specific they are.
 fn most_specific(places: [Place], ranked: [Contender], limit: Size) -> List<Bool> {
   claim result.size == places.size and result.count(is_listed => is_listed) <= limit
+  claim result.get(other) != true
 
   var too_low: i128 = 0, high_enough = ranked.sum(each => each.amount.weight()) + 1
   var chosen = List.filled(places.size, false)
