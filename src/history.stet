@@ -27,6 +27,18 @@ pub History is store.Tables { may edit }
 
 pub fn History.new() -> History { History {} }
 
+// Whether every gain and change that has been recorded since `was` is on that date. So is every
+// link, except to a folder that's newer than `last_id`, which is empty on every other date.
+pub spec fn History.differs_only_on(self, was: History, date: Date, last_id: FolderId) -> Bool {
+  every key: (FolderId, Date) { key.1 == date or @gains.row(key) == was.gains.row(key) }
+    and every key: (Date, Int) { key.0 == date or @journal.row(key) == was.journal.row(key) }
+    and every key: (FolderId, Text, Date) {
+      key.2 == date
+        or @links.row(key) == was.links.row(key)
+        or (@links.row(key)?.folder is some(id) and id > last_id)
+    }
+}
+
 pub fn History.link(edit self, parent: FolderId, name: Str, date: Date, folder: FolderId?) {
   @links.put((parent, name, date), Link { folder })
 }
@@ -47,6 +59,22 @@ pub fn History.gains_since(self, before: History) -> Map<FolderId, Total> {
 
   gains.retain((_, gain) => gain != Total {})
   gains
+}
+
+pub spec fn History.has_same_journal(self, was: History) -> Bool {
+  identical(@journal, was.journal)
+}
+
+// Whether each change that has been recorded since `was` is that move, or deletes what was in its
+// way.
+pub spec fn History.only_moves_since(self, was: History, from: TreePath, to: TreePath) -> Bool {
+  every key: (Date, Int) {
+    @journal.row(key) == was.journal.row(key) or match @journal.row(key) {
+      some(:moved(item, target)) => item.path == from and target == to
+      some(:deleted(item)) => item.path.contains(to)
+      some(:grew(_, _)) | none => false
+    }
+  }
 }
 
 pub fn History.record(edit self, date: Date, take change: Change) {

@@ -7,7 +7,7 @@ pub type TreePath { pub readonly prefix: Text }
 
 // Each function that makes a path claims this. As a claim on the type it would count as a change to
 // the stored data, which an earlier release would then refuse to open.
-spec fn TreePath.is_sound(self) -> Bool { @prefix.ends_with("/") }
+pub spec fn TreePath.is_sound(self) -> Bool { @prefix.ends_with("/") }
 
 // What a path means: the names that lead to it, starting with the root's, which is "".
 spec fn TreePath.parts(self) -> List<List<u8>> { @prefix.trim_suffix("/").parts('/') }
@@ -107,6 +107,19 @@ pub fn TreePath.names(self) -> List<Str> {
   claim result == @parts()
 
   @prefix.trim_suffix("/").split('/').list()
+}
+
+// The path that's this far down on the way here.
+pub fn TreePath.ancestor(self, depth: Size) -> TreePath {
+  claim if @is_sound() { result.contains(self) and result.depth() == depth }
+
+  names = @names()
+  top = of_names(names[..depth + 1])
+  prove every name in names { not name.has('/') }
+  prove top.parts() == @parts()[..depth + 1]
+  prove @is_within(top)
+  proof if @is_sound() { prefixes_match_parts(top, self) }
+  top
 }
 
 // The opposite of `names`.

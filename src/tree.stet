@@ -53,8 +53,17 @@ pub Tree is store.Tables { may edit }
 
 pub fn Tree.new() -> Tree { Tree {} }
 
+// Whether all that has been added to the history since `was` counts on the date of that moment.
+spec fn Tree.differs_only_on(self, was: Tree, at: Moment) -> Bool {
+  @last_id >= was.last_id and @history.differs_only_on(was.history, time.date(at), was.last_id)
+}
+
 pub fn Tree.apply(edit self, event: Event) -> Outcome {
   claim if result is not :applied { identical(self, old self) }
+  claim @differs_only_on(old self, event.at())
+  claim if event is :move(move) and move.to.is_sound() {
+    @history.only_moves_since(old @history, move.from, move.to)
+  }
 
   match event {
     :create(write) | :resize(write) => @write(write)
@@ -106,13 +115,15 @@ fn Tree.make_room(edit self, path: TreePath, trail: Trail, at: Moment) {
   content = trail.entries[depth].content
   if content.total().files == 0 { return }
 
-  in_the_way = paths.of_names(path.names()[..depth + 1])
+  in_the_way = path.ancestor(depth)
   @put(in_the_way, :nothing, at)
   @history.record(time.date(at), :deleted(content.as_item(in_the_way)))
 }
 
 // Makes stale any event in this folder from before `at`, since a listing has taken its place.
 pub fn Tree.seal(edit self, folder: TreePath, at: Moment) {
+  claim @differs_only_on(old self, at)
+
   trail = @trail(folder)
   if trail.was_replaced_after(at) { return }
 
@@ -185,12 +196,16 @@ fn Tree.trail(self, path: TreePath) -> Trail {
 // Every edit goes through here. It makes the folders above the path, none of which may be a file,
 // and keeps their totals right.
 fn Tree.put(edit self, path: TreePath, content: Content, at: Moment) {
+  claim @differs_only_on(old self, at) and @history.has_same_journal(old @history)
+
   (names, trail) = (path.names(), @trail(path).entries)
   last = names.size - 1
   change = content.total().minus(trail[last].content.total())
 
   var parent = above_root
   for depth, entry in trail[..last] {
+    invariant @differs_only_on(old self, at) and @history.has_same_journal(old @history)
+
     var folder = if entry.content is :folder(found) { found } else { @new_folder() }
     folder.total = folder.total.plus(change)
     changed_at = max(entry.changed_at, at)
