@@ -77,6 +77,43 @@ pub spec fn History.only_moves_since(self, was: History, from: TreePath, to: Tre
   }
 }
 
+// Whether this change has only added to the journal, and each date's gains are what the journal
+// says happened then. Only the root's are compared in full, since it holds every path.
+pub fn History.follows_journal_since(self, before: History, root: FolderId?) -> Bool {
+  var unexplained = Map<Date, i128>()
+  only_adds = @journal.all_changes(before.journal, ((date, _), old_change, new_change) => {
+    step = new_change?.seen_from(paths.root)
+    unexplained.get_or_insert(date, 0) += step?.amount().net() else 0
+    old_change is none
+  })
+
+  are_dated = @gains.all_changes(before.gains, ((folder, date), old_gain, new_gain) => {
+    gained = (new_gain?.bytes else 0) - (old_gain?.bytes else 0)
+    edit left = unexplained.get(date) else return gained == 0
+    if folder == root { left -= gained }
+    true
+  })
+
+  only_adds and are_dated and unexplained.all((_, left) => left == 0)
+}
+
+// The first and last dates on which a name was given a link, and the folder of the last.
+pub data Relink { first: Date, last: Date, folder: FolderId? }
+
+// The names that have been linked since the start of this change, by parent and name.
+pub fn History.relinks_since(self, before: History) -> Map<(FolderId, Text), Relink> {
+  var relinks = Map<(FolderId, Text), Relink>()
+  _ = @links.all_changes(before.links, ((parent, name, date), _, link) => {
+    folder = link?.folder
+    edit relink = relinks.get_or_insert((parent, name), Relink { first: date, last: date, folder })
+    relink.first = min(relink.first, date)
+    if date > relink.last { relink = Relink { ..relink, last: date, folder } }
+    true
+  })
+
+  relinks
+}
+
 pub fn History.record(edit self, date: Date, take change: Change) {
   @journal.put((date, @change_count), change)
   @change_count += 1

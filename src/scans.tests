@@ -4,6 +4,7 @@ import ./events { Event }
 import ./explanation
 import ./model
 import ./samples { date, delete, move, noon, path, write }
+import ./tree { may_follow }
 
 fn tree_of(events: [Event]) -> Tree {
   var tree = Tree.new()
@@ -150,8 +151,11 @@ test "a listing corrects all that it may and no more, whenever older and newer e
   early = events.first_items(max(on_time + rng.below(12) - 4, 0))
   var waiting = events[early.size..].reversed()
   for event in early { race.send(edit tree, event) }
+  at_start = copy tree
   while not progress.is_done() {
+    before = copy tree
     scans.reconcile(scan, edit progress, edit tree, 1)
+    expect may_follow(tree, before) and may_follow(tree, at_start)
     race.check_corrections(tree)
     if rng.below(3) == 0 and waiting.pop() is some(event) { race.send(edit tree, event) }
   }

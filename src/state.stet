@@ -38,5 +38,9 @@ pub State is saved_state.Stored {
     is_owner = tx.caller_id != "" and tx.role < Role.agent.rank
     tx.guard_rule("owners change nothing", not is_owner)
     tx.guard_rule("each folder's total is the sum of its entries", tree.adds_up_since(before.tree))
+    tx.guard_rule(
+      "the history has the right dates and links",
+      tree.keeps_history_since(before.tree),
+    )
   }
 }

@@ -1,6 +1,7 @@
 // These tests break each rule on purpose. The routes never do, so nothing else would notice if a
 // rule were weakened.
 import ./samples { write }
+import ./tree { Slip, slipped }
 
 fn is_allowed(role: Role, make_edit: fn(edit State)) -> Bool {
   before = State {}
@@ -20,4 +21,12 @@ test "owners change nothing" {
   role = each(Role.all)
   expect is_allowed(role, state => { _ = state.tree.apply(write(1, "/a", 1)) })
     == (role is not :owner)
+}
+
+test "a change is saved only if the tree and its history agree" {
+  slip = each([none] + Slip.all.map(slip => some(slip)))
+  (before, after) = slipped(slip)
+  var tx = saved_state.fake_tx("ann", Moment.epoch(), Role.agent.rank)
+  saved_state.run_rules(State { tree: before }, State { tree: after }, edit tx)
+  expect (tx.broken_rule is none) == (slip is none)
 }

@@ -258,3 +258,23 @@ pub fn Tree.adds_up_since(self, before: Tree) -> Bool {
     total == (old_totals.get(id) else Total {}).plus(gains.get(id) else Total {})
   })
 }
+
+// Whether the history has this change's gains on the journal's dates, and leads to the same folders
+// as the entries do. A name's links from before it was last replaced have to be left alone.
+pub fn Tree.keeps_history_since(self, before: Tree) -> Bool {
+  relinks = @history.relinks_since(before.history)
+  none_missing = @entries.all_changes(before.entries, (slot, was, entry) => {
+    was?.content.folder_id() == entry?.content.folder_id() or relinks.has(slot)
+  })
+
+  none_wrong = relinks.all((slot, relink) => {
+    entry = @entries.get(slot) else return false
+    was = before.entries.get(slot) else Entry {}
+    relink.folder == entry.content.folder_id()
+      and time.date(was.replaced_at) <= relink.first
+      and relink.last <= time.date(entry.replaced_at)
+  })
+
+  root = @trail(paths.root).end().content.folder_id()
+  none_missing and none_wrong and @history.follows_journal_since(before.history, root)
+}

@@ -1,11 +1,15 @@
 import random
 import ./model
-import ./samples { delete, move, path, write }
+import ./samples { date, delete, move, path, write }
 
 fn tree_of(events: [Event]) -> Tree {
   var tree = Tree {}
   for event in events { expect tree.apply(event) == :applied }
   tree
+}
+
+pub fn may_follow(tree: Tree, before: Tree) -> Bool {
+  tree.adds_up_since(before) and tree.keeps_history_since(before)
 }
 
 fn Tree.content_at(self, at: TreePath) -> Content { @trail(at).end().content }
@@ -60,10 +64,12 @@ test "moving nothing doesn't replace anything" {
 
 test "each folder holds what the model's does" (seed: u64) {
   var rng = random.new(seed), tree = Tree {}, judge = model.Judge {}
+  var saved = copy tree  // A batch has any number of events.
   for event in model.random_events(edit rng) {
     before = copy tree
     expect tree.apply(event) == judge.apply(event)
-    expect tree.adds_up_since(before)
+    expect may_follow(tree, before) and may_follow(tree, saved)
+    if rng.below(8) == 0 { saved = copy tree }
   }
 
   for folder in model.all_folders() {
@@ -103,13 +109,63 @@ test "a total that doesn't follow its entries is noticed" {
 
   forged_in = after.content_at(path(each("/", "/a", "/b"))).folder_id() else panic("it's a folder")
   after.entries.put((forged_in, "z"), Entry { content: :file(4) })
-  after.history.add_gain(forged_in, samples.date(2), Total { bytes: 4, files: 1 })
+  after.history.add_gain(forged_in, date(2), Total { bytes: 4, files: 1 })
   expect not after.adds_up_since(before)
 }
 
 test "a history that doesn't follow the entries is noticed" {
   before = tree_of([write(1, "/a/x", 1)])
   var after = copy before
-  after.history.add_gain(after.last_id, samples.date(1), Total { bytes: 1 })
+  after.history.add_gain(after.last_id, date(1), Total { bytes: 1 })
   expect not after.adds_up_since(before)
+}
+
+pub type Slip =
+  | extra_gain
+  | gain_on_another_date
+  | gain_on_a_busy_date
+  | unrecorded_write
+  | change_that_never_was
+  | link_to_another_folder
+  | old_link_left
+  | link_too_early
+  | link_too_late
+  | link_of_no_entry
+
+// A tree, and the same after a batch in which the code may have made that slip.
+pub fn slipped(slip: Slip?) -> (Tree, Tree) {
+  before = tree_of([write(1, "/a/x", 1), write(1, "/b/x", 2), move(2, "/b", "/c")])
+  var tree = copy before
+  (root, a, c) = (1, 2, 3)
+  for event in [write(4, "/a/y", 4), move(5, "/c", "/d")] { _ = tree.apply(event) }
+
+  match slip else return (before, tree) {
+    :extra_gain => tree.history.add_gain(a, date(4), Total { bytes: 1 })
+    :gain_on_another_date => tree.shift_gain(a, 4, 3)
+    :gain_on_a_busy_date => tree.shift_gain(root, 4, 5)
+    :unrecorded_write => tree.put(path("/a/z"), :file(8), samples.noon(4))
+    :change_that_never_was => tree.history.record(date(4), :grew(path("/a/z"), 8))
+    :link_to_another_folder => tree.history.link(root, "d", date(5), a)
+    :old_link_left => {
+      _ = tree.entries.update((root, "a"), entry => {
+        entry.content = :folder(Folder { id: 9, total: entry.content.total() })
+      })
+    }
+    :link_too_early => tree.history.link(root, "c", date(1), c)
+    :link_too_late => tree.history.link(root, "d", date(6), c)
+    :link_of_no_entry => tree.history.link(root, "e", date(5), c)
+  }
+
+  (before, tree)
+}
+
+fn Tree.shift_gain(edit self, folder: FolderId, from: Int, to: Int) {
+  @history.add_gain(folder, date(from), Total { bytes: -4, files: -1 })
+  @history.add_gain(folder, date(to), Total { bytes: 4, files: 1 })
+}
+
+test "a gain on the wrong date, a wrong link or a wrong journal is noticed" {
+  slip = each(Slip.all.filter(slip => slip is not :extra_gain))
+  (before, after) = slipped(slip)
+  expect not after.keeps_history_since(before)
 }
