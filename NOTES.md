@@ -4,6 +4,8 @@
 - **Can growth be told from churn that's in the very same folder?** Decided: only by its size. If
   the nightly folders are directly in /srv, a build in /srv/eng that's too small to be news counts
   with them. It's then in the line for /srv, and competes with them for any places that are left.
+- **Can growth be told from a stray backup?** Decided: no. If the backups in /srv/backup shrank, and
+  /srv/eng grew by about as much in changes of about a backup's size, it counts with them too.
 
 ## Rules that must always hold
 1. A folder's size on any date is the exact sum of the files that were beneath it.

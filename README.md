@@ -63,6 +63,9 @@ counts with the churn.
 - Folders are judged from the deepest up, so the churn in /srv/backup doesn't make /srv churn. But
   if /srv has under eight other changes, and each is at least half the size of that eighth largest,
   they're judged by it too. That's how a few weekly backups join the nightly ones.
+- The changes beside a churning subfolder keep their names if they mostly go one way, so that over
+  half of their size is left, and only that subfolder's churn or news made /srv seem to cancel out.
+  The exception is changes of about a backup's size that make up what the backups gained or lost.
 - It may be the news that cancels the rest out, as when last month's backups are deleted in one go.
   If a subfolder, such as a new project, holds over a quarter of such churn, then that subfolder
   churns instead.

@@ -18,24 +18,20 @@ fn Change.minus(self, other: Change) -> Change {
 
 fn Change.cancels_down_to(self, net: i128) -> Bool { @size > 0 and net.abs() * 5 <= @size }
 
-// The changes in a folder and beneath it. The churn of a subfolder only adds its net to `sum`.
+fn Change.cancels_out(self) -> Bool { @cancels_down_to(@net) }
+
+fn one_change(net: i128) -> Change { Change { size: net.abs(), net } }
+
 data Changes {
   sum: Change = Change {},
   // Up to `many` of those that aren't churn so far, the largest first.
   largest: List<Change> = [],
-  // The highest cutoff of any churn that's among them.
-  churn_cutoff: i128 = 0,
 }
 
-fn Changes.of(place: Place) -> Changes {
-  change = Change { size: place.own.weight(), net: place.own.net() }
-  Changes { sum: change, largest: if change.size > 0 { [change] } else { [] } }
-}
-
-fn Changes.add(edit self, subfolder: Changes) {
-  @sum = @sum.plus(subfolder.sum)
-  @churn_cutoff = max(@churn_cutoff, subfolder.churn_cutoff)
-  @largest.extend(subfolder.largest)
+fn Changes.add(edit self, other: Changes) {
+  @sum = @sum.plus(other.sum)
+  if other.largest.is_empty() { return }
+  @largest.extend(other.largest)
   @largest.sort_by(change => -change.size)
   @largest.truncate(many)
 }
@@ -43,11 +39,11 @@ fn Changes.add(edit self, subfolder: Changes) {
 fn Changes.are_many(self) -> Bool { @largest.size == many }
 
 // A change that's larger than this is news. It's 0 if the changes are too few to be churn.
-fn Changes.cutoff(self) -> i128 {
+fn Changes.cutoff(self, churn_cutoff: i128) -> i128 {
   if @are_many() { return 2 * @largest[many - 1].size }
 
   // Churn may be spread unevenly, so a few changes of about its size are judged as it was.
-  if @largest.all(change => change.size * 4 >= @churn_cutoff) { @churn_cutoff } else { 0 }
+  if @largest.all(change => change.size * 4 >= churn_cutoff) { churn_cutoff } else { 0 }
 }
 
 fn Changes.without_news(self, cutoff: i128) -> Change {
@@ -59,33 +55,81 @@ fn Changes.without_news(self, cutoff: i128) -> Change {
   rest
 }
 
-// The changes up to `cutoff` in a folder and beneath it are churn, and come to `sum`.
-data Finding { cutoff: i128, sum: Change }
-
-// If all but the news is churn, counts it as one change from here on.
-fn Changes.take_churn(edit self) -> Finding? {
-  cutoff = @cutoff()
+// Many changes may cancel each other out, or be cancelled out by the news.
+fn Changes.are_churn(self, cutoff: i128) -> Bool {
   rest = @without_news(cutoff)
-
-  // Many changes may cancel each other out, or be cancelled out by the news.
-  cancels_out = rest.cancels_down_to(rest.net) or (@are_many() and rest.cancels_down_to(@sum.net))
-  if cutoff == 0 or not cancels_out { return none }
-
-  @sum = @sum.minus(rest).plus(Change { size: rest.net.abs(), net: rest.net })
-  @largest.retain(change => change.size > cutoff)
-  @churn_cutoff = max(@churn_cutoff, cutoff)
-  Finding { cutoff, sum: rest }
+  rest.cancels_out() or (@are_many() and rest.cancels_down_to(@sum.net))
 }
 
-// For each place, the size up to which the changes in it and beneath it are churn, or else 0.
-pub type Churn { cutoffs: List<i128> }
+// The changes in a folder and beneath it.
+data Subtree {
+  // Those that aren't in a churning subfolder.
+  loose: Changes = Changes {},
+  // The news in the churning subfolders. Their churn only adds its net to `sum`.
+  settled: Changes = Changes {},
+  // The highest cutoff of that churn.
+  churn_cutoff: i128 = 0,
+}
+
+fn Subtree.of(place: Place) -> Subtree {
+  change = Change { size: place.own.weight(), net: place.own.net() }
+  Subtree { loose: Changes { sum: change, largest: if change.size > 0 { [change] } else { [] } } }
+}
+
+fn Subtree.add(edit self, subfolder: Subtree) {
+  @loose.add(subfolder.loose)
+  @settled.add(subfolder.settled)
+  @churn_cutoff = max(@churn_cutoff, subfolder.churn_cutoff)
+}
+
+fn Subtree.all(self) -> Changes {
+  var all = copy @loose
+  all.add(@settled)
+  all
+}
+
+// Whether the loose changes mostly go one way, and only seem to cancel out because of the churn
+// that's beside them. Those of about its size may be strays from it, if they make up its net.
+fn Subtree.has_bystanders(self, cutoff: i128) -> Bool {
+  rest = @loose.without_news(cutoff)
+  are_strays = @loose.largest.any(change => change.size <= @churn_cutoff <= change.size * 4)
+    and rest.plus(one_change(@settled.sum.net)).cancels_out()
+  rest.net.abs() * 2 > rest.size and not are_strays and not @loose.are_churn(cutoff)
+}
+
+// The changes up to `cutoff` in a folder and beneath it are churn, and come to `sum`.
+data Finding { cutoff: i128, sum: Change, spares_loose: Bool }
+
+// If all but the news and any bystanders is churn, counts it as one change from here on.
+fn Subtree.take_churn(edit self) -> Finding? {
+  all = @all()
+  cutoff = all.cutoff(@churn_cutoff)
+  if cutoff == 0 or not all.are_churn(cutoff) { return none }
+
+  spares_loose = @has_bystanders(cutoff)
+  if spares_loose and not @settled.are_churn(cutoff) { return none }
+  if not spares_loose { @settled.add(replace(edit @loose, Changes {})) }
+
+  rest = @settled.without_news(cutoff)
+  @settled.sum = @settled.sum.minus(rest).plus(one_change(rest.net))
+  @settled.largest.retain(change => change.size > cutoff)
+  @churn_cutoff = max(@churn_cutoff, cutoff)
+  Finding { cutoff, sum: rest, spares_loose }
+}
+
+pub type Churn {
+  // For each place, the size up to which the changes in it and beneath it are churn, or else 0.
+  cutoffs: List<i128>,
+  // Whether that's only so of the changes in its churning subfolders.
+  spares_loose: List<Bool>,
+}
 
 pub fn Churn.new(places: [Place]) -> Churn {
-  var changes = places.map(place => Changes.of(place))
+  var subtrees = places.map(place => Subtree.of(place))
   var findings = List<Finding?>.filled(places.size, none)
   for place in reverse branch..places.size {
-    findings[place] = changes[place].take_churn()
-    changes.edit_two(places[place].parent, place, (parent, child) => parent.add(child))
+    findings[place] = subtrees[place].take_churn()
+    subtrees.edit_two(places[place].parent, place, (parent, child) => parent.add(child))
   }
 
   // What only the news cancels out may be a few new projects, which should keep their names.
@@ -93,8 +137,8 @@ pub fn Churn.new(places: [Place]) -> Churn {
   for place in branch..places.size {
     parent = places[place].parent
     found = findings[parent] else continue
-    part = changes[place].without_news(found.cutoff)
-    if not found.sum.cancels_down_to(found.sum.net) and part.net.abs() * 4 > found.sum.size {
+    part = subtrees[place].all().without_news(found.cutoff)
+    if not found.sum.cancels_out() and part.net.abs() * 4 > found.sum.size {
       cutoffs[parent] = 0
       if findings[place] is none {
         findings[place] = found
@@ -103,21 +147,29 @@ pub fn Churn.new(places: [Place]) -> Churn {
     }
   }
 
-  Churn { cutoffs }
+  Churn { cutoffs, spares_loose: findings.map(found => found?.spares_loose else false) }
 }
 
 // The outermost churning folder at or above a place, or else the place itself, and the highest
-// cutoff on the way there.
-data Pool { place: Size, cutoff: i128 }
+// cutoff on the way there. The place `is_spared` if all of that churn leaves loose changes alone.
+data Pool { place: Size, cutoff: i128, is_spared: Bool }
 
 fn Churn.pools(self, places: [Place]) -> List<Pool> {
   var pools = List<Pool>()
   for at, place in places {
-    if pools.get(place.parent) is some(above) and above.cutoff > 0 {
-      pools.push(Pool { place: above.place, cutoff: max(above.cutoff, @cutoffs[at]) })
-    } else {
-      pools.push(Pool { place: at, cutoff: @cutoffs[at] })
+    var pool = Pool {
+      place: at,
+      cutoff: @cutoffs[at],
+      is_spared: @cutoffs[at] == 0 or @spares_loose[at],
     }
+
+    if pools.get(place.parent) is some(above) and above.cutoff > 0 {
+      pool.place = above.place
+      pool.cutoff = max(above.cutoff, pool.cutoff)
+      pool.is_spared = above.is_spared and pool.is_spared
+    }
+
+    pools.push(pool)
   }
 
   pools
@@ -128,7 +180,7 @@ pub fn Churn.fold(self, places: [Place]) -> List<Amount> {
   var amounts = List.filled(places.size, Amount {})
   for at, pool in @pools(places) {
     own = places[at].own
-    holder = if own.weight() <= pool.cutoff { pool.place } else { at }
+    holder = if own.weight() <= pool.cutoff and not pool.is_spared { pool.place } else { at }
     amounts[holder] = amounts[holder].plus(own)
   }
 
@@ -138,7 +190,7 @@ pub fn Churn.fold(self, places: [Place]) -> List<Amount> {
 // Whether each place is beneath a churning folder.
 pub fn Churn.covers(self, places: [Place]) -> List<Bool> {
   pools = @pools(places)
-  List.filled_by(places.size, at => pools[at].place != at)
+  List.filled_by(places.size, at => pools[at].place != at and not pools[at].is_spared)
 }
 
 // Stops counting a folder's churn as one change. That of its subfolders still is.

@@ -107,3 +107,35 @@ test "two such projects are both listed when they replace one" {
   expect summary(folders + grew("/eng", 80), 4)
     == "/lab/old -30000, /lab/a 20000, /lab/b 10000, /eng 80"
 }
+
+// More small changes than there are places, as on any real server.
+fn noise() -> List<(Text, Amount)> { several(20, "/small", 1) }
+
+test "backups that shrank by as much as the folders beside them grew don't hide those" {
+  folders = several(30, "/srv/b/old", -1100) + several(30, "/srv/b/new", 1000) + noise()
+  expect summary(folders + several(8, "/srv/team", 400), 9).count("/srv/team") == 8
+}
+
+test "backups that grew in one folder and shrank in another don't hide the growth beside them" {
+  grew_more = several(30, "/srv/a/old", -1000) + several(30, "/srv/a/new", 1300)
+  shrank = several(30, "/srv/b/old", -1200) + several(30, "/srv/b/new", 1000)
+  expect summary(grew_more + shrank + grew("/srv/eng", 800) + noise(), 3)
+    == "/srv/a 9000, /srv/b -6000, /srv/eng 800"
+}
+
+test "the news of many churning folders is churn too, but the growth beside them isn't" {
+  var folders = grew("/srv/eng", 80) + noise()
+  for host in 0..20 {
+    folders += rotation(20, "/srv/{host}/daily", 1000) + rotation(2, "/srv/{host}/daily/full", 9000)
+    folders += grew("/srv/{host}/daily/last", 100)
+  }
+
+  expect summary(folders, 2) == "/srv 2000, /srv/eng 80"
+}
+
+test "stray backups beside a churning subfolder are part of its churn, whichever way they go" {
+  inside = rotation(30, "/b/daily", 1000) + several(12, "/b/daily/gone", -1000)
+  strays = several(12 + each(0, 9), "/b/new", 1000)
+  folders = inside + strays + several(strays.size - 12, "/b/old", -1000) + grew("/b/log", 3)
+  expect summary(folders + grew("/eng", 80) + noise(), 2).starts_with("/eng 80")
+}

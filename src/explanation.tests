@@ -256,3 +256,91 @@ test "many changes that cancel out never hide the folders that grew" (seed: u64)
   found = explain_november(["/", "/srv"][rng.below(2)], events, grown.size + rng.below(3))
   for (folder, size) in grown { expect found.lists(folder, size) }
 }
+
+// A folder of nightly backups, and what each of its subfolders gained or lost in November.
+data Rotation { events: List<Event> = [], changes: List<Int> = [] }
+
+// Its backups differ in size, and drift. Some jobs make a far larger one each week.
+fn random_sizes(edit rng: random.Rng) -> List<(Int, Int)> {
+  (scale, drift) = (1000 * 10.pow(rng.below(3)), rng.below(21) - 10)
+  weekly = [1, 1, 3, 20][rng.below(4)]
+  List.filled_by(16 + rng.below(15), night => {
+    size = (scale + rng.below(scale)) * if night % 7 == 6 { weekly } else { 1 }
+    (size, size + size * drift / 100)
+  })
+}
+
+// Each backup is written under a temporary name, and then given its date.
+fn dated(top: Str, sizes: [(Int, Int)]) -> Rotation {
+  var made = Rotation {}
+  for index, (old_size, new_size) in sizes {
+    night = november(index + 1)
+    made.changes.extend([-old_size, new_size])
+    made.events.extend([
+      write(november(0), "{top}/oct-{index}/db", old_size),
+      write(night, "{top}/partial/db", new_size),
+      move(night, "{top}/partial", "{top}/nov-{index}"),
+      delete(night, "{top}/oct-{index}"),
+    ])
+  }
+
+  made
+}
+
+// Each night the last backup is deleted, and the others move up a number to make way for the new
+// one.
+fn numbered(top: Str, sizes: [(Int, Int)]) -> Rotation {
+  last = sizes.size - 1
+  var made = Rotation { changes: sizes.map(size => size.1) }
+  made.changes[0] -= sizes.sum(size => size.0)
+  for index, (old_size, new_size) in sizes {
+    night = november(index + 1)
+    made.events.push(write(november(0), "{top}/{last - index}/db", old_size))
+    made.events.push(delete(night, "{top}/{last}"))
+    for number in reverse 0..last {
+      made.events.push(move(night, "{top}/{number}", "{top}/{number + 1}"))
+    }
+
+    made.events.push(write(night, "{top}/0/db", new_size))
+  }
+
+  made
+}
+
+// How many of its changes are news by README.md's rule, or none if the rest aren't churn.
+fn Rotation.news(self) -> Int? {
+  eighth = @changes.map(change => change.abs()).sorted().reversed()[7]
+  rest = @changes.filter(change => change.abs() <= 2 * eighth)
+  left = min(rest.sum().abs(), @changes.sum().abs())
+  if left * 5 <= rest.sum(change => change.abs()) { @changes.size - rest.size } else { none }
+}
+
+// There's a place for each rotating folder and for its news, and small changes compete for the
+// rest.
+test "several rotations, of any sizes and however they're renamed, never hide the folders that grew" (
+  seed: u64,
+) {
+  var rng = random.new(seed), events = List<Event>(), limit = 0, has_shrunk = false
+  for job in 0..1 + rng.below(3) {
+    (top, sizes) = ("/srv{random_folders(edit rng, 2)}/job-{job}", random_sizes(edit rng))
+    rotation = if rng.below(3) == 0 { numbered(top, sizes) } else { dated(top, sizes) }
+    limit += 1 + (rotation.news() else continue)
+    events.extend(rotation.events)
+    if rotation.changes.sum() < 0 { has_shrunk = true }
+    if rng.below(3) == 0 { events.push(move(november(30), top, "{top}-renamed")) }
+  }
+
+  // Growth of a backup's size is taken for one if it makes up for what they lost (NOTES.md).
+  scale = if has_shrunk { [200, 20_000_000][rng.below(2)] } else { 200 * 10.pow(rng.below(6)) }
+  grown = List.filled_by(1 + rng.below(10), at => {
+    ("/srv{random_folders(edit rng, 2)}/grown-{at}", scale + rng.below(scale))
+  })
+
+  for (folder, size) in grown { events.push(write(november(30), "{folder}/f", size)) }
+  for at in 0..40 {
+    events.push(write(november(30), "/small-{at}/f", 1 + at % 5))
+  }
+
+  found = explain_november("/", events, limit + grown.size)
+  for (folder, size) in grown { expect found.lists(folder, size) }
+}
