@@ -1,5 +1,6 @@
 // These tests run the real server on a simulated network, disk and clock, starting on 2027-03-01.
 import json
+import random
 import tasks
 import server/access_test { Customer }
 import server/request_search
@@ -9,6 +10,7 @@ import server/scenarios {
 }
 import ./events as file_events { Event, Write }
 import ./listings as stored_listings { File }
+import ./model
 import ./samples { date, delete, move, noon, path, write }
 
 const admin_token = "a-long-token-for-the-tests"
@@ -213,6 +215,41 @@ test "an owner is told what grew in their branch, and what was only moved" with 
     expect ann.get("/growth?path=/&from=2027-01-01&to=2027-01-03").status() == 403
     expect ann.get("/growth?path=/eng&from=2027-01-03&to=2027-01-01").status() == 400
     expect ann.get("/growth?path=/eng/typo&from=2027-01-01&to=2027-01-03").status() == 404
+  })
+}
+
+// The other drawn tests stop short of the store, its rules and the replies.
+test "the server's replies agree with the model, however events are batched" (seed: u64)
+    with scenarios {
+  set_time_limit(5m)
+  with_server(() => {
+    var rng = random.new(seed), judge = model.Judge {}, applied = List<Event>()
+    for batch in model.random_events(edit rng).chunks(1 + rng.below(24)) {
+      counted = batch.filter(event => judge.apply(event) is :applied)
+      expect send(admin(), copy batch).int_at("applied") == counted.size
+      applied.extend(counted)
+    }
+
+    kill()
+    start([])
+    (from, to) = (rng.below(3), 3 + rng.below(4))
+    (before, after) = (model.files_on(applied, from), model.files_on(applied, to))
+    for folder in model.all_folders().filter(folder => after.total(folder).files > 0) {
+      size = admin().get("/folder?path={folder}&date={date(to)}")
+      expect size.int_at("bytes") == after.total(folder).bytes
+      expect size.int_at("files") == after.total(folder).files
+
+      why = admin().get("/growth?path={folder}&from={date(from)}&to={date(to)}&limit=2")
+      expect why.int_at("bytes_before") == before.total(folder).bytes
+      expect why.int_at("bytes_after") == after.total(folder).bytes
+      growth = model.growth(applied, folder, from, to)
+      moved = after.beneath(folder).sum() - before.beneath(folder).sum() - growth
+      for (field, whole) in [("growth", growth), ("moved", moved)] {
+        listed =
+          List.filled_by(why.int_at("folders.size"), at => why.int_at("folders.{at}.{field}"))
+        expect why.int_at(field) == whole and listed.sum() + why.int_at("other.{field}") == whole
+      }
+    }
   })
 }
 
