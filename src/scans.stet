@@ -92,10 +92,14 @@ pub fn Scans.reconcile(
   edit tree: Tree,
   budget: Int,
 ) {
+  claim tree.differs_only_on(old tree, scan.at)
+
   if progress == Progress {} { tree.seal(scan.path, scan.at) }
 
   var spent = 0
   while spent < budget and not progress.is_done() {
+    invariant tree.differs_only_on(old tree, scan.at)
+
     after = progress.last_seen else scan.path
     next = if progress.pass is :removing {
       tree.next_after(after, scan.path)

@@ -54,7 +54,7 @@ pub Tree is store.Tables { may edit }
 pub fn Tree.new() -> Tree { Tree {} }
 
 // Whether all that has been added to the history since `was` counts on the date of that moment.
-spec fn Tree.differs_only_on(self, was: Tree, at: Moment) -> Bool {
+pub spec fn Tree.differs_only_on(self, was: Tree, at: Moment) -> Bool {
   @last_id >= was.last_id and @history.differs_only_on(was.history, time.date(at), was.last_id)
 }
 
