@@ -113,13 +113,7 @@ pub fn TreePath.names(self) -> List<Str> {
 pub fn TreePath.ancestor(self, depth: Size) -> TreePath {
   claim if @is_sound() { result.contains(self) and result.depth() == depth }
 
-  names = @names()
-  top = of_names(names[..depth + 1])
-  prove every name in names { not name.has('/') }
-  prove top.parts() == @parts()[..depth + 1]
-  prove @is_within(top)
-  proof if @is_sound() { prefixes_match_parts(top, self) }
-  top
+  of_names(@names()[..depth + 1])
 }
 
 // The opposite of `names`.
@@ -139,26 +133,13 @@ proof fn prefixes_match_parts(top: TreePath, path: TreePath) {
   (short, long) =
     (top.prefix.bytes[..top.prefix.size - 1], path.prefix.bytes[..path.prefix.size - 1])
   prove top.prefix == short + ['/'] and path.prefix == long + ['/']
-  parts_rejoin(short, top.parts(), "/")
   parts_rejoin(long, path.parts(), "/")
-  if path.prefix.starts_with(top.prefix) {
-    if long.size > short.size {
-      prove long == short + ['/'] + long[short.size + 1..]
-      parts_join(short, '/', long[short.size + 1..])
-    } else {
-      prove long == short
-    }
+  if path.prefix.starts_with(top.prefix) and long.size > short.size {
+    prove long == short + ['/'] + long[short.size + 1..]
   }
 
   if path.is_within(top) and path.parts().size > top.parts().size {
     rest = path.parts()[top.parts().size..]
     prove path.parts() == top.parts() + rest
-    join_in_two(top.parts(), rest)
-    prove long == short + ['/'] + rest.join("/")
   }
-}
-
-proof fn join_in_two(first: [List<u8>], rest: [List<u8>]) {
-  require first.size > 0, rest.size > 0
-  claim (first + rest).join("/") == first.join("/") + ['/'] + rest.join("/")
 }

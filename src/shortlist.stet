@@ -66,10 +66,7 @@ pub fn of(places: [Place], limit: Size) -> Shortlist {
   }
 
   // This step spares the prover a long search.
-  prove if limit > 0 and listed.is_empty() { shares[other] == Amount {} } by {
-    prove not is_listed[branch..].has(true)
-    prove places.sum(place => place.own.growth) == 0 and places.sum(place => place.own.moved) == 0
-  }
+  prove if limit > 0 and listed.is_empty() { shares[other] == Amount {} }
 
   listed.sort_by(share => -share.amount.weight())
   chosen = Shortlist { listed, other: shares[other] }
