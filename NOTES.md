@@ -27,6 +27,7 @@
 - A path is like /eng/builds, of up to 4,096 bytes, with no empty, `.` or `..` part. Paths are
   compared byte for byte, so an agent on a file system that ignores case has to use one spelling.
 - A folder exists while there's a file beneath it. Otherwise it gets 404, except for the root's size.
+  An explanation gets 404 if the folder is empty on both dates, and nothing happened in it between.
 - The newer report wins. A file or a folder that's in its way is deleted, which is negative growth.
 - An event is stale if a later one touched its path or anything beneath it, or if a folder above it
   was later moved, replaced, deleted or listed. Events with the same time count in the order that
@@ -37,7 +38,8 @@
 - An idempotency key lasts a day. Without one, a repeated move can be applied twice.
 - A listing's corrections count on its own date, so the first listing is all growth on that date.
 - Within one listing, a file that has gone counts as moved if a new one has its name and size.
-- Finished listings are reconciled one at a time, oldest first. Reads meanwhile see part of the work.
+- Finished listings are reconciled one at a time, oldest first. Reads meanwhile see part of the work,
+  and an event that comes meanwhile with exactly the listing's time may be corrected by it.
 - Only its agent or an administrator may use a listing. One that isn't finished in a week is
   `expired`, and then forgotten.
 - An explanation names a folder as it was called at the end of the period, and growth follows a file

@@ -99,26 +99,45 @@ number of events in its period, on the whole server.
 The rules are in NOTES.md.
 
 **Proved**
-- A recorded move adds no growth to any folder, and nothing at all to one that holds both its ends.
-  Recording events as the right changes is only tested.
-- Each change's bytes enter an explanation's tally once. Each folder's bytes go to just the nearest
-  listed folder at or above it, or to `other`, and the list keeps to its limit. Which folder a change
-  is put down to, and which are chosen, is only tested.
+- An event, or a listing's correction, is written to the history on its own date and no other. The
+  one exception is the name of a folder that it has just made. That the amounts are right is checked
+  at each save and tested, and reading a size back is only tested, so **exact sizes aren't proved.**
+- A move is recorded as nothing but that move, and the deletion of what was at or above its target.
+  A recorded move adds no growth to any folder, and nothing at all to one that holds both its ends.
+- A recorded write or deletion beneath a folder counts in full as its growth, and a move across its
+  edge in full as moved. That events are recorded with the right sizes is only tested.
+- An explanation's `folders` and `other` add up to its `growth` and its `moved`, and the list keeps
+  to its limit. No entry of the tally is listed twice, and each one's bytes go to just the nearest
+  listed folder at or above it, or to `other`. Which folder a change is put down to, which are
+  chosen, their paths and the reply's JSON are only tested.
 - An explanation whose `growth` or `moved` isn't 0 names at least one folder.
 - An event that's skipped changes nothing. Which ones are stale is only tested.
+- A path is accepted just if it's spelled as NOTES.md says, and prints as it was written. One is
+  beneath another just if it starts with the same whole names.
 - A path is opened for reading only for an administrator, or for a key with a branch that contains
-  it, and the changes that an explanation is given name no path outside it. That a folder's size and
-  subfolders are looked up at the opened path is only tested.
+  it. A recorded change shows a branch no path outside it, and is the same wherever a move came from
+  or went to. That sizes and subfolders are looked up at the opened path, and that nothing else
+  leaks, is only tested.
+- The lookup that each listing's route begins with finds it only for its agent or an administrator.
 
 **Checked as it runs**
 - No change is saved unless each folder's total, and its history, moved by as much as its contents.
+- Nor unless the journal has only been added to, the root's gain on each date is the journal's, and
+  no folder gained bytes on a date for which the journal gained nothing.
+- Nor unless each name that changed leads to the same folder in the history as in the tree, and its
+  history from before it was last replaced is untouched.
 - No change by an owner is saved, and none to the keys except by an administrator.
-- Each explanation has to add up to the difference in size. If the folder itself was moved in the
-  period, what's left over is what that move carried, so it isn't checked.
+- Each explanation's `growth` and `moved` have to add up to the difference in size, even if the
+  folder itself was moved. But when it leaves inside a larger folder, what left is worked out from
+  that date's changes, so this can't check those.
 
 **Only tested**
-- Reading paths and telling whether one is beneath another, which the proofs above rely on.
-- Sizes on every date, growth and listings, against a plain model on random and late events.
-- That churn doesn't hide the folders that grew, on rotating folders of random depth and shape.
-- Crashes, disk faults, retries, callers who act at once, and leaks between departments, in
-  simulation. test/scale.stet runs the built server on a large tree and the largest requests.
+- Sizes on every date, growth, and which events are skipped, against a plain model on random and late
+  events, both directly and through the server.
+- Listings against that model, with older and newer events before, during and after them.
+- That an owner's answers are the same as if nothing had happened outside their branch, with moves
+  into and out of it, and moves and deletions above it. How long a reply takes isn't compared.
+- That churn doesn't hide the folders that grew: on one rotating folder of random depth and shape,
+  and on up to three flat ones whose backups differ in size, drift and are renamed.
+- Crashes, disk faults, retries and callers who act at once, in simulation. test/scale.stet runs the
+  built server on a large tree and the largest requests.
