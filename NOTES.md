@@ -38,8 +38,8 @@
 - An idempotency key lasts a day. Without one, a repeated move can be applied twice.
 - A listing's corrections count on its own date, so the first listing is all growth on that date.
 - Within one listing, a file that has gone counts as moved if a new one has its name and size.
-- Finished listings are reconciled one at a time, oldest first. Reads meanwhile see part of the work,
-  and an event that comes meanwhile with exactly the listing's time may be corrected by it.
+- Finished listings are reconciled one at a time, oldest first. Reads meanwhile see part of the
+  work, and an event that comes meanwhile with exactly the listing's time may be corrected by it.
 - Only its agent or an administrator may use a listing. One that isn't finished in a week is
   `expired`, and then forgotten.
 - An explanation names a folder as it was called at the end of the period, and growth follows a file

@@ -132,8 +132,8 @@ The rules are in NOTES.md.
   that date's changes, so this can't check those.
 
 **Only tested**
-- Sizes on every date, growth, and which events are skipped, against a plain model on random and late
-  events, both directly and through the server.
+- Sizes on every date, growth, and which events are skipped, against a plain model on random and
+  late events, both directly and through the server.
 - Listings against that model, with older and newer events before, during and after them.
 - That an owner's answers are the same as if nothing had happened outside their branch, with moves
   into and out of it, and moves and deletions above it. How long a reply takes isn't compared.

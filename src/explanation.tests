@@ -317,7 +317,7 @@ fn Rotation.news(self) -> Int? {
 
 // There's a place for each rotating folder and for its news, and small changes compete for the
 // rest.
-test "several rotations, of any sizes and however they're renamed, never hide the folders that grew" (
+test "several rotations, of any sizes and however renamed, never hide the folders that grew" (
   seed: u64,
 ) {
   var rng = random.new(seed), events = List<Event>(), limit = 0, has_shrunk = false

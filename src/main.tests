@@ -345,7 +345,7 @@ test "listings that are finished together each count on their own date, and spar
   })
 }
 
-test "events that come while a listing is reconciled win if they're newer, and lose if they're older"
+test "events that come while a listing is reconciled win if they're newer, and else lose"
     with scenarios {
   with_server(() => {
     (agent, files) = (new_agent(), many_files(2))
