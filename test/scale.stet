@@ -66,8 +66,8 @@ fn send_listing(api: web.Client, day: Int, file_count: Int, path_of: fn(Int) -> 
   api.post_json<Listing>("/listings/{id}/finish", ending).id
 }
 
-fn wait_for(api: web.Client, listing: Str) {
-  deadline = Clock.monotonic() + 10m
+fn wait_for(api: web.Client, listing: Str, time_limit: Duration = 10m) {
+  deadline = Clock.monotonic() + time_limit
   while api.get_json<Listing>("/listings/{listing}").status != "done" {
     if Clock.monotonic() > deadline { panic("the listing is stuck") }
     _ = tasks.sleep(100ms)
@@ -155,6 +155,22 @@ fn try_churn(api: web.Client, file_count: Int) {
   })
 }
 
+// Each move is between paths that an agent may send, but they leave a file at a path of 32 MB.
+fn try_buried_file(api: web.Client) {
+  send(api, [:resize(Write { at: noon(9), path: "/0/f", size: 1 })])
+  for first in 0..8000 by part_size {
+    send(api, List.filled_by(part_size, at => {
+      to = longest_path(first + at + 1, 2)
+      Event.move(Move { at: noon(9), from: "/{first + at}", to })
+    }))
+  }
+
+  timed("a listing after a file was buried", () => {
+    wait_for(api, send_listing(api, 9, 0, _ => ""), 2m)
+    if api.get_json<Folder>("/folder?path=/").files != 0 { panic("a file is left") }
+  })
+}
+
 fn main() {
   url = settings.url("URL") else panic("URL isn't set")
   file_count = settings.int("FILES", part_size) else 50_000
@@ -174,5 +190,6 @@ fn main() {
   try_large_tree(api, file_count)
   try_largest_requests(api)
   try_churn(api, file_count)
+  try_buried_file(api)
   if exec.stop(server, :term, 30s) is not :exited(0) { panic("the server didn't stop cleanly") }
 }
