@@ -4,7 +4,7 @@ import ./events { Event }
 import ./explanation
 import ./model
 import ./samples { date, delete, move, noon, path, write }
-import ./tree { may_follow }
+import ./tree { bytes_written, may_follow }
 
 fn tree_of(events: [Event]) -> Tree {
   var tree = Tree.new()
@@ -91,6 +91,38 @@ test "any tree is made to match any listing, and its past is left alone" (seed: 
     expect tree.history.total(branch, date(10)).bytes == after.beneath(folder).sum()
     expect tree.history.total(branch, date(10)).files == after.beneath(folder).size
   }
+}
+
+// A path beneath `top`, of up to 4,000 bytes more, in a few long names or many short ones.
+fn long_path(edit rng: random.Rng, top: Str) -> Text {
+  name = "x".repeat([20, 200, 999, 3999][rng.below(4)])
+  top + "/{name}".repeat(1 + rng.below(4000 / (name.size + 1)))
+}
+
+// A step that's too large to save would be tried forever, and no other listing would get its turn.
+test "however deep moves have buried files, a listing goes in small steps to its end" (seed: u64) {
+  var rng = random.new(seed), tree = Tree.new(), scans = Scans {}, progress = Progress {}
+  rounds = 1 + rng.below(12)
+  for round in 0..rounds {
+    _ = tree.apply(write(1, long_path(edit rng, "/{round}/new") + "/f", 1 + rng.below(2)))
+    _ = tree.apply(move(1, "/{round}", long_path(edit rng, "/{round + 1}/old")))
+  }
+
+  // Something newer is known of one part of it, at times.
+  is_spared = rng.below(3) == 0
+  if is_spared { _ = tree.apply(move(3, "/{rounds}/old", "/spared")) }
+  spared = tree.history.total(any_branch(path("/spared")), date(3)).bytes
+
+  scan = Scan { id: "1", path: paths.root, at: noon(2) }
+  _ = scans.add(scan, path(long_path(edit rng, "/listed") + "/f"), 2)
+  while not progress.is_done() {
+    before = copy tree
+    scans.reconcile(scan, edit progress, edit tree, 1)
+    expect bytes_written(tree, before) <= 3 * 4096 and may_follow(tree, before)
+    expect (progress.last_seen?.prefix.size else 0) <= 3 * 4096
+  }
+
+  expect tree.history.total(any_branch(paths.root), date(3)).bytes == spared + 2
 }
 
 // A listing that's being reconciled as events come, and what the model makes of it all.

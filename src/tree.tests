@@ -12,6 +12,17 @@ pub fn may_follow(tree: Tree, before: Tree) -> Bool {
   tree.adds_up_since(before) and tree.keeps_history_since(before)
 }
 
+// The names of the entries that a change wrote, with a slash for each.
+pub fn bytes_written(tree: Tree, before: Tree) -> Int {
+  var bytes = 0
+  _ = tree.entries.all_changes(before.entries, ((_, name), _, _) => {
+    bytes += name.size + 1
+    true
+  })
+
+  bytes
+}
+
 fn Tree.content_at(self, at: TreePath) -> Content { @trail(at).end().content }
 fn Tree.bytes(self, at: Str) -> i128 { @content_at(path(at)).total().bytes }
 
