@@ -26,6 +26,8 @@
   listing puts the sizes right, as of the listing's date.
 - A path is like /eng/builds, of up to 4,096 bytes, with no empty, `.` or `..` part. Paths are
   compared byte for byte, so an agent on a file system that ignores case has to use one spelling.
+- A move can take a file beyond 4,096 bytes of path. It counts until the next listing, which can't
+  include it, and so deletes it.
 - A folder exists while there's a file beneath it. Otherwise it gets 404, except for the root's size.
   An explanation gets 404 if the folder is empty on both dates, and nothing happened in it between.
 - The newer report wins. A file or a folder that's in its way is deleted, which is negative growth.

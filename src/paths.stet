@@ -69,6 +69,9 @@ pub const root = TreePath { prefix: "/" }
 
 pub fn TreePath.is_root(self) -> Bool { @prefix == "/" }
 
+// How many bytes longer a path that a caller sends could be. After a move, it may be negative.
+pub fn TreePath.room(self) -> Int { max_path_bytes + 1 - @prefix.size }
+
 // Whether `other` is this path, or is beneath it.
 pub fn TreePath.contains(self, other: TreePath) -> Bool {
   claim if @is_sound() and other.is_sound() { result == other.is_within(self) } by {

@@ -155,6 +155,12 @@ fn Scans.remove(
   edit tree: Tree,
   edit made: Corrections,
 ) -> Int {
+  // Nothing at or beneath such a path can be listed, so it goes whole.
+  if path.room() < 0 {
+    delete_files(scan, path, edit tree, edit made)
+    return 0
+  }
+
   if @files.has((scan.id, path.prefix)) { return 0 }
   size = tree.file_size(path) else return 0
   if tree.is_stale(path, scan.at) {
@@ -166,11 +172,17 @@ fn Scans.remove(
   if twin is some(to) and tree.apply(:move(Move { at: scan.at, from: path, to })) is :applied {
     made.moved += 1
   } else {
-    _ = tree.apply(:delete(Delete { at: scan.at, path }))
-    made.deleted += 1
+    delete_files(scan, path, edit tree, edit made)
   }
 
   twin.map(work_for) else 0
+}
+
+fn delete_files(scan: Scan, path: TreePath, edit tree: Tree, edit made: Corrections) {
+  file_count = tree.file_count(path)
+  if file_count == 0 { return }
+  outcome = tree.apply(:delete(Delete { at: scan.at, path }))
+  if outcome is :applied { made.deleted += file_count } else { made.stale += file_count }
 }
 
 // Finds a new file with that name and size. Each is only found once, and isn't created afterward.

@@ -93,6 +93,14 @@ test "any tree is made to match any listing, and its past is left alone" (seed: 
   }
 }
 
+test "a listing keeps a file at the longest path, and deletes those that a move took beyond it" {
+  top = "/" + "x".repeat(4093)
+  var tree = tree_of([write(1, "/a/f", 1), write(1, "/a/gg/1", 2), write(1, "/a/gg/2", 2)])
+  _ = tree.apply(move(2, "/a", top))
+  expect reconcile(edit tree, "/", [("{top}/f", 1)]) == Corrections { deleted: 2 }
+  expect tree.history.total(any_branch(paths.root), date(10)).bytes == 1
+}
+
 // A path beneath `top`, of up to 4,000 bytes more, in a few long names or many short ones.
 fn long_path(edit rng: random.Rng, top: Str) -> Text {
   name = "x".repeat([20, 200, 999, 3999][rng.below(4)])

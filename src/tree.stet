@@ -139,27 +139,35 @@ pub fn Tree.is_stale(self, path: TreePath, at: Moment) -> Bool { @trail(path).is
 
 pub fn Tree.file_size(self, path: TreePath) -> FileSize? { @trail(path).end().content.file_size() }
 
-// The file that follows this path in a walk of everything beneath `top`. The walk also stops at
-// names that now hold nothing, so that one call can't take long.
+pub fn Tree.file_count(self, path: TreePath) -> Int { @trail(path).end().content.total().files }
+
+// The file that follows this path in a walk of everything beneath `top`. So that one call can't
+// take long, the walk also stops at names that now hold nothing, and at folders whose paths are too
+// long to send, which it doesn't enter.
 pub fn Tree.next_after(self, path: TreePath, top: TreePath) -> TreePath? {
   (names, trail) = (path.names(), @trail(path))
+  var room = path.room()
   for depth in reverse top.depth()..names.size {
-    below = @way_down(trail.entries[depth].content, names.get(depth + 1) else "")
+    below = @way_down(trail.entries[depth].content, names.get(depth + 1) else "", room)
     if not below.is_empty() {
       return paths.of_names(names[..depth + 1] + below.map(name => name[..]))
     }
+
+    room += names[depth].size + 1
   }
 
   none
 }
 
-// The name of the folder's next entry, then that of the first entry in that, and so on down.
-fn Tree.way_down(self, take start: Content, after: Str) -> List<Text> {
-  var names = List<Text>(), content = start
-  while content is :folder(folder) and folder.total.files > 0 {
+// The name of the folder's next entry, then that of the first entry in that, and so on down until
+// they take more than `room` bytes.
+fn Tree.way_down(self, take start: Content, after: Str, room: Int) -> List<Text> {
+  var names = List<Text>(), content = start, used = 0
+  while content is :folder(folder) and folder.total.files > 0 and used <= room {
     skipped = if names.is_empty() { after } else { "" }
     rest = @entries.all().under(folder.id).after((folder.id, skipped))
     [((_, name), entry)] = rest.limit(1).to_list() else break
+    used += name.size + 1
     names.push(name)
     content = entry.content
   }
