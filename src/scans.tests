@@ -39,6 +39,32 @@ test "a rename that only a listing shows isn't growth" {
   expect (found?.causes else []).map(cause => "{cause.path} {cause.amount.growth}") == ["/new/3 5"]
 }
 
+// What changed in a folder after day 1, as each listed folder's path, growth and moved bytes.
+fn summary(tree: Tree, folder: Str) -> Text {
+  found = explanation.explain(tree.history, any_branch(path(folder)), date(1), date(11), 10)
+  (found?.causes else [])
+    .map(cause => "{cause.path} {cause.amount.growth} {cause.amount.moved}")
+    .join(", ")
+}
+
+test "a missed rename isn't growth because a copy was made elsewhere" {
+  var tree = tree_of([write(1, "/eng/old/f", 500)])
+  _ = reconcile(edit tree, "/", [("/backup/f", 500), ("/eng/new/f", 500)])
+  expect summary(tree, "/eng") == "" and summary(tree, "/") == "/backup 500 0"
+}
+
+test "a missed rename isn't shrinking because a copy was deleted elsewhere" {
+  var tree = tree_of([write(1, "/eng/f", 500), write(1, "/hr/old/f", 500)])
+  _ = reconcile(edit tree, "/", [("/hr/new/f", 500)])
+  expect summary(tree, "/hr") == "" and summary(tree, "/") == "/eng -500 0"
+}
+
+test "a missed rename isn't growth because a copy was moved after the scan" {
+  var tree = tree_of([write(1, "/old/f", 500), write(1, "/a/f", 500), move(11, "/a", "/b")])
+  _ = reconcile(edit tree, "/", [("/a/f", 500), ("/z/f", 500)])
+  expect summary(tree, "/") == ""
+}
+
 test "a listing doesn't undo what happened after it began" {
   var tree = tree_of([
     write(1, "/moved/f", 1),
