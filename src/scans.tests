@@ -119,6 +119,62 @@ test "any tree is made to match any listing, and its past is left alone" (seed: 
   }
 }
 
+// Events beneath `top`, on files with those names, of which many have the same size too.
+fn look_alikes(edit rng: random.Rng, top: Str, names: [Str], only_moves: Bool) -> List<Event> {
+  var events = List<Event>()
+  for _ in 0..12 {
+    (from, to) = (top + model.random_path(edit rng), top + model.random_path(edit rng))
+    if not only_moves and rng.below(3) > 0 {
+      events.push(write(1, "{to}/{names[rng.below(names.size)]}", 1 + rng.below(2)))
+    } else if not model.overlap(from, to) {
+      events.push(move(1, from, to))
+    }
+  }
+
+  events
+}
+
+// "/top/in-" sorts after "/top/in", but its files' paths sort before that folder's.
+test "missed moves are nothing to a folder that holds them, whatever look-alikes come and go" (
+  seed: u64,
+) {
+  var rng = random.new(seed), tree = Tree.new(), judge = model.Judge {}
+  inside = "/top/in"
+  outside: List<Text> = ["/early", "/top/in-", "/top/later"]
+
+  // With the second pair of names, a file can take the place of a folder.
+  names = [["f", "g"], ["a", "ab"]][rng.below(2)]
+  for top in outside + [inside, "{inside}/kept"] {
+    for event in look_alikes(edit rng, top, names, only_moves: false) {
+      expect tree.apply(event) == judge.apply(event)
+    }
+  }
+
+  var listed = copy judge.files
+  for event in look_alikes(edit rng, inside, names, only_moves: true) {
+    var next = copy listed
+    next.apply(event)
+    is_of_folder = not listed.sizes.has(model.paths_of(event)[0])
+    if is_of_folder and next.sizes.size == listed.sizes.size { listed = next }
+  }
+
+  for top in outside {
+    for event in look_alikes(edit rng, top, names, only_moves: false) { listed.apply(event) }
+  }
+
+  _ = tree.apply(move(11, "{inside}/kept", "{inside}/renamed"))
+  _ = reconcile(edit tree, "/", listed.sizes.map((file, size) => (file, size)))
+
+  for top in outside + [inside] {
+    expect tree.history.total(any_branch(path(top)), date(10)) == listed.total(top)
+  }
+
+  found =
+    explanation.explain(tree.history, any_branch(path(inside)), date(1), date(11), 10) else return
+  expect found.whole.growth == 0 and found.whole.moved == 0
+  expect found.causes.is_empty() or names[0] == "a"
+}
+
 test "a listing keeps a file at the longest path, and deletes those that a move took beyond it" {
   top = "/" + "x".repeat(4093)
   var tree = tree_of([write(1, "/a/f", 1), write(1, "/a/gg/1", 2), write(1, "/a/gg/2", 2)])
