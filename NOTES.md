@@ -6,6 +6,10 @@
   with them. It's then in the line for /srv, and competes with them for any places that are left.
 - **Can growth be told from a stray backup?** Decided: no. If the backups in /srv/backup shrank, and
   /srv/eng grew by about as much in changes of about a backup's size, it counts with them too.
+- **Should a listing notice a missed move whose old path is in use again?** Decided: no. If /logs/now
+  became /logs/jan and there's a new /logs/now/f, the listing sees f resized and /logs/jan/f written.
+  /logs has the right growth, unless f has a twin that came or went elsewhere. The alternative is to
+  take a resized file for a moved one too, which would mistake more copies for moves.
 
 ## Rules that must always hold
 1. A folder's size on any date is the exact sum of the files that were beneath it.
@@ -39,7 +43,8 @@
   and so do paths with over 50,000 parts in all.
 - An idempotency key lasts a day. Without one, a repeated move can be applied twice.
 - A listing's corrections count on its own date, so the first listing is all growth on that date.
-- Within one listing, a file that has gone counts as moved if a new one has its name and size.
+- Within one listing, a file that has gone counts as moved if a new one has its name and size. The
+  nearest are paired first, so a file only crosses a folder's edge if it has no such twin inside.
 - Finished listings are reconciled one at a time, oldest first. Reads meanwhile see part of the
   work, and an event that comes meanwhile with exactly the listing's time may be corrected by it.
 - Only its agent or an administrator may use a listing. One that isn't finished in a week is

@@ -135,6 +135,8 @@ The rules are in NOTES.md.
 - Sizes on every date, growth, and which events are skipped, against a plain model on random and
   late events, both directly and through the server.
 - Listings against that model, with older and newer events before, during and after them.
+- That folder moves which only a listing shows are nothing to a folder that holds them, whatever
+  files of the same names and sizes come and go outside it. NOTES.md has the one exception.
 - That an owner's answers are the same as if nothing had happened outside their branch, with moves
   into and out of it, and moves and deletions above it. How long a reply takes isn't compared.
 - That churn doesn't hide the folders that grew: on one rotating folder of random depth and shape,

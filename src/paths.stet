@@ -119,6 +119,14 @@ pub fn TreePath.ancestor(self, depth: Size) -> TreePath {
   of_names(@names()[..depth + 1])
 }
 
+// The depth of the deepest path that contains both.
+pub fn TreePath.shared_depth(self, other: TreePath) -> Size {
+  (mine, theirs) = (@names(), other.names())
+  var depth: Size = 0
+  while mine.get(depth + 1) is some(name) and theirs.get(depth + 1) == name { depth += 1 }
+  depth
+}
+
 // The opposite of `names`.
 pub fn of_names(names: [Str]) -> TreePath {
   claim result.is_sound()

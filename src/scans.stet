@@ -31,11 +31,25 @@ ListedIndexes is store.Indexes<FileKey, Listed> {
   }
 }
 
+// A file of the tree's that the scan lacks. It has a *twin*, a new file with its name and size.
+data Gone { size: FileSize }
+data GoneIndexes { files: store.Index<TwinKey> }
+
+GoneIndexes is store.Indexes<FileKey, Gone> {
+  fn add_keys(edit self, key: FileKey, file: Gone) {
+    @files.add(twin_key(key.0, path_in(key), file.size))
+  }
+}
+
 fn path_in(key: FileKey) -> BelowRoot {
   TreePath.read(key.1.trim_suffix("/")) else panic("a listed file has a valid path")
 }
 
-pub type Scans { files: store.Table<FileKey, Listed, store.OnDisk, ListedIndexes> = store.Table() }
+pub type Scans {
+  files: store.Table<FileKey, Listed, store.OnDisk, ListedIndexes> = store.Table(),
+  gone: store.Table<FileKey, Gone, store.OnDisk, GoneIndexes> = store.Table(),
+}
+
 pub Scans is store.Tables { may edit }
 
 pub fn Scans.new() -> Scans { Scans {} }
@@ -61,11 +75,13 @@ pub fn Scans.forget_some(edit self, id: Str) -> Bool {
   not @files.remove_range(:under(id), 2000).is_empty()
 }
 
-// Making the tree match takes three passes.
+// Making the tree match takes four passes.
 // - `resizing` goes through the listed files, corrects their sizes, and marks those that are new.
-// - `removing` goes through the tree's files, and moves or deletes those that aren't listed.
+// - `removing` goes through the tree's files, and deletes those that aren't listed, unless they
+//   have a twin.
+// - `moving` moves those to their twins, and deletes any that are left over.
 // - `creating` adds the new files that weren't moved there, and forgets the listed ones.
-pub type Pass = resizing | removing | creating | done
+pub type Pass = resizing | removing | moving | creating | done
 
 // `stale` counts the differences that were left alone, because something newer is known.
 pub data Corrections {
@@ -101,10 +117,10 @@ pub fn Scans.reconcile(
     invariant tree.differs_only_on(old tree, scan.at)
 
     after = progress.last_seen else scan.path
-    next = if progress.pass is :removing {
-      tree.next_after(after, scan.path)
-    } else {
-      @next_after(scan, after)
+    next = match progress.pass {
+      :removing => tree.next_after(after, scan.path)
+      :moving => @first_gone(scan, after)
+      else => @next_after(scan, after)
     }
 
     progress.last_seen = next
@@ -116,7 +132,8 @@ pub fn Scans.reconcile(
     spent += work_for(path)
     match progress.pass {
       :resizing => @resize(scan, path, edit tree, edit progress.corrections)
-      :removing => spent += @remove(scan, path, edit tree, edit progress.corrections)
+      :removing => @remove(scan, path, edit tree, edit progress.corrections)
+      :moving => spent += @move(scan, path, edit tree, edit progress.corrections)
       :creating => @create(scan, path, edit tree, edit progress.corrections)
       :done => {}
     }
@@ -129,6 +146,12 @@ fn work_for(path: TreePath) -> Int { 4 + path.depth() + path.prefix.size / 32 }
 fn Scans.next_after(self, scan: Scan, after: TreePath) -> TreePath? {
   [key] =
     @files.all().under(scan.id).after((scan.id, after.prefix)).limit(1).keys() else return none
+  path_in(key)
+}
+
+// This is `start` again until that has been dealt with.
+fn Scans.first_gone(self, scan: Scan, start: TreePath) -> TreePath? {
+  [key] = @gone.all().under(scan.id).from((scan.id, start.prefix)).limit(1).keys() else return none
   path_in(key)
 }
 
@@ -146,36 +169,17 @@ fn Scans.resize(edit self, scan: Scan, path: TreePath, edit tree: Tree, edit mad
   if outcome is :applied { made.resized += 1 } else { made.stale += 1 }
 }
 
-// A file that has gone is taken to have moved if a new one has its name and size. Returns the work
-// that was done at that other path.
-fn Scans.remove(
-  edit self,
-  scan: Scan,
-  path: TreePath,
-  edit tree: Tree,
-  edit made: Corrections,
-) -> Int {
+fn Scans.remove(edit self, scan: Scan, path: TreePath, edit tree: Tree, edit made: Corrections) {
   // Nothing at or beneath such a path can be listed, so it goes whole.
-  if path.room() < 0 {
-    delete_files(scan, path, edit tree, edit made)
-    return 0
-  }
+  if path.room() < 0 { return delete_files(scan, path, edit tree, edit made) }
 
-  if @files.has((scan.id, path.prefix)) { return 0 }
-  size = tree.file_size(path) else return 0
-  if tree.is_stale(path, scan.at) {
-    made.stale += 1
-    return 0
-  }
-
-  twin = @take_twin(scan, path, size)
-  if twin is some(to) and tree.apply(:move(Move { at: scan.at, from: path, to })) is :applied {
-    made.moved += 1
+  if @files.has((scan.id, path.prefix)) { return }
+  size = tree.file_size(path) else return
+  if @new_twin(twin_key(scan.id, path, size), scan.path) is not none {
+    @gone.put((scan.id, path.prefix), Gone { size })
   } else {
     delete_files(scan, path, edit tree, edit made)
   }
-
-  twin.map(work_for) else 0
 }
 
 fn delete_files(scan: Scan, path: TreePath, edit tree: Tree, edit made: Corrections) {
@@ -185,14 +189,82 @@ fn delete_files(scan: Scan, path: TreePath, edit tree: Tree, edit made: Correcti
   if outcome is :applied { made.deleted += file_count } else { made.stale += file_count }
 }
 
-// Finds a new file with that name and size. Each is only found once, and isn't created afterward.
-fn Scans.take_twin(edit self, scan: Scan, gone: TreePath, size: FileSize) -> TreePath? {
-  twins = @files.all_with_key(it => it.new_files, twin_key(scan.id, gone, size))
-  [key] = twins.limit(1).keys() else return none
-  if path_in(key).overlaps(gone) { return none }
+// Deals with that gone file, or with a pair of twins that has to go first. Returns the work that
+// was done at other paths.
+fn Scans.move(
+  edit self,
+  scan: Scan,
+  path: TreePath,
+  edit tree: Tree,
+  edit made: Corrections,
+) -> Int {
+  Gone { size } = @gone.get((scan.id, path.prefix)) else panic("the path came from this scan")
+  Pair { from, to, work } = @closest_pair(scan, path, size) else {
+    @delete_gone(scan, path, edit tree, edit made)
+    return 0
+  }
 
-  @files.put(key, Listed { size })
-  path_in(key)
+  // A file that's stale is left alone, and the other one may still have a twin.
+  if tree.is_stale(from, scan.at) {
+    @gone.remove((scan.id, from.prefix))
+    made.stale += 1
+  } else if tree.is_stale(to, scan.at) {
+    @create(scan, to, edit tree, edit made)
+  } else if tree.file_size(from) == size and not from.overlaps(to) {
+    _ = tree.apply(:move(Move { at: scan.at, from, to }))
+    @gone.remove((scan.id, from.prefix))
+    @files.remove((scan.id, to.prefix))
+    made.moved += 1
+  } else {
+    // It was in the way of this move or an earlier one. These two still come to no growth.
+    @delete_gone(scan, from, edit tree, edit made)
+    @create(scan, to, edit tree, edit made)
+  }
+
+  work
+}
+
+fn Scans.delete_gone(
+  edit self,
+  scan: Scan,
+  path: TreePath,
+  edit tree: Tree,
+  edit made: Corrections,
+) {
+  @gone.remove((scan.id, path.prefix))
+  if tree.file_size(path) is not none { delete_files(scan, path, edit tree, edit made) }
+}
+
+data Pair { from: TreePath, to: TreePath, work: Int = 0 }
+
+// Starting from a gone file, finds one and a new twin such that neither has a nearer twin. So a
+// file is only taken to have crossed a folder's edge if there's nothing to pair it with inside. Of
+// twins that are as near, it takes the first, which pairs a renamed folder's files in order.
+fn Scans.closest_pair(self, scan: Scan, gone: TreePath, size: FileSize) -> Pair? {
+  twins = twin_key(scan.id, gone, size)
+  var pair = Pair { from: gone, to: try @new_twin(twins, scan.path) }
+  loop {
+    pair.work += work_for(pair.to)
+    if pair.from.overlaps(pair.to) { return pair }
+
+    fork = pair.from.shared_depth(pair.to) + 1
+    if @new_twin(twins, pair.from.ancestor(fork)) is some(nearer) {
+      pair.to = nearer
+    } else {
+      pair.from = @gone_twin(twins, pair.to.ancestor(fork)) else return pair
+    }
+  }
+}
+
+// These two find the first such file that's at or beneath `top`.
+fn Scans.new_twin(self, twins: TwinKey, top: TreePath) -> TreePath? {
+  within = @files.all_with_key(it => it.new_files, twins).with_prefix((twins.0, top.prefix))
+  within.limit(1).keys().first().map(path_in)
+}
+
+fn Scans.gone_twin(self, twins: TwinKey, top: TreePath) -> TreePath? {
+  within = @gone.all_with_key(it => it.files, twins).with_prefix((twins.0, top.prefix))
+  within.limit(1).keys().first().map(path_in)
 }
 
 fn Scans.create(edit self, scan: Scan, path: TreePath, edit tree: Tree, edit made: Corrections) {

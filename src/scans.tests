@@ -18,7 +18,7 @@ fn reconcile(edit tree: Tree, top: Str, files: [(Text, Int)]) -> Corrections {
   var scans = Scans {}, progress = Progress {}
   for (file, size) in files { expect scans.add(scan, path(file), size) == :added }
   while progress.pass is not :done { scans.reconcile(scan, edit progress, edit tree, 1) }
-  expect scans.files.size() == 0
+  expect scans.files.size() == 0 and scans.gone.size() == 0
   progress.corrections
 }
 
@@ -168,6 +168,13 @@ test "missed moves are nothing to a folder that holds them, whatever look-alikes
   for top in outside + [inside] {
     expect tree.history.total(any_branch(path(top)), date(10)) == listed.total(top)
   }
+
+  // A file that took the very path of another is taken for that one, resized (NOTES.md).
+  seems_resized = listed.sizes.any((file, size) => {
+    model.is_beneath(file, inside) and (judge.files.sizes.get(file) else size) != size
+  })
+
+  if seems_resized { return }
 
   found =
     explanation.explain(tree.history, any_branch(path(inside)), date(1), date(11), 10) else return
