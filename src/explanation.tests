@@ -52,6 +52,16 @@ test "a branch can go, or come, inside a larger folder" {
   expect summary("/rd/c", events + [move(3, "/eng", "/rd")]) == "none"
 }
 
+test "growth that left with the branch doesn't follow a later folder of the same name" {
+  events = [
+    write(2, "/co/eng/a/f", 1000),
+    move(3, each("/co/eng", "/co"), "/old"),
+    write(4, "/co/eng/a/g", 7),
+    move(5, "/co/eng/a", "/co/eng/b"),
+  ]
+  expect summary("/co/eng", events) == "/co/eng 0 -1000, /co/eng/a 1000 0, /co/eng/b 7 0"
+}
+
 test "a branch that only passed through is explained, since it held files for a time" {
   events = [write(1, "/eng/a/f", 50), move(3, "/eng", "/rd"), move(5, "/rd", "/eng")]
   expect summary("/rd/a", events) == ""
