@@ -144,6 +144,65 @@ test "however they're moved, new files count for the folder that they end up in"
     == expected
 }
 
+// Random events beneath `top`, all on that day.
+fn life(edit rng: random.Rng, top: Str, day: Int) -> List<Event> {
+  model.random_events(edit rng).first_items(1 + rng.below(30)).map(event => {
+    places = model.paths_of(event).map(place => top + place)
+    match event {
+      :create(written) | :resize(written) => write(day, places[0], written.size)
+      :delete(_) => delete(day, places[0])
+      :move(_) => move(day, places[0], places[1])
+    }
+  })
+}
+
+fn tree_after(events: [Event]) -> Tree {
+  var tree = Tree.new()
+  for event in events { _ = tree.apply(event) }
+  tree
+}
+
+// What's put down to each folder when there's room for them all, summed over those pasts.
+fn amounts(branch: Str, pasts: [List<Event>]) -> Map<Text, Amount> {
+  var sums = Map<Text, Amount>()
+  for past in pasts {
+    found = explain(tree_after(past).history, any_branch(path(branch)), date(0), date(9), 99)
+    for cause in found?.causes else [] {
+      edit sum = sums.get_or_insert(cause.path.text(), Amount {})
+      sum = sum.plus(cause.amount)
+    }
+  }
+
+  sums.retain((_, sum) => sum != Amount {})
+  sums
+}
+
+test "once a branch has gone, nothing in its successor changes where its growth is put" (
+  seed: u64,
+) {
+  var rng = random.new(seed), day = 1, lives = List<List<Event>>()
+  for number in 0..2 + rng.below(2) {
+    // It may start elsewhere, and it comes and goes alone or inside a larger folder.
+    (comes, goes) = (["/eng", ""][rng.below(2)], ["/co/eng", "/co"][rng.below(2)])
+    var events = List<Event>()
+    if rng.below(2) == 0 {
+      events = life(edit rng, "/{number}/eng", day) + [move(day, "/{number}{comes}", "/co{comes}")]
+    }
+
+    events += life(edit rng, "/co/eng", day)
+    if tree_after(events).history.total(any_branch(path("/co/eng")), date(day)).bytes == 0 {
+      continue
+    }
+
+    day += rng.below(2)
+    events.push(if rng.below(4) == 0 { delete(day, goes) } else { move(day, goes, "/{number}") })
+    day += rng.below(2)
+    lives.push(events)
+  }
+
+  expect amounts("/co/eng", [lives.flat_map(events => events)]) == amounts("/co/eng", lives)
+}
+
 // A day of November 2026, in which day 0 is 31 October.
 fn november(day: Int) -> Int { day - 61 }
 
