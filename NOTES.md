@@ -52,7 +52,7 @@
 - An explanation names a folder as it was called at the end of the period, and growth follows a file
   or a folder that's moved within the branch. One that was deleted or left is listed whole.
 - If the folder that's asked about is itself moved, what came or went is put down to it, and its
-  subfolders keep their own growth.
+  subfolders keep their own growth, under the names that they had when it left.
 - Data that leaves a branch and comes back elsewhere made two moves, which cancel out in the total.
 - Folders are ranked by the size of their growth plus the size of their moves, whatever the signs.
   In telling churn, bytes that were moved cancel out bytes that were written or deleted.

@@ -16,13 +16,14 @@ pub type Step =
   | left(Item)
   | rearranged(item: Item, to: TreePath)
   | carried(bytes: i128)  // The branch itself came or went, perhaps inside a larger folder.
+  | vacated  // It left after the earlier steps, so the later ones are in other folders.
 
 spec fn Step.is_within(self, branch: TreePath) -> Bool {
   match self {
     :grew(file, _) => branch.contains(file)
     :deleted(item) | :arrived(item) | :left(item) => branch.contains(item.path)
     :rearranged(item, to) => branch.contains(item.path) and branch.contains(to)
-    :carried(_) => true
+    :carried(_) | :vacated => true
   }
 }
 
@@ -108,7 +109,7 @@ pub fn Step.amount(self) -> Amount {
     :deleted(item) => Amount { growth: -item.bytes }
     :arrived(item) => Amount { moved: item.bytes }
     :left(item) => Amount { moved: -item.bytes }
-    :rearranged(_, _) => Amount {}
+    :rearranged(_, _) | :vacated => Amount {}
     :carried(bytes) => Amount { moved: bytes }
   }
 }

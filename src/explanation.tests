@@ -62,6 +62,19 @@ test "growth that left with the branch doesn't follow a later folder of the same
   expect summary("/co/eng", events) == "/co/eng 0 -1000, /co/eng/a 1000 0, /co/eng/b 7 0"
 }
 
+test "an owner can't tell that a folder above was moved while their branch was empty" {
+  emptied: List<Event> = [
+    write(1, "/co/eng/a/f", 50),
+    write(1, "/co/f", 1),
+    delete(2, "/co/eng/a/f"),
+  ]
+  visit = [write(4, "/x/f", 3), move(4, "/x", "/co/eng"), move(4, "/co/eng", "/x")]
+  later =
+    visit.first_items(each(0, 3)) + [write(5, "/co/eng/a/g", 7), move(6, "/co/eng/a", "/co/eng/b")]
+  expect summary("/co/eng", emptied + [move(3, "/co", "/old")] + later)
+    == summary("/co/eng", emptied + later)
+}
+
 test "a branch that only passed through is explained, since it held files for a time" {
   events = [write(1, "/eng/a/f", 50), move(3, "/eng", "/rd"), move(5, "/rd", "/eng")]
   expect summary("/rd/a", events) == ""

@@ -11,6 +11,8 @@ import ./tree { FolderId, above_root }
 // The folder that a name stands for, from the end of some date until the name's next link.
 data Link { folder: FolderId? }
 
+type JournalKey = (Date, Int)
+
 pub type History {
   // By parent, name and date.
   links: store.Table<(FolderId, Text, Date), Link, store.OnDisk> = store.Table(),
@@ -19,7 +21,7 @@ pub type History {
   gains: store.Table<(FolderId, Date), Total, store.OnDisk> = store.Table(),
   // Every change, by its date and then the order that it came in. A late event only counts if it's
   // independent of the later ones, so that order is as good as the order in time.
-  journal: store.Table<(Date, Int), Change, store.OnDisk> = store.Table(),
+  journal: store.Table<JournalKey, Change, store.OnDisk> = store.Table(),
   change_count: Int = 0,
 }
 
@@ -122,9 +124,9 @@ pub fn History.record(edit self, date: Date, take change: Change) {
 // Visits what happened in the branch after the end of `from` and up to the end of `to`, newest
 // first.
 pub fn History.each_step_back(self, branch: Branch, from: Date, to: Date, visit: fn(Step)) {
-  var last = to
+  var last = to, departure: JournalKey? = none
   while @journal.all().after(from).through(last).reversed().limit(1).keys() is [(date, _)] {
-    @each_step_on(branch.path, date, visit)
+    @each_step_on(branch.path, date, edit departure, visit)
     last = day_before(date)
   }
 }
@@ -133,28 +135,49 @@ fn day_before(date: Date) -> Date { date.plus_days(-1) else panic("no event is b
 
 // All of a date's moves of the branch itself make one step. So it doesn't show whether the branch
 // went alone or inside a larger folder.
-fn History.each_step_on(self, branch: TreePath, date: Date, visit: fn(Step)) {
+//
+// `departure` is the next thing to happen to the branch, if that moves it away. It only counts if
+// the branch held something, or it would give away the move of a folder above.
+fn History.each_step_on(
+  self,
+  branch: TreePath,
+  date: Date,
+  edit departure: JournalKey?,
+  visit: fn(Step),
+) {
   var changed: i128 = 0, carried: i128 = 0, was_moved_above = false
   for row in @journal.all().under(date).reversed() {
     change = @narrow(row.value(), branch, date)
     if change.carried(branch) is some(bytes) { carried += bytes } else { was_moved_above = true }
+    if change is :moved(item, to) and (item.path.contains(branch) or to.contains(branch)) {
+      departure = if item.path.contains(branch) { row.key() } else { none }
+    }
+
     step = change.seen_from(branch) else continue
+    if departure.take() is some(key) and @replayed_size(branch, key, enough: 1) > 0 {
+      visit(:vacated)
+    }
+
     changed += step.amount().net()
     visit(step)
   }
 
   if was_moved_above {
-    carried = @replayed_size(branch, date) - @total_at(branch, day_before(date)).bytes - changed
+    carried = @replayed_size(branch, (date, @change_count))
+      - @total_at(branch, day_before(date)).bytes
+      - changed
   }
 
   if carried != 0 { visit(:carried(carried)) }
 }
 
-// A folder's size at the end of a date, worked out from that date's journal and the sizes of the
-// day before. It follows the folder back through any moves that brought it there.
-fn History.replayed_size(self, folder: TreePath, date: Date) -> i128 {
+// A folder's size just before `end`, worked out from that date's journal and the sizes of the day
+// before. It follows the folder back through any moves that brought it there. To save time, it may
+// return less once the size is known to be `enough`.
+fn History.replayed_size(self, folder: TreePath, end: JournalKey, enough: i128? = none) -> i128 {
   var place = folder, gained: i128 = 0
-  for row in @journal.all().under(date).reversed() {
+  for row in @journal.all().under(end.0).before(end).reversed() {
+    if enough is some(least) and gained >= least { return gained }
     change = row.value()
     match change {
       :moved(item, to) if to.contains(place) => {
@@ -165,7 +188,7 @@ fn History.replayed_size(self, folder: TreePath, date: Date) -> i128 {
     }
   }
 
-  gained + @total_at(place, day_before(date)).bytes
+  gained + @total_at(place, day_before(end.0)).bytes
 }
 
 // Turns the deletion of a folder above the branch into that of the branch. Nothing changes inside a

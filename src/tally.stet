@@ -75,6 +75,11 @@ fn Tally.undo(edit self, step: Step) -> Size {
     }
     :rearranged(item, to) => @undo_move(item, to)
     :carried(_) => @branch_place()
+    :vacated => {
+      @folders = Map()
+      @files = Map()
+      @branch_place()
+    }
   }
 }
 
