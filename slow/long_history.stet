@@ -1,0 +1,65 @@
+// Runs the built server on a folder through which millions of subfolders have passed, as they do
+// through a build server's. It takes a few minutes, so the gate leaves it out. README.md says how
+// to run it.
+import exec
+import json { Json }
+import settings
+import tasks
+import web
+
+const token = "a-long-token-for-the-tests"
+const job_count = 1_500_000
+const jobs_per_batch = 500
+const reader_count = 12
+
+data Write { at: Moment, path: Text, size: Int }
+data Delete { at: Moment, path: Text }
+type Event = create(Write) | delete(Delete)
+Event is Json { tag = :member("type") }
+
+data Receipt is Json { applied: Int }
+data Subfolder { name: Text, bytes: Int }
+data Folder is Json { subfolders: List<Subfolder> }
+
+fn start() -> exec.Child {
+  program = settings.program("PROGRAM") else panic("PROGRAM isn't set")
+  options = exec.Start {
+    output: :pipe,
+    env: [exec.Variable { name: "ADMIN_TOKENS", value: "root:{token}" }],
+    overrides: exec.any_environment(),
+  }
+
+  :started(server) = exec.start(program, options) else panic("the server didn't start")
+  if Exec.stream(server, :output)?.next() is none { panic("the server didn't start") }
+  server
+}
+
+fn send(api: web.Client, events: List<Event>) {
+  receipt = api.post_json<Receipt>("/events", json.object().put("events", events).finish())
+  if receipt.applied != events.size { panic("an event was skipped") }
+}
+
+// A thousand jobs run each day, and each leaves nothing behind.
+fn job(number: Int) -> List<Event> {
+  (at, folder) = (Moment.epoch() + 24h * (number / 1000), "/ci/job-{number}")
+  [:create(Write { at, path: "{folder}/f", size: 5 }), :delete(Delete { at, path: folder })]
+}
+
+fn main() {
+  url = settings.url("URL") else panic("URL isn't set")
+  api = web.Client { site: web.site(url), auth: web.bearer_from_secret(token, url), timeout: 10m }
+  server = start()
+
+  send(api, [:create(Write { at: Moment.epoch(), path: "/ci/tools/f", size: 7 })])
+  for first in 0..job_count by jobs_per_batch {
+    send(api, List.filled_by(jobs_per_batch, at => first + at).flat_map(job))
+  }
+
+  began = Clock.monotonic()
+  for folder in tasks.map_index(reader_count, _ => api.get_json<Folder>("/folder?path=/ci")) {
+    if folder.subfolders != [Subfolder { name: "tools", bytes: 7 }] { panic("the list is wrong") }
+  }
+
+  Console.print("{reader_count} readers at once: {(Clock.monotonic() - began).ms()} ms")
+  if exec.stop(server, :term, 30s) is not :exited(0) { panic("the server didn't stop cleanly") }
+}
