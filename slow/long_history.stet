@@ -14,11 +14,12 @@ const reader_count = 12
 
 data Write { at: Moment, path: Text, size: Int }
 data Delete { at: Moment, path: Text }
-type Event = create(Write) | delete(Delete)
+data Move { at: Moment, from: Text, to: Text }
+type Event = create(Write) | delete(Delete) | move(Move)
 Event is Json { tag = :member("type") }
 
 data Receipt is Json { applied: Int }
-data Subfolder { name: Text, bytes: Int }
+data Subfolder { bytes: Int }
 data Folder is Json { subfolders: List<Subfolder> }
 
 fn start() -> exec.Child {
@@ -39,10 +40,31 @@ fn send(api: web.Client, events: List<Event>) {
   if receipt.applied != events.size { panic("an event was skipped") }
 }
 
-// A thousand jobs run each day, and each leaves nothing behind.
+// A thousand jobs run each day, and each one's folder ends in one of the ways that a folder can.
 fn job(number: Int) -> List<Event> {
   (at, folder) = (Moment.epoch() + 24h * (number / 1000), "/ci/job-{number}")
-  [:create(Write { at, path: "{folder}/f", size: 5 }), :delete(Delete { at, path: folder })]
+  ending: Event = match number % 3 {
+    0 => :delete(Delete { at, path: folder })
+    1 => :delete(Delete { at, path: "{folder}/f" })
+    else => :move(Move { at, from: folder, to: "/archive/{number % 1000}" })
+  }
+
+  [:create(Write { at, path: "{folder}/f", size: 5 }), ending]
+}
+
+// Several owners ask the same thing at once.
+fn expect_subfolders(api: web.Client, path: Str, date: Str, count: Int, bytes_each: Int) {
+  began = Clock.monotonic()
+  folders = tasks.map_index(reader_count, _ => {
+    api.get_json<Folder>("/folder?path={path}&date={date}&limit=1000")
+  })
+
+  for folder in folders {
+    is_right = folder.subfolders.all(subfolder => subfolder.bytes == bytes_each)
+    if folder.subfolders.size != count or not is_right { panic("the list is wrong") }
+  }
+
+  Console.print("{path} on {date}: {(Clock.monotonic() - began).ms()} ms")
 }
 
 fn main() {
@@ -55,11 +77,8 @@ fn main() {
     send(api, List.filled_by(jobs_per_batch, at => first + at).flat_map(job))
   }
 
-  began = Clock.monotonic()
-  for folder in tasks.map_index(reader_count, _ => api.get_json<Folder>("/folder?path=/ci")) {
-    if folder.subfolders != [Subfolder { name: "tools", bytes: 7 }] { panic("the list is wrong") }
-  }
-
-  Console.print("{reader_count} readers at once: {(Clock.monotonic() - began).ms()} ms")
+  expect_subfolders(api, "/ci", "2020-01-01", 1, 7)
+  expect_subfolders(api, "/ci", "1970-01-01", 1, 7)          // before nearly all of the jobs
+  expect_subfolders(api, "/archive", "2020-01-01", 1000, 5)  // each replaced 500 times
   if exec.stop(server, :term, 30s) is not :exited(0) { panic("the server didn't stop cleanly") }
 }
