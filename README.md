@@ -93,7 +93,8 @@ should be `done` before any events follow.
 
 On four cores with a million files, a first listing took about a minute, a million events 18 s, and
 explaining them 0.3 s. Renaming the whole tree took 1 ms. An explanation's time grows with the
-number of events in its period, on the whole server.
+number of events in its period, on the whole server. A folder's list of subfolders reads past all
+that it ever had: a million that were deleted take 0.4 s, and up to 7 s on a date before they came.
 
 ## How sure it is
 The rules are in NOTES.md.
@@ -143,3 +144,7 @@ The rules are in NOTES.md.
   and on up to three flat ones whose backups differ in size, drift and are renamed.
 - Crashes, disk faults, retries and callers who act at once, in simulation. test/scale.stet runs the
   built server on a large tree and the largest requests.
+- A folder with a long history, by a script that's too slow for the gate. After `stet build`:
+
+      DATA=$(mktemp -d) PORT=8081 URL=http://127.0.0.1:8081 PROGRAM=$PWD/tmp/main \
+        stet run slow/long_history.stet

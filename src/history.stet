@@ -226,16 +226,28 @@ pub fn History.subfolders(
   limit: Int,
 ) -> List<Subfolder> {
   parent = @find(branch.path, date) else return []
-  var found = List<Subfolder>(), name: Text = after
-  while found.size < limit {
-    [(_, next, _)] = @links.all().under(parent).after((parent, name)).limit(1).keys() else break
-    name = next
-    folder = @child(parent, name, date) else continue
-    total = @total_of(folder, date)
-    if total.files > 0 { found.push(Subfolder { name, total }) }
+
+  // Most names may be long gone, and reading on through their links is far faster than a search for
+  // each. A name's last link up to the date is the one that counts.
+  var found = List<Subfolder>(), name = "", folder: FolderId? = none
+  for row in @links.all().under(parent).after((parent, after)) {
+    (_, next, linked_on) = row.key()
+    if next != name {
+      if @subfolder(name, folder.take(), date) is some(subfolder) { found.push(subfolder) }
+      if found.size >= limit { return found }
+      name = next
+    }
+
+    if linked_on <= date { folder = row.value().folder }
   }
 
+  if @subfolder(name, folder, date) is some(subfolder) { found.push(subfolder) }
   found
+}
+
+fn History.subfolder(self, name: Str, folder: FolderId?, date: Date) -> Subfolder? {
+  total = @total_of(try folder, date)
+  if total.files > 0 { Subfolder { name, total } } else { none }
 }
 
 fn History.total_of(self, folder: FolderId, date: Date) -> Total {

@@ -18,6 +18,9 @@ test "on every date, each folder is the sum of the files that were beneath it" (
         .map(name => Subfolder { name, total: files.total(branch.path.prefix + name) })
         .filter(subfolder => subfolder.total.files > 0)
       expect tree.history.subfolders(branch, date(day), "", 9) == expected
+      expect tree.history.subfolders(branch, date(day), "", 1) == expected.first_items(1)
+      expect tree.history.subfolders(branch, date(day), "a", 9)
+        == expected.filter(subfolder => subfolder.name == "ab")
     }
   }
 }

@@ -11,7 +11,9 @@ import /src/totals { json_number }
 
 pub fn add_routes(edit router: http.Router<Text>) {
   router.read("GET /branches", list_branches)
-  router.read("GET /folder", show)
+
+  // This may read past every subfolder that a folder has ever had.
+  router.with(http.Options { time_limit: 10m }, group => group.read("GET /folder", show))
 }
 
 data Branches is Json { branches: List<TreePath> }
