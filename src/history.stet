@@ -21,7 +21,7 @@ pub type History {
   gains: store.Table<(FolderId, Date), Total, store.OnDisk> = store.Table(),
   // Every change, by its date and then the order that it came in. A late event only counts if it's
   // independent of the later ones, so that order is as good as the order in time.
-  journal: store.Table<JournalKey, Change, store.OnDisk> = store.Table(),
+  journal: store.Table<(Date, Int), Change, store.OnDisk> = store.Table(),
   change_count: Int = 0,
 }
 

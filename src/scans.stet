@@ -160,6 +160,8 @@ fn Scans.listed(self, scan: Scan, path: TreePath) -> Listed {
 }
 
 fn Scans.resize(edit self, scan: Scan, path: TreePath, edit tree: Tree, edit made: Corrections) {
+  claim tree.differs_only_on(old tree, scan.at)
+
   size = @listed(scan, path).size
   known_size = tree.file_size(path)
     else return @files.put((scan.id, path.prefix), Listed { size, is_new: true })
@@ -170,6 +172,8 @@ fn Scans.resize(edit self, scan: Scan, path: TreePath, edit tree: Tree, edit mad
 }
 
 fn Scans.remove(edit self, scan: Scan, path: TreePath, edit tree: Tree, edit made: Corrections) {
+  claim tree.differs_only_on(old tree, scan.at)
+
   // Nothing at or beneath such a path can be listed, so it goes whole.
   if path.room() < 0 { return delete_files(scan, path, edit tree, edit made) }
 
@@ -198,6 +202,8 @@ fn Scans.move(
   edit tree: Tree,
   edit made: Corrections,
 ) -> Int {
+  claim tree.differs_only_on(old tree, scan.at)
+
   Gone { size } = @gone.get((scan.id, path.prefix)) else panic("the path came from this scan")
   Pair { from, to, work } = @closest_pair(scan, path, size) else {
     @delete_gone(scan, path, edit tree, edit made)
@@ -268,6 +274,8 @@ fn Scans.gone_twin(self, twins: TwinKey, top: TreePath) -> TreePath? {
 }
 
 fn Scans.create(edit self, scan: Scan, path: TreePath, edit tree: Tree, edit made: Corrections) {
+  claim tree.differs_only_on(old tree, scan.at)
+
   Listed { size, is_new } = @listed(scan, path)
   @files.remove((scan.id, path.prefix))
   if not is_new { return }
