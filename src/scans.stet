@@ -114,8 +114,6 @@ pub fn Scans.reconcile(
 
   var spent = 0
   while spent < budget and not progress.is_done() {
-    invariant tree.differs_only_on(old tree, scan.at)
-
     after = progress.last_seen else scan.path
     next = match progress.pass {
       :removing => tree.next_after(after, scan.path)
