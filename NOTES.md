@@ -4,12 +4,25 @@
 - **Can growth be told from churn that's in the very same folder?** Decided: only by its size. If
   the nightly folders are directly in /srv, a build in /srv/eng that's too small to be news counts
   with them. It's then in the line for /srv, and competes with them for any places that are left.
+  Asking about /srv doesn't name it either. The alternative is a setting that names rotating
+  folders.
 - **Can growth be told from a stray backup?** Decided: no. If the backups in /srv/backup shrank, and
   /srv/eng grew by about as much in changes of about a backup's size, it counts with them too.
-- **Should a listing notice a missed move whose old path is in use again?** Decided: no. If /logs/now
-  became /logs/jan and there's a new /logs/now/f, the listing sees f resized and /logs/jan/f written.
-  /logs has the right growth, unless f has a twin that came or went elsewhere. The alternative is to
-  take a resized file for a moved one too, which would mistake more copies for moves.
+  An explanation of / may then name neither, though one of /srv names both.
+- **Should a listing notice a missed move whose old path is in use again?** Decided: no. If
+  /logs/now became /logs/jan and there's a new /logs/now/f, the listing sees f resized and
+  /logs/jan/f written. /logs has the right growth, unless f has a twin that came or went elsewhere.
+  The alternative is to take a resized file for a moved one too, which would mistake more copies for
+  moves.
+- **Should a move of something unknown be remembered?** Decided: no. If the creation of /a/f comes
+  after the later move of /a to /b, f stays in /a until the next listing. The alternative is to skip
+  the creation as stale, which would leave f out of every total until then.
+- **Should a file count if a move took it beyond 4,096 bytes of path?** Decided: only until the next
+  listing, which can't include it, and so deletes it. The alternative is to keep it, although no
+  event or listing could correct its size.
+- **May anything be forgotten?** Decided: no. History and the names of deleted files stay on disk,
+  where they slow listings and lists of subfolders, and a record of each finished listing stays in
+  memory. The alternative is a period after which they go.
 
 ## Rules that must always hold
 1. A folder's size on any date is the exact sum of the files that were beneath it.
@@ -30,10 +43,9 @@
   listing puts the sizes right, as of the listing's date.
 - A path is like /eng/builds, of up to 4,096 bytes, with no empty, `.` or `..` part. Paths are
   compared byte for byte, so an agent on a file system that ignores case has to use one spelling.
-- A move can take a file beyond 4,096 bytes of path. It counts until the next listing, which can't
-  include it, and so deletes it.
-- A folder exists while there's a file beneath it. Otherwise it gets 404, except for the root's size.
-  An explanation gets 404 if the folder is empty on both dates, and nothing happened in it between.
+- A folder exists while there's a file beneath it. Otherwise it gets 404, except for the root's
+  size. An explanation gets 404 if the folder is empty on both dates, and nothing happened in it
+  between.
 - The newer report wins. A file or a folder that's in its way is deleted, which is negative growth.
 - An event is stale if a later one touched its path or anything beneath it, or if a folder above it
   was later moved, replaced, deleted or listed. Events with the same time count in the order that
@@ -56,4 +68,4 @@
 - Data that leaves a branch and comes back elsewhere made two moves, which cancel out in the total.
 - Folders are ranked by the size of their growth plus the size of their moves, whatever the signs.
   In telling churn, bytes that were moved cancel out bytes that were written or deleted.
-- History is kept forever. Agents may report on any path, and can't read sizes.
+- Agents may report on any path, and can't read sizes.

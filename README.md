@@ -95,23 +95,27 @@ On four cores with a million files, a first listing took about a minute, a milli
 explaining them 0.3 s. Renaming the whole tree took 1 ms. An explanation's time grows with the
 number of events in its period, on the whole server. A folder's list of subfolders reads past all
 that it ever had: a million that were deleted take 0.4 s, and up to 7 s on a date before they came.
+The store may end a read that has run for a minute, which then gets 503.
 
 ## How sure it is
 The rules are in NOTES.md.
 
 **Proved**
-- An event, or a listing's correction, is written to the history on its own date and no other. The
-  one exception is the name of a folder that it has just made. That the amounts are right is checked
-  at each save and tested, and reading a size back is only tested, so **exact sizes aren't proved.**
-- A move is recorded as nothing but that move, and the deletion of what was at or above its target.
-  A recorded move adds no growth to any folder, and nothing at all to one that holds both its ends.
+- An event, or a listing's correction, writes nothing to the history on any date but its own. The
+  one exception is the name of a folder that it has just made. That it's written at all, and with
+  the right amounts, is checked at each save or tested, and reading a size back is only tested, so
+  **exact sizes aren't proved.**
+- A move records nothing but that move, and the deletion of what was at or above its target. A
+  recorded move adds no growth to a folder above either end, and nothing at all to one above both.
+  What it means for the moved folder itself, or for one inside that, is only tested.
 - A recorded write or deletion beneath a folder counts in full as its growth, and a move across its
   edge in full as moved. That events are recorded with the right sizes is only tested.
 - An explanation's `folders` and `other` add up to its `growth` and its `moved`, and the list keeps
   to its limit. No entry of the tally is listed twice, and each one's bytes go to just the nearest
   listed folder at or above it, or to `other`. Which folder a change is put down to, which are
   chosen, their paths and the reply's JSON are only tested.
-- An explanation whose `growth` or `moved` isn't 0 names at least one folder.
+- An explanation whose `growth` or `moved` isn't 0 names at least one folder. That there is an
+  explanation, and not a 404, is only tested.
 - An event that's skipped changes nothing. Which ones are stale is only tested.
 - A path is accepted just if it's spelled as NOTES.md says, and prints as it was written. One is
   beneath another just if it starts with the same whole names.
@@ -140,6 +144,9 @@ The rules are in NOTES.md.
   files of the same names and sizes come and go outside it. NOTES.md has the one exception.
 - That an owner's answers are the same as if nothing had happened outside their branch, with moves
   into and out of it, and moves and deletions above it. How long a reply takes isn't compared.
+- That a listing goes in small steps, however deep moves have buried its files.
+- That what happens in a folder doesn't change where the growth of an earlier one at that path,
+  which was moved away or deleted, is put.
 - That churn doesn't hide the folders that grew: on one rotating folder of random depth and shape,
   and on up to three flat ones whose backups differ in size, drift and are renamed.
 - Crashes, disk faults, retries and callers who act at once, in simulation. test/scale.stet runs the
