@@ -9,6 +9,9 @@
 - **Can growth be told from a stray backup?** Decided: no. If the backups in /srv/backup shrank, and
   /srv/eng grew by about as much in changes of about a backup's size, it counts with them too.
   An explanation of / may then name neither, though one of /srv names both.
+- **Should large backups that offset each other count as news?** Decided: yes, like a project that
+  replaces another. Where nested rotations differ widely in size, they can fill the list and leave
+  a small real change out. Naming the rotating folders in a setting would end that too.
 - **Should a listing notice a missed move whose old path is in use again?** Decided: no. If
   /logs/now became /logs/jan and there's a new /logs/now/f, the listing sees f resized and
   /logs/jan/f written. /logs has the right growth, unless f has a twin that came or went elsewhere.
