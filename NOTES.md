@@ -1,42 +1,26 @@
 # Notes
 
 ## Open questions
-- **Can growth be told from churn that's in the very same folder?** Decided: only by its size. If
-  the nightly folders are directly in /srv, a build in /srv/eng that's too small to be news counts
-  with them. It's then in the line for /srv, and competes with them for any places that are left.
-  Asking about /srv doesn't name it either. The alternative is a setting that names rotating
-  folders.
-- **Can growth be told from a stray backup?** Decided: no. If the backups in /srv/backup shrank, and
-  /srv/eng grew by about as much in changes of about a backup's size, it counts with them too.
-  An explanation of / may then name neither, though one of /srv names both.
-- **Should large backups that offset each other count as news?** Decided: yes, like a project that
-  replaces another. Where nested rotations differ widely in size, they can fill the list and leave
-  a small real change out. Naming the rotating folders in a setting would end that too.
-- **Should a listing notice a missed move whose old path is in use again?** Decided: no. If
-  /logs/now became /logs/jan and there's a new /logs/now/f, the listing sees f resized and
-  /logs/jan/f written. /logs has the right growth, unless f has a twin that came or went elsewhere.
-  The alternative is to take a resized file for a moved one too, which would mistake more copies for
-  moves.
-- **Should a move of something unknown be remembered?** Decided: no. If the creation of /a/f comes
-  after the later move of /a to /b, f stays in /a until the next listing. The alternative is to skip
-  the creation as stale, which would leave f out of every total until then.
-- **Should a file count if a move took it beyond 4,096 bytes of path?** Decided: only until the next
-  listing, which can't include it, and so deletes it. The alternative is to keep it, although no
-  event or listing could correct its size.
-- **May anything be forgotten?** Decided: no. History and the names of deleted files stay on disk,
-  where they slow listings and lists of subfolders, and a record of each finished listing stays in
-  memory. The alternative is a period after which they go.
+- **Should a folder's `excluding` name the members beneath it?** Decided: no. Its numbers leave out
+  what groups took, but `excluding` has only listed folders, since there may be any number of
+  members, and `groups` already has their bytes.
 
 ## Rules that must always hold
 1. A folder's size on any date is the exact sum of the files that were beneath it.
 2. Moving a folder never counts as growth for a folder that held it both before and after.
-3. An explanation never attributes the same byte to two listed folders, and loses none.
-4. A department owner sees nothing outside their own branches, and changes nothing.
+3. An explanation never counts a byte twice, and loses none. Its `folders`, `groups` and `other` add
+   up exactly to the whole, and a group's `members` and `other` to its line.
+4. A department owner sees nothing outside their own branches, not even the name of a group that
+   changed only there, and changes nothing.
 5. Old news never overwrites newer news, whether it's a late event or a slow listing.
 6. Events that were acknowledged are never lost, and a retry doesn't count them twice.
-7. If a folder's `growth` or `moved` isn't zero, its explanation names at least one folder.
+7. An explanation names at least one folder, unless the `growth` and `moved` that its groups leave
+   are both zero.
 8. Many changes that cancel out beneath one folder never hide the folders that really grew.
    README.md says what counts as many.
+9. The changes that groups take never affect which other folders are listed, or their numbers,
+   except in breaking ties.
+10. Only administrators set groups, or see their patterns. There are at most 50.
 
 ## Other rules
 - A path names a place, in a key and in a question alike, so nobody gains access to a place by a
@@ -53,13 +37,19 @@
 - An event is stale if a later one touched its path or anything beneath it, or if a folder above it
   was later moved, replaced, deleted or listed. Events with the same time count in the order that
   they come.
-- A move from a path that holds nothing is skipped as missing, and leaves no trace.
+- A move from a path that holds nothing is skipped as missing, and leaves no trace. So if the
+  creation of /a/f comes after the later move of /a to /b, f stays in /a until the next listing.
 - A time before 1970 or over five minutes ahead is refused. One bad event refuses its whole batch,
   and so do paths with over 50,000 parts in all.
 - An idempotency key lasts a day. Without one, a repeated move can be applied twice.
 - A listing's corrections count on its own date, so the first listing is all growth on that date.
 - Within one listing, a file that has gone counts as moved if a new one has its name and size. The
   nearest are paired first, so a file only crosses a folder's edge if it has no such twin inside.
+- A listing doesn't notice a missed move whose old path is in use again. If /logs/now became
+  /logs/jan and there's a new /logs/now/f, it sees f resized and /logs/jan/f written. /logs has the
+  right growth, unless f has a twin that came or went elsewhere.
+- A file that a move took beyond 4,096 bytes of path counts until the next listing, which can't
+  include it, and so deletes it.
 - Finished listings are reconciled one at a time, oldest first. Reads meanwhile see part of the
   work, and an event that comes meanwhile with exactly the listing's time may be corrected by it.
 - Only its agent or an administrator may use a listing. One that isn't finished in a week is
@@ -72,3 +62,13 @@
 - Folders are ranked by the size of their growth plus the size of their moves, whatever the signs.
   In telling churn, bytes that were moved cancel out bytes that were written or deleted.
 - Agents may report on any path, and can't read sizes.
+- History and the names of deleted files stay on disk for good, and a record of each finished
+  listing stays in memory.
+- Without a group, growth is told from churn in the very same folder only by its size, and isn't
+  told from a stray backup. Large backups that offset each other count as news.
+- A change belongs to the nearest member at or above the folder that it's put down to. A member is a
+  folder beneath the one that's asked about, and is in the first group by name that it matches.
+- Groups apply at once to every period, past ones too.
+- In a pattern, only `*` is special. It matches a leading dot too, and `**` is the same as `*`. A
+  group's patterns are kept as they were given, even if one is repeated.
+- A group whose members cancel out exactly has no line in `groups`, but can still be looked inside.
