@@ -10,6 +10,7 @@ import server/saved_state_disk
 import ./access { Role }
 import ./routes/events
 import ./routes/folders
+import ./routes/groups
 import ./routes/growth
 import ./routes/keys
 import ./routes/listings
@@ -21,6 +22,7 @@ fn add_routes(edit router: http.Router<Text>) {
   listings.add_routes(edit router)
   folders.add_routes(edit router)
   growth.add_routes(edit router)
+  groups.add_routes(edit router)
   router.health("/healthz", () => true)
 }
 

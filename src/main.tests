@@ -253,6 +253,83 @@ test "the server's replies agree with the model, however events are batched" (se
   })
 }
 
+fn set_group(name: Str, patterns: List<Text>, caller: TestClient = admin()) -> Reply {
+  caller.put("/groups/{name}", json.object().put("patterns", patterns).finish())
+}
+
+test "groups are listed by name, replaced and deleted, and outlast a crash" with scenarios {
+  with_server(() => {
+    expect admin().get("/groups").body == `{"groups":[]}`
+    for name in ["b", "a0", "a-1", "a"] { _ = set_group(name, ["/old"]) }
+    replaced = set_group("b", ["/z/*", "/a", "/a"])
+    expect replaced.status() == 200
+      and replaced.body == `{"name":"b","patterns":["/z/*","/a","/a"]}`
+    expect admin().delete("/groups/a0").status() == 204
+    kill()
+    start([])
+
+    expect admin().delete("/groups/a0").status() == 404
+    expect admin().delete("/groups/{"A".repeat(4000)}").status() == 404
+    expect admin().get("/groups").json_at("groups")
+      == `[{"name":"a","patterns":["/old"]},{"name":"a-1","patterns":["/old"]},`
+        + "{replaced.body}]"
+  })
+}
+
+test "only administrators set, list and delete groups" with scenarios {
+  with_server(() => {
+    caches = set_group("caches", ["/home/*/.cache"])
+    for caller in [new_agent(), new_owner("/"), new_owner("/home/bob")] {
+      expect caller.get("/groups").status() == 403
+      for name in ["caches", "nope", "Bad"] {
+        expect set_group(name, ["/x"], caller).status() == 403
+        expect caller.delete("/groups/{name}").status() == 403
+      }
+    }
+
+    expect admin().get("/groups").json_at("groups") == "[{caches.body}]"
+  })
+}
+
+test "a group that breaks the rules is refused, and changes nothing" with scenarios {
+  with_server(() => {
+    _ = set_group("a", ["/srv/*"])
+    bad_patterns: List<List<Text>> = [
+      [],
+      ["/"],
+      ["srv/*"],
+      ["/x", "/srv/*/"],
+      ["/srv/../*"],
+      ["/" + "*".repeat(4096)],
+      List.filled_by(11, at => "/{at}"),
+    ]
+    for patterns in bad_patterns { expect set_group("a", patterns).status() == 400 }
+    for name in ["Backups", "a_b", "a%20b", "a%2Fb", "%C3%A9", "a".repeat(65)] {
+      expect set_group(name, ["/x"]).status() == 400
+    }
+
+    expect admin().get("/groups").body == `{"groups":[{"name":"a","patterns":["/srv/*"]}]}`
+  })
+}
+
+test "a group can have the longest name, and ten of the longest patterns" with scenarios {
+  with_server(() => {
+    patterns = List.filled(10, "/" + each("x", "\u{1}").repeat(4095))
+    caller = admin().with_header("idempotency-key", "longest")
+    expect set_group("a".repeat(64), patterns, caller).int_at("patterns.size") == 10
+  })
+}
+
+test "there's no 51st group, even if several are set at once" with scenarios {
+  with_server(() => {
+    for name in ["a"] + List.filled_by(48, at => "{at}") { _ = set_group(name, ["/x"]) }
+    replies = simulate(only: [], () => tasks.map_index(3, at => set_group("new-{at}", ["/x"])))
+    expect replies.map(reply => reply.status()).sorted() == [200, 400, 400]
+    expect set_group("a", ["/y"]).status() == 200
+    expect admin().get("/groups").int_at("groups.size") == 50
+  })
+}
+
 // Returns the listing's address.
 fn open_listing(agent: TestClient, top: Str, on_day: Int) -> Text {
   opened = agent.post("/listings", json.object().put("path", top).put("at", noon(on_day)).finish())
@@ -397,13 +474,14 @@ fn set_up_department(name: Str) -> Customer {
   _ = add_files(agent, listing, [("/{name}/{name}-c/f", 5)])
   _ = finish(agent, listing, 1)
   expect becomes_done(listing)
+  _ = set_group("of-{name}", ["/{name}/*"])
   _ = owner.get("/folder?path=/{name}")
   _ = owner.get("/growth?path=/{name}&from=2026-12-31&to=2027-01-05")
 
   Customer {
     people: [owner],
     staff: [admin(), agent],
-    staff_only: ["/keys/*", "/events", "/listings/*"],
+    staff_only: ["/keys/*", "/events", "/listings/*", "GET /groups", "PUT DELETE /groups/*"],
   }
 }
 

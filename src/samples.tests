@@ -2,6 +2,7 @@
 // day 1.
 import time
 import ./events { Delete, Event, Move, Write }
+import ./groups { Group }
 import ./paths { TreePath }
 
 pub fn path(text: Str) -> TreePath { TreePath.read(text) else panic("that isn't a path") }
@@ -20,4 +21,8 @@ pub fn delete(day: Int, gone: Str) -> Event { :delete(Delete { at: noon(day), pa
 
 pub fn move(day: Int, from: Str, to: Str) -> Event {
   :move(Move { at: noon(day), from: path(from), to: path(to) })
+}
+
+pub fn group(name: Str, patterns: [Str]) -> Group {
+  Group { name, patterns: patterns.map(pattern => path(pattern)) }
 }

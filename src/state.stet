@@ -3,6 +3,7 @@ import error
 import server/saved_state { Tx }
 import server/store
 import ./access { Key, Role }
+import ./groups { Groups }
 import ./listings { Listings }
 import ./tree { Tree }
 
@@ -16,6 +17,7 @@ pub type State {
   pub keys: store.Table<Text, Key, store.InMemory, KeyIndexes> = store.Table(),
   pub tree: Tree = Tree.new(),
   pub listings: Listings = Listings.new(),
+  pub groups: Groups = Groups.new(),
 }
 
 pub State is store.Tables
@@ -30,10 +32,18 @@ pub State is saved_state.Stored {
   }
 
   fn rules(before: State, after: State, edit tx: Tx) {
-    State { keys, tree, listings: _ } = after  // A new table won't compile until it's listed here.
+    // A new table won't compile until it's listed here.
+    State { keys, tree, listings: _, groups } = after
 
     has_same_keys = keys.all_changes(before.keys, (_, _, _) => false)
     tx.guard_rule("only administrators change keys", has_same_keys or tx.role >= Role.admin.rank)
+
+    has_same_groups = groups.are_same_as(before.groups)
+    tx.guard_rule(
+      "only administrators change groups",
+      has_same_groups or tx.role >= Role.admin.rank,
+    )
+    tx.guard_rule("there are at most 50 groups", groups.are_few_enough())
 
     is_owner = tx.caller_id != "" and tx.role < Role.agent.rank
     tx.guard_rule("owners change nothing", not is_owner)

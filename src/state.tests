@@ -1,5 +1,6 @@
 // These tests break each rule on purpose. The routes never do, so nothing else would notice if a
 // rule were weakened.
+import ./groups { fill }
 import ./samples { write }
 import ./tree { Slip, slipped }
 
@@ -15,6 +16,16 @@ test "only administrators change keys" {
   role = each(Role.all)
   key = Key { name: "spare", role: :agent, branches: [], hash: "00" }
   expect is_allowed(role, state => state.keys.put("1", key)) == (role is :admin)
+}
+
+test "only administrators change groups" {
+  role = each(Role.all)
+  expect is_allowed(role, state => { fill(edit state.groups, 1) }) == (role is :admin)
+}
+
+test "there are at most 50 groups" {
+  count = each(50, 51)
+  expect is_allowed(:admin, state => { fill(edit state.groups, count) }) == (count == 50)
 }
 
 test "owners change nothing" {
