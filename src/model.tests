@@ -148,3 +148,13 @@ pub fn growth(events: [Event], folder: Str, from: Int, to: Int) -> Int {
 
   grown
 }
+
+// Each * stands for any characters within one name, or none.
+pub fn matches(pattern: [u8], text: [u8]) -> Bool {
+  first = pattern.first() else return text.is_empty()
+  if first == '*' and matches(pattern[1..], text) { return true }
+
+  next = text.first() else return false
+  if first == '*' { return next != '/' and matches(pattern, text[1..]) }
+  first == next and matches(pattern[1..], text[1..])
+}
