@@ -2,42 +2,57 @@
 import time { Date }
 import ./access { Branch }
 import ./changes { Amount }
+import ./groups { Group }
 import ./history { History }
 import ./paths { TreePath }
 import ./shortlist
 import ./tally { Tally }
 
-// A folder's amount leaves out that of any listed folder beneath it.
+// A folder's amount leaves out that of any listed folder or member beneath it.
 pub data Cause { path: TreePath, amount: Amount }
 
-// `causes` and `other` add up to `whole`, and that's the difference between the two sizes.
+pub data GroupLine { name: Text, amount: Amount }
+
+// `causes`, `groups` and `other` add up to `whole`, and that's the difference between the two
+// sizes.
 pub data Explanation {
   bytes_before: i128,
   bytes_after: i128,
   whole: Amount,
   causes: List<Cause>,
+  groups: List<GroupLine>,
   other: Amount,
 }
 
 // Returns none if the branch held no files on either date, and nothing happened in it between them.
+// The groups have to be in order of name.
 pub fn explain(
   history: History,
   branch: Branch,
   from: Date,
   to: Date,
   limit: Size,
+  groups: [Group] = [],
 ) -> Explanation? {
   require from <= to
 
-  // A difference is always put down to some folder.
-  claim if result is some(found) and found.whole != Amount {} and limit > 0 {
-    not found.causes.is_empty()
+  // Whatever difference the groups leave is put down to some folder.
+  claim if result is some(found) and found.causes.is_empty() and limit > 0 {
+    found.other == Amount {}
   }
 
-  // The list and `other` add up to the whole, and that's the difference between the two sizes.
+  claim if result is some(found) { found.groups.size <= groups.size }
+
+  // The lists and `other` add up to the whole, and that's the difference between the two sizes.
   claim if result is some(found) {
-    found.causes.sum(cause => cause.amount.growth) + found.other.growth == found.whole.growth
-      and found.causes.sum(cause => cause.amount.moved) + found.other.moved == found.whole.moved
+    found.causes.sum(cause => cause.amount.growth)
+          + found.groups.sum(line => line.amount.growth)
+          + found.other.growth
+        == found.whole.growth
+      and found.causes.sum(cause => cause.amount.moved)
+          + found.groups.sum(line => line.amount.moved)
+          + found.other.moved
+        == found.whole.moved
       and found.whole.growth + found.whole.moved == found.bytes_after - found.bytes_before
   }
 
@@ -55,6 +70,11 @@ pub fn explain(
   if whole.net() != after.bytes - before.bytes { panic("the journal doesn't match the totals") }
   if before.files == 0 and after.files == 0 and not has_changed { return none }
 
+  var lines =
+    tally.give_to(groups).map(taking => GroupLine { name: taking.name, amount: taking.amount })
+  lines.retain(line => line.amount != Amount {})
+  lines.sort_by(line => -line.amount.weight())
+
   chosen = shortlist.of(tally.places, limit)
   causes =
     chosen.listed.map(share => Cause { path: tally.path_of(share.place), amount: share.amount })
@@ -63,6 +83,7 @@ pub fn explain(
     bytes_after: after.bytes,
     whole,
     causes,
+    groups: lines,
     other: chosen.other,
   }
 }

@@ -4,7 +4,7 @@ import tasks
 import ./access { any_branch }
 import ./events { Event }
 import ./model
-import ./samples { date, delete, move, path, write }
+import ./samples { date, delete, move, november, path, write }
 import ./tree { Tree }
 
 // Explains what happened after day 1, as each listed folder's path, growth and moved bytes.
@@ -215,9 +215,6 @@ test "once a branch has gone, nothing in its successor changes where its growth 
 
   expect amounts("/co/eng", [lives.flat_map(events => events)]) == amounts("/co/eng", lives)
 }
-
-// A day of November 2026, in which day 0 is 31 October.
-fn november(day: Int) -> Int { day - 61 }
 
 fn explain_november(branch: Str, events: [Event], limit: Size = 10) -> Explanation {
   var tree = Tree.new()

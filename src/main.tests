@@ -11,7 +11,7 @@ import server/scenarios {
 import ./events as file_events { Event, Write }
 import ./listings as stored_listings { File }
 import ./model
-import ./samples { date, delete, move, noon, path, write }
+import ./samples { date, delete, move, noon, november, path, write }
 
 const admin_token = "a-long-token-for-the-tests"
 
@@ -327,6 +327,148 @@ test "there's no 51st group, even if several are set at once" with scenarios {
     expect replies.map(reply => reply.status()).sorted() == [200, 400, 400]
     expect set_group("a", ["/y"]).status() == 200
     expect admin().get("/groups").int_at("groups.size") == 50
+  })
+}
+
+const in_november = "from=2026-10-31&to=2026-11-30"
+
+fn send_all(batch: List<Event>) {
+  expect send(admin(), batch.sorted_by(event => event.at())).int_at("applied") == batch.size
+}
+
+fn create_all(on_day: Int, files: [(Str, Int)]) {
+  send_all(files.map(((file, size)) => write(november(on_day), file, size)))
+}
+
+// The growth of the part of a reply that has that prefix, and what moved unless that's 0.
+fn amount_in(reply: Reply, prefix: Str) -> Text {
+  (growth, moved) = (reply.int_at("{prefix}growth"), reply.int_at("{prefix}moved"))
+  if moved == 0 { "{growth}" } else { "{growth} moved {moved}" }
+}
+
+fn list_in(reply: Reply, list: Str, label: Str) -> Text {
+  lines = List.filled_by(reply.int_at("{list}.size"), at => {
+    "{reply.text_at("{list}.{at}.{label}")} {amount_in(reply, "{list}.{at}.")}"
+  })
+
+  "[{lines.join(", ")}]"
+}
+
+// November's explanation, as its whole, its groups, its folders and its other.
+fn explained(query: Str = "path=/", caller: TestClient = admin()) -> Text {
+  reply = caller.get("/growth?{query}&{in_november}")
+  lists = "{list_in(reply, "groups", "name")} {list_in(reply, "folders", "path")}"
+  "{amount_in(reply, "")} {lists} {amount_in(reply, "other.")}"
+}
+
+fn send_nightly_backups() {
+  var batch: List<Event> = [write(november(30), "/srv/eng/builds/out", 800)]
+  for night in 1..=30 {
+    batch.extend([
+      write(november(0), "/srv/nightly-oct-{night}/db", 1000 + night),
+      delete(november(night), "/srv/nightly-oct-{night}"),
+      write(november(night), "/srv/nightly-nov-{night}/db", 1001 + night),
+    ])
+  }
+
+  send_all(batch)
+}
+
+test "backups that are named as a group are one line, until the group is deleted" with scenarios {
+  with_server(() => {
+    send_nightly_backups()
+    ungrouped = admin().get("/growth?path=/&{in_november}")
+    expect ungrouped.json_at("groups") == "[]"
+
+    _ = set_group("backups", ["/srv/nightly-*"])
+    for _ in 0..2 {
+      for query in ["path=/", "path=/&limit=1", "path=/srv"] {
+        expect explained(query) == "830 [backups 30] [/srv/eng/builds 800] 0"
+      }
+
+      kill()
+      start([])
+    }
+
+    expect admin().delete("/groups/backups").status() == 204
+    expect admin().delete("/groups/backups").status() == 404
+    expect admin().get("/growth?path=/&{in_november}").body == ungrouped.body
+  })
+}
+
+fn fill_caches() {
+  _ = set_group("caches", ["/home/*/.cache"])
+  create_all(2, [
+    ("/home/ann/.cache/x/f", 300),
+    ("/home/bob/.cache/f", 200),
+    ("/home/bob/docs/f", 40),
+    ("/home/cy/.cache", 7),
+    ("/home/di/old/.cache/f", 5),
+  ])
+}
+
+test "a member is a folder beneath the path, whose whole path matches" with scenarios {
+  with_server(() => {
+    fill_caches()
+    expect explained()
+      == "552 [caches 500] [/home/bob/docs 40, /home/cy 7, /home/di/old/.cache 5] 0"
+    expect explained("path=/home/ann/.cache") == "300 [] [/home/ann/.cache/x 300] 0"
+    expect explained("path=/home/ann/.cache/x") == "300 [] [/home/ann/.cache/x 300] 0"
+  })
+}
+
+test "a change goes to the nearest member, which is in the first group by name" with scenarios {
+  with_server(() => {
+    _ = set_group("zed", ["/backup/*1"])
+    _ = set_group("weekly", ["/backup/w*"])
+    _ = set_group("all", ["/backup"])
+    create_all(2, [
+      ("/backup/f", 10),
+      ("/backup/w1/f", 200),
+      ("/backup/d1/f", 30),
+      ("/backup/d2/f", 20),
+    ])
+    expect explained() == "260 [weekly 200, all 30, zed 30] [] 0"
+    expect explained("path=/backup") == "260 [weekly 200, zed 30] [/backup/d2 20, /backup 10] 0"
+  })
+}
+
+test "a folder is a member by its name at the end of the period" with scenarios {
+  with_server(() => {
+    _ = set_group("scratch", ["/eng/tmp-*"])
+    create_all(0, [("/hr/v/f", 7000), ("/eng/old/f", 400)])
+    create_all(2, [("/eng/tmp-a/f", 100), ("/eng/work/f", 60)])
+    send_all([
+      move(november(3), "/eng/tmp-a", "/eng/release"),
+      move(november(3), "/eng/work", "/eng/tmp-b"),
+      move(november(3), "/eng/old", "/eng/tmp-c"),
+      move(november(3), "/hr/v", "/eng/tmp-d"),
+    ])
+    expect explained() == "160 [scratch 60] [/eng/release 100] 0"
+    expect explained("path=/eng") == "160 moved 7000 [scratch 60 moved 7000] [/eng/release 100] 0"
+  })
+}
+
+test "a group doesn't look into a folder that was deleted whole" with scenarios {
+  with_server(() => {
+    _ = set_group("caches", ["/home/*/.cache"])
+    create_all(0, [
+      ("/home/ann/.cache/f", 300),
+      ("/home/ann/docs/f", 50),
+      ("/home/bob/.cache/f", 200),
+    ])
+    send_all([delete(november(2), "/home/ann"), delete(november(2), "/home/bob/.cache")])
+    expect explained() == "-550 [caches -200] [/home/ann -350] 0"
+  })
+}
+
+test "a folder is named for what the groups leave, even if the whole comes to nothing"
+    with scenarios {
+  with_server(() => {
+    _ = set_group("tmp", ["/tmp"])
+    create_all(0, [("/tmp/f", 10)])
+    create_all(2, [("/tmp/f", 0), ("/a/f", 5), ("/b/f", 5)])
+    expect explained("path=/&limit=1") == "0 [tmp -10] [/ 10] 0"
   })
 }
 

@@ -11,6 +11,9 @@ pub fn date(day: Int) -> time.Date {
   time.Date { year: 2026, month: 12, day: 31 }.plus_days(day) else panic("that isn't a date")
 }
 
+// A day of November 2026, in which day 0 is 31 October.
+pub fn november(day: Int) -> Int { day - 61 }
+
 pub fn noon(day: Int) -> Moment { date(day).start_of_day() + 12h }
 
 pub fn write(day: Int, file: Str, size: Int) -> Event {

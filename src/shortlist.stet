@@ -244,3 +244,17 @@ fn share_out(places: [Place], is_listed: [Bool]) -> List<Amount> {
 
   shares
 }
+
+// Shares the bytes out among the takers, and leaves in `places` only those that none of them holds.
+pub fn take_out(edit places: List<Place>, is_taker: [Bool]) -> List<Amount> {
+  require is_tree(places) and is_taker.size == places.size and not is_taker[other]
+
+  shares = share_out(places, is_taker)
+  var is_taken = copy is_taker
+  for at in branch..places.size {
+    if is_taken[places[at].parent] { is_taken[at] = true }
+    if is_taken[at] { places[at].own = Amount {} }
+  }
+
+  shares
+}

@@ -3,6 +3,8 @@
 //
 // It goes back through the steps, undoing each move, so it always knows where a path will end up.
 import ./changes { Amount, Item, Step }
+import ./groups { Group }
+import ./members { Taking }
 import ./paths { TreePath }
 import ./shortlist { Place }
 
@@ -39,6 +41,11 @@ pub fn Tally.add(edit self, step: Step) {
 
   place = @undo(step)
   @credit(place, step.amount())
+}
+
+// Once every step has been added, this leaves only the changes that no group takes.
+pub fn Tally.give_to(edit self, groups: [Group]) -> List<Taking> {
+  members.take_changes(edit @places, @branch, groups)
 }
 
 fn Tally.branch_place(edit self) -> Size {

@@ -6,7 +6,7 @@ import server/http { Request, SignedIn }
 import server/verbs { Verbs }
 import /src/access
 import /src/changes { Amount }
-import /src/explanation { Cause, Explanation }
+import /src/explanation { Cause, Explanation, GroupLine }
 import /src/paths { TreePath }
 import /src/state { database }
 import /src/totals { json_number }
@@ -22,6 +22,7 @@ data Wanted is http.Query { path: TreePath, from: Date, to: Date, limit: ListSiz
 
 data AmountView { growth: RawJson, moved: RawJson }
 data CauseView { path: TreePath, growth: RawJson, moved: RawJson, excluding: List<TreePath> }
+data GroupLineView { name: Text, growth: RawJson, moved: RawJson }
 
 data GrowthView is Json {
   bytes_before: RawJson,
@@ -29,6 +30,7 @@ data GrowthView is Json {
   growth: RawJson,
   moved: RawJson,
   folders: List<CauseView>,
+  groups: List<GroupLineView>,
   other: AmountView,
 }
 
@@ -36,7 +38,8 @@ fn show(caller: SignedIn<Text>, request: Request, wanted: Wanted) -> GrowthView 
   error.check(wanted.from <= wanted.to, "from can't be after to")
   database.read(request, state => {
     branch = access.open(state, caller, wanted.path)
-    found = explanation.explain(state.tree.history, branch, wanted.from, wanted.to, wanted.limit)
+    (history, groups) = (state.tree.history, state.groups.all())
+    found = explanation.explain(history, branch, wanted.from, wanted.to, wanted.limit, groups)
       else fail error.not_found("there were no files beneath that path between those dates")
     view(found)
   })
@@ -50,6 +53,7 @@ fn view(found: Explanation) -> GrowthView {
     growth,
     moved,
     folders: found.causes.map(cause => cause_view(cause, found.causes)),
+    groups: found.groups.map(line_view),
     other: amount_view(found.other),
   }
 }
@@ -58,6 +62,11 @@ fn cause_view(cause: Cause, causes: [Cause]) -> CauseView {
   AmountView { growth, moved } = amount_view(cause.amount)
   excluding = causes.map(listed => listed.path).filter(path => cause.path.is_above(path))
   CauseView { path: cause.path, growth, moved, excluding }
+}
+
+fn line_view(line: GroupLine) -> GroupLineView {
+  AmountView { growth, moved } = amount_view(line.amount)
+  GroupLineView { name: line.name, growth, moved }
 }
 
 fn amount_view(amount: Amount) -> AmountView {

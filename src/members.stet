@@ -1,0 +1,72 @@
+// Finds the groups' members among the places of a tally, and gives them their changes.
+import ./changes { Amount }
+import ./groups { Group }
+import ./paths { TreePath }
+import ./shortlist { Place, Share, branch }
+import ./wildcards { Wildcard }
+
+// What a group took, and its members for which that isn't nothing.
+pub data Taking { name: Text, amount: Amount = Amount {}, members: List<Share> = [] }
+
+// Takes each change that has a member at or above it out of `places`, and gives it to the nearest.
+// `top` is the branch's path. A member of several groups is in the first.
+pub fn take_changes(edit places: List<Place>, top: TreePath, groups: [Group]) -> List<Taking> {
+  if groups.is_empty() { return [] }
+
+  group_of = find(places, top, groups)
+  shares = shortlist.take_out(edit places, group_of.map(group => group is not none))
+  var takings = groups.map(group => Taking { name: group.name })
+  for place, amount in shares {
+    if group_of[place] is some(group) and amount != Amount {} {
+      edit taking = takings[group]
+      taking.amount = taking.amount.plus(amount)
+      taking.members.push(Share { place, amount })
+    }
+  }
+
+  takings
+}
+
+// For each place that's a member, the position of its group.
+fn find(places: [Place], top: TreePath, groups: [Group]) -> List<Size?> {
+  var children = List.filled(places.size, List<Size>())
+  for place in branch..places.size { children[places[place].parent].push(place) }
+
+  var group_of = List<Size?>.filled(places.size, none)
+  for position, group in groups {
+    for pattern in group.patterns {
+      for place in matching(places, children, top, pattern) {
+        if group_of[place] is none { group_of[place] = position }
+      }
+    }
+  }
+
+  group_of
+}
+
+// The places beneath the branch whose whole paths match. It goes down a name at a time, so it never
+// looks inside a folder that the pattern doesn't lead through.
+fn matching(
+  places: [Place],
+  children: [List<Size>],
+  top: TreePath,
+  pattern: TreePath,
+) -> List<Size> {
+  if pattern.depth() <= top.depth() { return [] }
+
+  wildcards = pattern.names().map(name => Wildcard(name))
+  for depth, name in top.names() {
+    if not wildcards[depth].matches(name) { return [] }
+  }
+
+  var found: List<Size> = [branch]
+  for wildcard in wildcards[top.depth() + 1..] {
+    for parent in replace(edit found, []) {
+      for child in children[parent] {
+        if wildcard.matches(places[child].name) { found.push(child) }
+      }
+    }
+  }
+
+  found
+}
