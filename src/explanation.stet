@@ -58,6 +58,73 @@ pub fn explain(
 
   claim if result is some(found) { found.causes.size <= limit }
 
+  var period = try tally_up(history, branch, from, to)
+  var lines = period.tally.give_to(groups)
+    .map(taking => GroupLine { name: taking.name, amount: taking.amount })
+  lines.retain(line => line.amount != Amount {})
+  lines.sort_by(line => -line.amount.weight())
+
+  chosen = shortlist.of(period.tally.places, limit)
+  causes = chosen.listed.map(share => Cause {
+    path: period.tally.path_of(share.place),
+    amount: share.amount,
+  })
+
+  Explanation {
+    bytes_before: period.bytes_before,
+    bytes_after: period.bytes_after,
+    whole: period.whole,
+    causes,
+    groups: lines,
+    other: chosen.other,
+  }
+}
+
+// `members` and `other` add up to `whole`, which is the group's line.
+pub data GroupExplanation { whole: Amount, members: List<Cause> = [], other: Amount = Amount {} }
+
+// Returns none if the group has no member to list, and likewise if there's no such group. The
+// others are needed too, since they may take its folders.
+pub fn explain_group(
+  history: History,
+  branch: Branch,
+  from: Date,
+  to: Date,
+  limit: Size,
+  groups: [Group],
+  name: Str,
+) -> GroupExplanation? {
+  require from <= to
+
+  var period = try tally_up(history, branch, from, to)
+  takings = period.tally.give_to(groups)
+  taking = try takings.first_where(each => each.name == name and not each.members.is_empty())
+
+  // There may be millions of members, with long paths, so only the best so far are kept.
+  var found = GroupExplanation { whole: taking.amount }
+  for share in taking.members {
+    found.add(Cause { path: period.tally.path_of(share.place), amount: share.amount }, limit)
+  }
+
+  found
+}
+
+fn GroupExplanation.add(edit self, take member: Cause, limit: Size) {
+  at = @members.partition_point(listed => listed.outranks(member))
+  @members.insert(at, member)
+  if @members.size > limit { @other = @other.plus(@members.remove(limit).amount) }
+}
+
+// Ties go by the path as it's written. By its prefix, /a-b/ would come before /a/.
+fn Cause.outranks(self, other: Cause) -> Bool {
+  if @amount.weight() != other.amount.weight() { return @amount.weight() > other.amount.weight() }
+  @path.text() < other.path.text()
+}
+
+// What happened in a branch between two dates.
+data Period { tally: Tally, bytes_before: i128, bytes_after: i128, whole: Amount }
+
+fn tally_up(history: History, branch: Branch, from: Date, to: Date) -> Period? {
   var tally = Tally(branch.path), has_changed = false
   history.each_step_back(branch, from, to, step => {
     tally.add(step)
@@ -70,20 +137,5 @@ pub fn explain(
   if whole.net() != after.bytes - before.bytes { panic("the journal doesn't match the totals") }
   if before.files == 0 and after.files == 0 and not has_changed { return none }
 
-  var lines =
-    tally.give_to(groups).map(taking => GroupLine { name: taking.name, amount: taking.amount })
-  lines.retain(line => line.amount != Amount {})
-  lines.sort_by(line => -line.amount.weight())
-
-  chosen = shortlist.of(tally.places, limit)
-  causes =
-    chosen.listed.map(share => Cause { path: tally.path_of(share.place), amount: share.amount })
-  Explanation {
-    bytes_before: before.bytes,
-    bytes_after: after.bytes,
-    whole,
-    causes,
-    groups: lines,
-    other: chosen.other,
-  }
+  Period { tally, bytes_before: before.bytes, bytes_after: after.bytes, whole }
 }

@@ -472,6 +472,72 @@ test "a folder is named for what the groups leave, even if the whole comes to no
   })
 }
 
+// A group's November, as its line, its members and its other.
+fn looked_inside(name: Str, query: Str = "path=/", caller: TestClient = admin()) -> Text {
+  reply = caller.get("/groups/{name}/growth?{query}&{in_november}")
+  "{amount_in(reply, "")} {list_in(reply, "members", "path")} {amount_in(reply, "other.")}"
+}
+
+test "a group's largest members are listed, churn or not" with scenarios {
+  with_server(() => {
+    send_nightly_backups()
+    _ = set_group("backups", ["/srv/nightly-*"])
+    expect looked_inside("backups", "path=/&limit=3")
+      == "30 [/srv/nightly-nov-30 1031, /srv/nightly-nov-29 1030, /srv/nightly-oct-30 -1030] -1001"
+    expect admin().get("/groups/backups/growth?path=/&{in_november}").int_at("members.size") == 10
+    for bad in [
+      "path=/&{in_november}&limit=0",
+      "path=/&{in_november}&limit=101",
+      "path=/&from=2026-11-30&to=2026-10-31",
+    ] {
+      expect admin().get("/groups/backups/growth?{bad}").status() == 400
+    }
+  })
+}
+
+test "members that tie go by path, and may be inside each other" with scenarios {
+  with_server(() => {
+    _ = set_group("all", ["/*", "/*/*"])
+    create_all(2, ["/a0/f", "/a/b/c/f", "/a/f", "/a-b/f", "/B/f"].map(file => (file, 5)))
+    expect looked_inside("all", "path=/&limit=4") == "25 [/B 5, /a 5, /a-b 5, /a/b 5] 5"
+  })
+}
+
+test "a group that comes to nothing has no line, but its members that changed are listed"
+    with scenarios {
+  with_server(() => {
+    _ = set_group("runs", ["/ci/*"])
+    _ = set_group("shadowed", ["/ci/new"])
+    create_all(0, [("/ci/old/f", 9), ("/ci/even/a/f", 4)])
+    create_all(2, [("/ci/old/f", 0), ("/ci/new/f", 9), ("/ci/even/a/f", 0), ("/ci/even/b/f", 4)])
+    expect explained() == "0 [] [] 0"
+    expect looked_inside("runs") == "0 [/ci/new 9, /ci/old -9] 0"
+    expect admin().get("/groups/shadowed/growth?path=/&{in_november}").status() == 404
+  })
+}
+
+test "an owner is shown only the groups and members that changed in their branch" with scenarios {
+  with_server(() => {
+    fill_caches()
+    _ = set_group("lab", ["/lab"])
+    create_all(2, [("/lab/f", 900)])
+    bob = new_owner("/home/bob")
+    expect explained("path=/home/bob", bob) == "240 [caches 200] [/home/bob/docs 40] 0"
+    expect looked_inside("caches", "path=/home/bob", bob) == "200 [/home/bob/.cache 200] 0"
+
+    unknown = bob.get("/groups/nope/growth?path=/home/bob&{in_november}")
+    for (name, top) in [("lab", ""), ("Bad", ""), ("caches", "/.cache"), ("caches", "/typo")] {
+      reply = bob.get("/groups/{name}/growth?path=/home/bob{top}&{in_november}")
+      expect reply.status() == 404 and reply.body == unknown.body
+    }
+
+    for route in ["", "/groups/caches", "/groups/lab", "/groups/nope"] {
+      expect bob.get("{route}/growth?path=/home&{in_november}").status() == 403
+      expect new_agent().get("{route}/growth?path=/home/bob&{in_november}").status() == 403
+    }
+  })
+}
+
 // Returns the listing's address.
 fn open_listing(agent: TestClient, top: Str, on_day: Int) -> Text {
   opened = agent.post("/listings", json.object().put("path", top).put("at", noon(on_day)).finish())
@@ -619,6 +685,7 @@ fn set_up_department(name: Str) -> Customer {
   _ = set_group("of-{name}", ["/{name}/*"])
   _ = owner.get("/folder?path=/{name}")
   _ = owner.get("/growth?path=/{name}&from=2026-12-31&to=2027-01-05")
+  _ = owner.get("/groups/of-{name}/growth?path=/{name}&from=2026-12-31&to=2027-01-05")
 
   Customer {
     people: [owner],

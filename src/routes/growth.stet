@@ -6,15 +6,18 @@ import server/http { Request, SignedIn }
 import server/verbs { Verbs }
 import /src/access
 import /src/changes { Amount }
-import /src/explanation { Cause, Explanation, GroupLine }
+import /src/explanation { Cause, Explanation, GroupExplanation, GroupLine }
 import /src/paths { TreePath }
 import /src/state { database }
 import /src/totals { json_number }
 
 pub fn add_routes(edit router: http.Router<Text>) {
-  // This reads every change in the period, and remembers every folder that had one.
+  // These read every change in the period, and remember every folder that had one.
   options = http.Options { time_limit: 10m, memory: 2 << 30 }
-  router.with(options, group => group.read("GET /growth", show))
+  router.with(options, slow => {
+    slow.read("GET /growth", show)
+    slow.read("GET /groups/:name/growth", show_group)
+  })
 }
 
 type ListSize = Int where 1 <= it <= 100
@@ -67,6 +70,49 @@ fn cause_view(cause: Cause, causes: [Cause]) -> CauseView {
 fn line_view(line: GroupLine) -> GroupLineView {
   AmountView { growth, moved } = amount_view(line.amount)
   GroupLineView { name: line.name, growth, moved }
+}
+
+data MemberView { path: TreePath, growth: RawJson, moved: RawJson }
+
+data GroupGrowthView is Json {
+  growth: RawJson,
+  moved: RawJson,
+  members: List<MemberView>,
+  other: AmountView,
+}
+
+fn show_group(
+  caller: SignedIn<Text>,
+  request: Request,
+  name: Str,
+  wanted: Wanted,
+) -> GroupGrowthView {
+  Wanted { path, from, to, limit } = wanted
+  error.check(from <= to, "from can't be after to")
+  database.read(request, state => {
+    branch = access.open(state, caller, path)
+    (history, groups) = (state.tree.history, state.groups.all())
+
+    // One reply for both, so that an owner can't find out which groups there are.
+    found = explanation.explain_group(history, branch, from, to, limit, groups, name)
+      else fail error.not_found("no such group changed beneath that path between those dates")
+    group_view(found)
+  })
+}
+
+fn group_view(found: GroupExplanation) -> GroupGrowthView {
+  AmountView { growth, moved } = amount_view(found.whole)
+  GroupGrowthView {
+    growth,
+    moved,
+    members: found.members.map(member_view),
+    other: amount_view(found.other),
+  }
+}
+
+fn member_view(member: Cause) -> MemberView {
+  AmountView { growth, moved } = amount_view(member.amount)
+  MemberView { path: member.path, growth, moved }
 }
 
 fn amount_view(amount: Amount) -> AmountView {
