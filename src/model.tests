@@ -1,7 +1,8 @@
 // A slow, obvious file server to compare the real one with, and random events to feed them both.
 import random
 import ./events { Delete, Event, Move, Outcome, Write }
-import ./samples { date, path }
+import ./groups { Group }
+import ./samples { date, group, path }
 import ./totals { Total }
 
 // Each file's size, by its whole path. There are no folders, and no totals to keep right.
@@ -157,4 +158,28 @@ pub fn matches(pattern: [u8], text: [u8]) -> Bool {
   next = text.first() else return false
   if first == '*' { return next != '/' and matches(pattern, text[1..]) }
   first == next and matches(pattern[1..], text[1..])
+}
+
+// The nearest folder at or above that one which is beneath `top` and matches a pattern, and the
+// first by name of the groups that it matches.
+pub fn nearest_member(folder: Str, top: Str, groups: [Group]) -> (Text, Text)? {
+  if folder == top { return none }
+
+  matched = groups.filter(each => each.patterns.any(pattern => matches(pattern.text(), folder)))
+  if matched.min_by(each => each.name) is some(first) { return (folder, first.name) }
+
+  parent = folder.cut_last('/').0
+  nearest_member(if parent == "" { "/" } else { parent }, top, groups)
+}
+
+// A few groups, in order of name, whose patterns often overlap on the random paths.
+pub fn random_groups(edit rng: random.Rng) -> List<Group> {
+  names = ["/a", "/ab", "/*", "/a*", "/*b", "/*a"]
+  List.filled_by(1 + rng.below(4), number => {
+    patterns = List.filled_by(1 + rng.below(2), _ => {
+      List.filled_by(1 + rng.below(4), _ => names[rng.below(names.size)]).join("")
+    })
+
+    group("group-{number}", patterns.map(pattern => pattern[..]))
+  })
 }

@@ -3,7 +3,7 @@
 import random
 import ./access { any_branch }
 import ./events { Delete, Event, Move, Write }
-import ./explanation { explain }
+import ./explanation { explain, explain_group }
 import ./model { is_within }
 import ./samples { date, path }
 import ./tree { Tree }
@@ -46,6 +46,7 @@ test "nothing outside a branch changes what its owner is told" (seed: u64) {
     }
   }
 
+  groups = model.random_groups(edit rng)
   for folder in model.all_folders().filter(folder => is_within(folder, top)) {
     branch = any_branch(path(folder))
     for day in 0..=model.last_day {
@@ -55,6 +56,12 @@ test "nothing outside a branch changes what its owner is told" (seed: u64) {
         == plain.history.subfolders(branch, to, "", 9)
       expect explain(tree.history, branch, from, to, limit)
         == explain(plain.history, branch, from, to, limit)
+      expect explain(tree.history, branch, from, to, limit, groups)
+        == explain(plain.history, branch, from, to, limit, groups)
+
+      name = groups[rng.below(groups.size)].name
+      expect explain_group(tree.history, branch, from, to, limit, groups, name)
+        == explain_group(plain.history, branch, from, to, limit, groups, name)
     }
   }
 }

@@ -1,0 +1,108 @@
+import random
+import ./access { any_branch }
+import ./events { Event }
+import ./explanation { Cause, Explanation, GroupLine, explain, explain_group }
+import ./model
+import ./samples { date, delete, group, move, path, write }
+import ./tree { Tree }
+
+fn total(causes: [Cause]) -> Amount {
+  Amount {
+    growth: causes.sum(cause => cause.amount.growth),
+    moved: causes.sum(cause => cause.amount.moved),
+  }
+}
+
+// The members of that group that changed, ranked, given what's put down to each folder.
+fn ranked_members(changes: [Cause], top: Str, groups: [Group], name: Str) -> List<Cause> {
+  var sums = Map<Text, Amount>()
+  for change in changes {
+    (member, its_group) = model.nearest_member(change.path.text(), top, groups) else continue
+    if its_group != name { continue }
+    edit sum = sums.get_or_insert(member, Amount {})
+    sum = sum.plus(change.amount)
+  }
+
+  sums.retain((_, sum) => sum != Amount {})
+  causes = sums.map((member, amount) => Cause { path: path(member), amount })
+  causes.sorted_by(cause => (-cause.amount.weight(), cause.path.text()))
+}
+
+fn by_path(causes: [Cause]) -> List<Cause> { causes.sorted_by(cause => cause.path.text()) }
+
+// With no groups and room for every folder, an explanation shows where each change is put down.
+test "groups take just the changes that they do in the model" (seed: u64) {
+  var rng = random.new(seed), tree = Tree.new()
+  for event in model.random_events(edit rng) { _ = tree.apply(event) }
+  groups = model.random_groups(edit rng)
+  (from, to, limit) = (date(rng.below(3)), date(3 + rng.below(4)), 1 + rng.below(4))
+
+  for top in model.all_folders() {
+    (history, asked) = (tree.history, any_branch(path(top)))
+    plain = explain(history, asked, from, to, 999) else {
+      expect explain(history, asked, from, to, limit, groups) is none
+      continue
+    }
+
+    var lines = List<GroupLine>()
+    for name in groups.map(each => each.name) {
+      ranked = ranked_members(plain.causes, top, groups, name)
+      if total(ranked) != Amount {} { lines.push(GroupLine { name, amount: total(ranked) }) }
+
+      inside = explain_group(history, asked, from, to, limit, groups, name)
+      expect (inside is none) == ranked.is_empty()
+      found = inside else continue
+      expect found.whole == total(ranked) and found.members == ranked.first_items(limit)
+      expect found.other == total(ranked[found.members.size..])
+    }
+
+    lines.sort_by(line => (-line.amount.weight(), copy line.name))
+    rest =
+      plain.causes.filter(cause => model.nearest_member(cause.path.text(), top, groups) is none)
+    expect by_path(explain(history, asked, from, to, 999, groups)?.causes else []) == by_path(rest)
+
+    short = explain(history, asked, from, to, limit, groups) else panic("there was one without")
+    expect short == Explanation { ..plain, groups: lines, causes: short.causes, other: short.other }
+    expect total(short.causes).plus(short.other) == total(rest)
+    expect total(rest) == Amount {} or not short.causes.is_empty()
+  }
+}
+
+// Folders named "{stem}N" come, go, grow or move in, up to two levels beneath /srv. Many are of
+// about one size, so some are churn. The sizes are large and random, so that no two changes tie.
+fn busy_folders(edit rng: random.Rng, stem: Str) -> List<Event> {
+  var events = List<Event>()
+  for number in 0..rng.below(60) {
+    above = List.filled_by(rng.below(3), _ => "/{rng.below(2)}").join("")
+    (folder, day) = ("/srv{above}/{stem}{number}", 2 + rng.below(5))
+    size = (1_000_000_000_000 + rng.below(300_000_000_000)) * [1, 10, 10, 10, 10, 90][rng.below(6)]
+    events.extend(match rng.below(7) {
+      0 => [write(1, "/in/{stem}{number}/f", size), move(day, "/in/{stem}{number}", folder)]
+      1..=3 => [write(1, "{folder}/f", size), delete(day, folder)]
+      else => [write(day, "{folder}/sub/f", size)]
+    })
+  }
+
+  events
+}
+
+fn explain_all(events: [Event], top: Str, limit: Size, groups: [Group]) -> Explanation {
+  var tree = Tree.new()
+  for event in [write(1, "/srv/f", 1)] + events.sorted_by(event => event.at()) {
+    expect tree.apply(event) == :applied
+  }
+
+  explain(tree.history, any_branch(path(top)), date(1), date(9), limit, groups)
+    else panic("/srv has a file")
+}
+
+test "the folders are listed as if the changes that groups take had never happened" (seed: u64) {
+  var rng = random.new(seed)
+  (rest, taken) = (busy_folders(edit rng, "work-"), busy_folders(edit rng, "tmp-"))
+  (top, limit) = (["/", "/srv"][rng.below(2)], 1 + rng.below(12))
+  scratch = group("scratch", ["/srv/tmp-*", "/srv/*/tmp-*", "/srv/*/*/tmp-*"])
+
+  grouped = explain_all(taken + rest, top, limit, [scratch])
+  alone = explain_all(rest, top, limit, [])
+  expect grouped.causes == alone.causes and grouped.other == alone.other
+}
