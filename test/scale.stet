@@ -19,7 +19,9 @@ data Listing is Json { id: Text, status: Text }
 data Receipt is Json { applied: Int }
 data Folder is Json { bytes: Int, files: Int }
 data Cause { path: Text, growth: Int }
-data Growth is Json { growth: Int, folders: List<Cause> }
+data GroupLine { name: Text, growth: Int }
+data Growth is Json { growth: Int, folders: List<Cause>, groups: List<GroupLine> = [] }
+data GroupGrowth is Json { growth: Int, members: List<Cause> }
 
 // Starts the server, and waits until it says that it's ready.
 fn start() -> exec.Child {
@@ -155,6 +157,36 @@ fn try_churn(api: web.Client, file_count: Int) {
   })
 }
 
+fn set_group(api: web.Client, name: Str, patterns: List<Text>) {
+  body = json.object().put("patterns", patterns).finish()
+  _ = api.request("/groups/{name}", web.Request { method: "PUT", body: :json(body) })
+}
+
+// As many groups and patterns as there can be, which all have to be tried on each of those backups.
+fn try_groups(api: web.Client, file_count: Int) {
+  for number in 0..49 {
+    set_group(api, "idle-{number}", List.filled_by(10, at => {
+      "/*/*-*{number}*x{at}".pad_end(4096, '*')
+    }))
+  }
+
+  set_group(api, "new", List.filled_by(10, digit => "/backup/new-*{digit}"))
+  growth = file_count / 5 * 1000
+  timed("explaining it with 50 groups", () => {
+    found = growth_on(api, 9)
+    if found.groups != [GroupLine { name: "new", growth }] or found.folders[0].growth != -growth {
+      panic("the group is wrong")
+    }
+  })
+
+  timed("looking inside a group", () => {
+    found =
+      api.get_json<GroupGrowth>("/groups/new/growth?path=/&from=2020-01-08&to=2020-01-09&limit=100")
+    is_ranked = found.members.size == 100 and found.members[2].path == "/backup/new-10"
+    if found.growth != growth or not is_ranked { panic("the members are wrong") }
+  })
+}
+
 // Each move is between paths that an agent may send, but they leave a file at a path of 32 MB.
 fn try_buried_file(api: web.Client) {
   send(api, [:resize(Write { at: noon(9), path: "/0/f", size: 1 })])
@@ -190,6 +222,7 @@ fn main() {
   try_large_tree(api, file_count)
   try_largest_requests(api)
   try_churn(api, file_count)
+  try_groups(api, file_count)
   try_buried_file(api)
   if exec.stop(server, :term, 30s) is not :exited(0) { panic("the server didn't stop cleanly") }
 }
