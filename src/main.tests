@@ -304,7 +304,7 @@ test "a group that breaks the rules is refused, and changes nothing" with scenar
       List.filled_by(11, at => "/{at}"),
     ]
     for patterns in bad_patterns { expect set_group("a", patterns).status() == 400 }
-    for name in ["Backups", "a_b", "a%20b", "a%2Fb", "%C3%A9", "a".repeat(65)] {
+    for name in ["Backups", "a_b", "a%20b", "", "a/b", "a%2Fb", "%C3%A9", "a".repeat(65)] {
       expect set_group(name, ["/x"]).status() == 400
     }
 

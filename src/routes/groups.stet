@@ -1,6 +1,6 @@
 // Administrators set, list and delete groups.
 import json { Json }
-import server/http { Request, Response, WithSlashes }
+import server/http { Request, Response, Rest }
 import server/verbs { Verbs }
 import /src/access { Admin }
 import /src/groups { Group, Patterns }
@@ -8,7 +8,7 @@ import /src/state { database }
 
 pub fn add_routes(edit router: http.Router<Text>) {
   // This leaves room for ten of the longest patterns, even if JSON escapes every byte.
-  router.with(http.Options { max_body: 256 << 10 }, large => large.write("PUT /groups/:name*", set))
+  router.with(http.Options { max_body: 256 << 10 }, large => large.write("PUT /groups/*", set))
   router.read("GET /groups", list)
   router.write("DELETE /groups/:name", delete)
 }
@@ -16,8 +16,8 @@ pub fn add_routes(edit router: http.Router<Text>) {
 data Setting is Json { patterns: Patterns }
 data GroupList is Json { groups: List<Group> }
 
-// A name with a slash gets 400, as any other bad name does.
-fn set(caller: Admin, request: Request, name: WithSlashes, setting: Setting) -> Response {
+// The name is the rest of the path, so one that's empty or has a slash gets 400 too.
+fn set(caller: Admin, request: Request, name: Rest, setting: Setting) -> Response {
   group = Group { name: name.text, patterns: setting.patterns }
   database.write(request, caller, (state, _) => {
     state.groups.set(group)
