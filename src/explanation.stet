@@ -83,6 +83,14 @@ pub fn explain(
 // `members` and `other` add up to `whole`, which is the group's line.
 pub data GroupExplanation { whole: Amount, members: List<Cause> = [], other: Amount = Amount {} }
 
+spec fn GroupExplanation.growth(self) -> Int {
+  @members.sum(member => member.amount.growth) + @other.growth
+}
+
+spec fn GroupExplanation.moved(self) -> Int {
+  @members.sum(member => member.amount.moved) + @other.moved
+}
+
 // Returns none if the group has no member to list, and likewise if there's no such group. The
 // others are needed too, since they may take its folders.
 pub fn explain_group(
@@ -95,6 +103,11 @@ pub fn explain_group(
   name: Str,
 ) -> GroupExplanation? {
   require from <= to
+  claim if result is some(found) {
+    found.members.size <= limit
+      and found.growth() == found.whole.growth
+      and found.moved() == found.whole.moved
+  }
 
   var period = try tally_up(history, branch, from, to)
   takings = period.tally.give_to(groups)
@@ -102,7 +115,11 @@ pub fn explain_group(
 
   // There may be millions of members, with long paths, so only the best so far are kept.
   var found = GroupExplanation { whole: taking.amount }
-  for share in taking.members {
+  for at, share in taking.members {
+    invariant found.whole == taking.amount and found.members.size <= limit
+    invariant found.growth() == taking.members[..at].sum(each => each.amount.growth)
+    invariant found.moved() == taking.members[..at].sum(each => each.amount.moved)
+
     found.add(Cause { path: period.tally.path_of(share.place), amount: share.amount }, limit)
   }
 

@@ -8,15 +8,36 @@ import ./wildcards { Wildcard }
 // What a group took, and its members for which that isn't nothing.
 pub data Taking { name: Text, amount: Amount = Amount {}, members: List<Share> = [] }
 
+pub spec fn Taking.adds_up(self) -> Bool {
+  @members.sum(share => share.amount.growth) == @amount.growth
+    and @members.sum(share => share.amount.moved) == @amount.moved
+}
+
 // Takes each change that has a member at or above it out of `places`, and gives it to the nearest.
 // `top` is the branch's path. A member of several groups is in the first.
 pub fn take_changes(edit places: List<Place>, top: TreePath, groups: [Group]) -> List<Taking> {
+  claim result.size == groups.size and every taking in result { taking.adds_up() }
+  claim if groups.is_empty() { places == old places }
+
+  // No byte is counted twice, or lost.
+  claim result.sum(taking => taking.amount.growth) + places.sum(place => place.own.growth)
+    == (old places).sum(place => place.own.growth)
+  claim result.sum(taking => taking.amount.moved) + places.sum(place => place.own.moved)
+    == (old places).sum(place => place.own.moved)
+
   if groups.is_empty() { return [] }
 
   group_of = find(places, top, groups)
   shares = shortlist.take_out(edit places, group_of.map(group => group is not none))
   var takings = groups.map(group => Taking { name: group.name })
-  for place, amount in shares {
+  for place in branch..shares.size {
+    invariant takings.size == groups.size and every taking in takings { taking.adds_up() }
+    invariant takings.sum(taking => taking.amount.growth)
+      == shares[branch..place].sum(share => share.growth)
+    invariant takings.sum(taking => taking.amount.moved)
+      == shares[branch..place].sum(share => share.moved)
+
+    amount = shares[place]
     if group_of[place] is some(group) and amount != Amount {} {
       edit taking = takings[group]
       taking.amount = taking.amount.plus(amount)

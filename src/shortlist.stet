@@ -248,10 +248,44 @@ fn share_out(places: [Place], is_listed: [Bool]) -> List<Amount> {
 // Shares the bytes out among the takers, and leaves in `places` only those that none of them holds.
 pub fn take_out(edit places: List<Place>, is_taker: [Bool]) -> List<Amount> {
   require is_tree(places) and is_taker.size == places.size and not is_taker[other]
+  claim result.size == places.size and places.size == (old places).size
+
+  // A taker gets the bytes of which it's the nearest holder, and those are just the ones that go.
+  claim every at in 1..places.size { is_taker[at] or result[at] == Amount {} }
+  claim every holder, share in result {
+    share.growth == growth_held(old places, is_taker, holder, places.size)
+      and share.moved == moved_held(old places, is_taker, holder, places.size)
+  }
+
+  claim every at, place in old places {
+    is_left = holder_of(old places, is_taker, at) == other
+    places[at] == Place { ..place, own: if is_left { place.own } else { Amount {} } }
+  }
+
+  claim result[branch..].sum(share => share.growth) + places.sum(place => place.own.growth)
+    == (old places).sum(place => place.own.growth)
+  claim result[branch..].sum(share => share.moved) + places.sum(place => place.own.moved)
+    == (old places).sum(place => place.own.moved)
 
   shares = share_out(places, is_taker)
   var is_taken = copy is_taker
   for at in branch..places.size {
+    invariant places.size == (old places).size and is_taken.size == places.size
+    invariant every done in 0..at {
+      is_taken[done] == (holder_of(old places, is_taker, done) != other)
+    }
+
+    invariant every each in at..places.size { is_taken[each] == is_taker[each] }
+    invariant every each, place in old places {
+      places[each]
+        == Place { ..place, own: if each < at and is_taken[each] { Amount {} } else { place.own } }
+    }
+
+    invariant places[..at].sum(place => place.own.growth)
+      == growth_held(old places, is_taker, other, at)
+    invariant places[..at].sum(place => place.own.moved)
+      == moved_held(old places, is_taker, other, at)
+
     if is_taken[places[at].parent] { is_taken[at] = true }
     if is_taken[at] { places[at].own = Amount {} }
   }
