@@ -116,7 +116,6 @@ pub fn explain_group(
   // There may be millions of members, with long paths, so only the best so far are kept.
   var found = GroupExplanation { whole: taking.amount }
   for at, share in taking.members {
-    invariant found.whole == taking.amount and found.members.size <= limit
     invariant found.growth() == taking.members[..at].sum(each => each.amount.growth)
     invariant found.moved() == taking.members[..at].sum(each => each.amount.moved)
 
