@@ -30,7 +30,7 @@ behind a TLS proxy, and set `HOSTS` to the names that it's called by.
 {"bytes_before":0,"bytes_after":7900,"growth":900,"moved":7000,
  "folders":[{"path":"/eng/talks","growth":0,"moved":7000,"excluding":[]},
             {"path":"/eng/builds","growth":900,"moved":0,"excluding":[]}],
- "other":{"growth":0,"moved":0}}
+ "groups":[],"other":{"growth":0,"moved":0}}
 ```
 
 ## The API
@@ -41,14 +41,16 @@ means the end of that day in UTC. An error is `{"error": CODE, "message": TEXT}`
 |-|-|
 | `GET /branches` | The paths that you may explore. Any other gets 403 |
 | `GET /folder?path=&date=` | A folder's `bytes`, `files` and `subfolders` on a date, or today. Subfolders come by name, `limit` at a time (100, up to 1,000). If there's a `next`, pass it as `after` |
-| `GET /growth?path=&from=&to=` | Why its size changed, in at most `limit` folders (10, up to 100) |
+| `GET /growth?path=&from=&to=` | Why its size changed, in at most `limit` folders (10, up to 100), and its `groups` |
+| `GET /groups/NAME/growth?path=&from=&to=` | That group's `growth` and `moved`, up to `limit` of its `members` (10, up to 100), and the `other` members' sum. It's 404 if there's no member to list, or no such group |
 
 `growth` is what was written beneath `path` less what was deleted, and `moved` is what came in less
 what left. A move inside `path` is neither. The deepest folders with the largest changes are listed,
 and a parent is named for a change that's spread over many children. A folder's numbers leave out
-the listed folders in its `excluding`, so `folders` and `other` add up exactly to the whole.
-The list is never empty unless `growth` and `moved` are both 0. If no folder stands out, it has the
-one that changed most in the same direction as the whole, without looking inside churn.
+the listed folders in its `excluding` and whatever groups took, so `folders`, `groups` and `other`
+add up exactly to the whole. `folders` is never empty unless the `growth` and `moved` that the groups
+leave are both 0. If no folder stands out, it has the one that changed most in the same direction as
+those, without looking inside churn.
 
 **Churn,** such as rotating backups, doesn't crowd the list. A *change* is what one folder gained or
 lost, apart from its subfolders, and a folder that was deleted whole is one change. The rule is:
@@ -72,6 +74,33 @@ counts with the churn.
 - The subfolders of a churning folder get only the places that are left over. To see more of them,
   ask about that folder, since churn in `path` itself is ranked change by change.
 
+**Groups** are the remedy where that rule falls short. It goes by size alone, so it can miss real
+growth that's beside the backups or makes up for what they lost, and backups of widely different
+sizes can fill the list. Nor can it say that 300 people's caches are what grew in /home. So name
+those folders:
+
+    api /groups/backups -X PUT --json '{"patterns": ["/srv/nightly-*"]}'
+    api /groups/caches -X PUT --json '{"patterns": ["/home/*/.cache"]}'
+
+With the nightly folders directly in /srv, an explanation then has:
+
+```json
+ "folders":[{"path":"/srv/eng/builds","growth":800,"moved":0,"excluding":[]}],
+ "groups":[{"name":"backups","growth":30,"moved":0}],
+```
+
+- A pattern is spelled like a path other than /, and each `*` stands for any characters within one
+  name, or none.
+- A *member* is a folder beneath `path` whose whole path, at the end of the period, matches a
+  pattern. `path` itself never is, so asking about a member looks inside it. One that matches several
+  groups is in the first by name.
+- A change belongs to the nearest member at or above its folder. A folder that came, left or was
+  deleted whole is one change, so deleting /home/ann isn't put down to the cache that was in it.
+- Each group whose `growth` or `moved` isn't 0 has a line, which takes none of the `limit` places.
+  `folders` are chosen from the rest, as if that were the whole.
+- Groups and members are ranked as folders are, with ties by name or by path. The churn rule doesn't
+  apply to them.
+
 | For agents | |
 |-|-|
 | `POST /events` | Up to 1,000 `events`, in the order that they happened. A `create` or a `resize` gives a file's whole `size`. A `delete` (`path`) or a `move` (`from`, `to`) is of a file or a whole folder. The reply lists any that were `skipped`, as `stale` or `missing` |
@@ -88,6 +117,8 @@ should be `done` before any events follow.
 |-|-|
 | `POST /keys` | Takes a `name` and a `role`, which is `agent`, or `owner` with `branches`. Only this reply has the `token` |
 | `GET /keys`, `DELETE /keys/ID` | Lists keys, and revokes one |
+| `PUT /groups/NAME` | Creates or replaces a group of 1 to 10 `patterns`, for every period. A name is 1 to 64 of a-z, 0-9 and `-`, and there can be 50 groups |
+| `GET /groups`, `DELETE /groups/NAME` | Lists groups by name, and deletes one |
 
     api /keys --json '{"name": "Ann", "role": "owner", "branches": ["/eng"]}'
 
@@ -95,6 +126,9 @@ On four cores with a million files, a first listing took about a minute, a milli
 explaining them 0.3 s. Renaming the whole tree took 1 ms. An explanation's time grows with the
 number of events in its period, on the whole server. A folder's list of subfolders reads past all
 that it ever had: a million that were deleted take 0.4 s, and up to 7 s on a date before they came.
+Groups add little, unless many patterns lead into one very large folder. On a million subfolders
+that all changed, an explanation took 1 s with one group or none, 3 s with 490 more patterns to try
+on each, and 39 s when those had ten stars apiece.
 The store may end a read that has run for a minute, which then gets 503.
 
 ## How sure it is
@@ -110,12 +144,17 @@ The rules are in NOTES.md.
   What it means for the moved folder itself, or for one inside that, is only tested.
 - A recorded write or deletion beneath a folder counts in full as its growth, and a move across its
   edge in full as moved. That events are recorded with the right sizes is only tested.
-- An explanation's `folders` and `other` add up to its `growth` and its `moved`, and the list keeps
-  to its limit. No entry of the tally is listed twice, and each one's bytes go to just the nearest
-  listed folder at or above it, or to `other`. Which folder a change is put down to, which are
-  chosen, their paths and the reply's JSON are only tested.
-- An explanation whose `growth` or `moved` isn't 0 names at least one folder. That there is an
-  explanation, and not a 404, is only tested.
+- An explanation's `folders`, `groups` and `other` add up to its `growth` and its `moved`, and
+  `folders` keeps to its limit. No entry of the tally is listed twice, and the bytes that groups
+  leave in each go to just the nearest listed folder at or above it, or to `other`. Which folder a
+  change is put down to, which are chosen, their paths and the reply's JSON are only tested.
+- An entry's bytes are taken out of the tally just if there's a member at or above it, and count for
+  the nearest. Which folders are members, and of which group, is only tested.
+- A group's `members` and `other` add up to the `growth` and `moved` in the same reply, and the list
+  keeps to its limit. That those are its line in `GET /growth`, and which members are listed, is
+  only tested.
+- An explanation names at least one folder, unless the `growth` and `moved` that its groups leave
+  are both 0. That there is an explanation, and not a 404, is only tested.
 - An event that's skipped changes nothing. Which ones are stale is only tested.
 - A path is accepted just if it's spelled as NOTES.md says, and prints as it was written. One is
   beneath another just if it starts with the same whole names.
@@ -131,7 +170,8 @@ The rules are in NOTES.md.
   no folder gained bytes on a date for which the journal gained nothing.
 - Nor unless each name that changed leads to the same folder in the history as in the tree, and its
   history from before it was last replaced is untouched.
-- No change by an owner is saved, and none to the keys except by an administrator.
+- No change by an owner is saved, and none to the keys or the groups except by an administrator.
+  Nor is one that leaves over 50 groups.
 - Each explanation's `growth` and `moved` have to add up to the difference in size, even if the
   folder itself was moved. But when it leaves inside a larger folder, what left is worked out from
   that date's changes, so this can't check those.
@@ -143,7 +183,12 @@ The rules are in NOTES.md.
 - That folder moves which only a listing shows are nothing to a folder that holds them, whatever
   files of the same names and sizes come and go outside it. NOTES.md has the one exception.
 - That an owner's answers are the same as if nothing had happened outside their branch, with moves
-  into and out of it, and moves and deletions above it. How long a reply takes isn't compared.
+  into and out of it, and moves and deletions above it. That includes groups and their members. How
+  long a reply takes isn't compared.
+- Groups' lines and members against a plain model, on random events and patterns, and every short
+  wildcard against every short name.
+- That `folders` and `other` are as if the changes that groups take had never happened, on random
+  folders that come, go and churn.
 - That a listing goes in small steps, however deep moves have buried its files.
 - That what happens in a folder doesn't change where the growth of an earlier one at that path,
   which was moved away or deleted, is put.
