@@ -1,9 +1,10 @@
 # Notes
 
 ## Open questions
-- **Should a folder's `excluding` name the members beneath it?** Decided: no. Its numbers leave out
-  what groups took, but `excluding` has only listed folders, since there may be any number of
-  members, and `groups` already has their bytes.
+- **May an owner be told a far folder that's outside their branches?** Decided: no. The ticket for
+  `transfers` makes no exception for owners, but it doesn't lift rule 4, and a name like /hr/layoffs
+  can be a secret. So those bytes are in an owner's `other_moved`, and they have to ask an
+  administrator where they came from.
 
 ## Rules that must always hold
 1. A folder's size on any date is the exact sum of the files that were beneath it.
@@ -11,7 +12,7 @@
 3. An explanation never counts a byte twice, and loses none. Its `folders`, `groups` and `other` add
    up exactly to the whole, and a group's `members` and `other` to its line.
 4. A department owner sees nothing outside their own branches, not even the name of a group that
-   changed only there, and changes nothing.
+   changed only there or of a folder that data came from or went to, and changes nothing.
 5. Old news never overwrites newer news, whether it's a late event or a slow listing.
 6. Events that were acknowledged are never lost, and a retry doesn't count them twice.
 7. An explanation names at least one folder, unless the `growth` and `moved` that its groups leave
@@ -21,6 +22,7 @@
 9. The changes that groups take never affect which other folders are listed, or their numbers,
    except in breaking ties.
 10. Only administrators set groups, or see their patterns. There are at most 50.
+11. An explanation's `transfers` and `other_moved` add up exactly to its `moved`.
 
 ## Other rules
 - A path names a place, in a key and in a question alike, so nobody gains access to a place by a
@@ -72,3 +74,6 @@
 - In a pattern, only `*` is special. It matches a leading dot too, and `**` is the same as `*`. A
   group's patterns are kept as they were given, even if one is repeated.
 - A group whose members cancel out exactly has no line in `groups`, but can still be looked inside.
+- A folder's `excluding` names only listed folders, and not the groups' members beneath it.
+- An owner's `transfers` has the far folders that are in any of their key's branches. The others
+  take none of its places.
