@@ -81,7 +81,24 @@ pub fn Change.carried(self, branch: TreePath) -> i128? {
   if item.path == branch { -item.bytes } else if to == branch { item.bytes } else { 0 }
 }
 
-// A branch is told nothing of where something came from, or of where it went.
+// The bytes that came into a branch from a far folder, less those that went there.
+pub data Transfer { path: TreePath, moved: i128 }
+
+// Returns none unless this is a move with just one of its ends beneath the branch. The far folder
+// is the other end, or for a file the folder that's directly above that.
+pub fn Change.crossing(self, branch: TreePath) -> Transfer? {
+  :moved(item, to) = self else return none
+  is_arrival = branch.is_above(to)
+  if is_arrival == branch.is_above(item.path) { return none }
+
+  far_end = if is_arrival { item.path } else { to }
+  Transfer {
+    path: if item.folder is none { far_end.parent() } else { far_end },
+    moved: if is_arrival { item.bytes } else { -item.bytes },
+  }
+}
+
+// A step says nothing of where something came from, or of where it went. Only `crossing` does.
 pub proof fn far_end_is_hidden(branch: TreePath, item: Item, far: TreePath, other_far: TreePath) {
   require branch.is_above(item.path), not branch.contains(far), not branch.contains(other_far)
 

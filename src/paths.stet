@@ -119,6 +119,11 @@ pub fn TreePath.ancestor(self, depth: Size) -> TreePath {
   of_names(@names()[..depth + 1])
 }
 
+// The folder directly above. The root's is the root.
+pub fn TreePath.parent(self) -> TreePath {
+  TreePath { prefix: "{@prefix.trim_suffix("/").cut_last('/').0}/" }
+}
+
 // The depth of the deepest path that contains both.
 pub fn TreePath.shared_depth(self, other: TreePath) -> Size {
   (mine, theirs) = (@names(), other.names())

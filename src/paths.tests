@@ -26,6 +26,8 @@ test "a path contains itself and what's beneath it, but not a longer name" {
 expect path("/eng/a/f").shared_depth(path("/eng/ab/f")) == 1
 expect path("/eng/a").shared_depth(path("/eng/a/f")) == 2 and root.shared_depth(root) == 0
 
+expect path("/eng/a/f").parent() == path("/eng/a") and path("/eng").parent() == root
+
 expect root.names() == [""]
 expect path("/eng/builds").names() == ["", "eng", "builds"]
 expect of_names([""]) == root and of_names(["", "eng"]) == path("/eng")
