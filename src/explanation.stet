@@ -131,10 +131,9 @@ fn GroupExplanation.add(edit self, take member: Cause, limit: Size) {
   if @members.size > limit { @other = @other.plus(@members.remove(limit).amount) }
 }
 
-// Ties go by the path as it's written. By its prefix, /a-b/ would come before /a/.
 fn Cause.outranks(self, other: Cause) -> Bool {
   if @amount.weight() != other.amount.weight() { return @amount.weight() > other.amount.weight() }
-  @path.text() < other.path.text()
+  @path.sorts_before(other.path)
 }
 
 // What happened in a branch between two dates.

@@ -97,6 +97,11 @@ pub fn TreePath.overlaps(self, other: TreePath) -> Bool {
   @contains(other) or other.contains(self)
 }
 
+// Compares the paths as they're written. By its prefix, /a-b/ would come before /a/.
+pub fn TreePath.sorts_before(self, other: TreePath) -> Bool {
+  @prefix.trim_suffix("/") < other.prefix.trim_suffix("/")
+}
+
 pub fn TreePath.depth(self) -> Int {
   claim if @is_sound() { result == @parts().size - 1 }
 
