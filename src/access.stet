@@ -46,7 +46,12 @@ pub fn branches(state: State, caller: http.SignedIn<Text>) -> List<TreePath> {
 }
 
 // A path that the caller may look at. Only `open` makes one.
-pub check Branch { pub readonly path: TreePath }
+pub check Branch { pub readonly path: TreePath, callers_branches: List<TreePath> }
+
+// Whether whoever opened this may be told of that path, which needn't be beneath this one.
+pub fn Branch.may_name(self, other: TreePath) -> Bool {
+  @callers_branches.any(branch => branch.contains(other))
+}
 
 // The answer doesn't depend on what's in the tree, so it can't show whether a folder exists.
 pub fn open(state: State, caller: http.SignedIn<Text>, path: TreePath) -> Branch {
@@ -58,11 +63,9 @@ pub fn open(state: State, caller: http.SignedIn<Text>, path: TreePath) -> Branch
 
   claim if owns_it and caller.role != Role.admin.rank { succeeds }
 
-  if not branches(state, caller).any(branch => branch.contains(path)) {
-    fail error.forbidden("that path is outside your branches")
-  }
-
-  Branch { path }
+  opened = Branch { path, callers_branches: branches(state, caller) }
+  if not opened.may_name(path) { fail error.forbidden("that path is outside your branches") }
+  opened
 }
 
 // Another agent's listing gets 404, as if it didn't exist.

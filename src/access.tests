@@ -1,2 +1,6 @@
-// For other modules' tests, which have no caller.
-pub fn any_branch(path: TreePath) -> Branch { Branch { path } }
+// For other modules' tests, which have no caller. This one is as an administrator would open it.
+pub fn any_branch(path: TreePath) -> Branch { owned_branch(path, [paths.root]) }
+
+pub fn owned_branch(path: TreePath, owned: [TreePath]) -> Branch {
+  Branch { path, callers_branches: owned }
+}

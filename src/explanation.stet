@@ -1,12 +1,13 @@
 // Why a folder's size differs between two dates.
 import time { Date }
 import ./access { Branch }
-import ./changes { Amount }
+import ./changes { Amount, Transfer }
 import ./groups { Group }
 import ./history { History }
 import ./paths { TreePath }
 import ./shortlist
 import ./tally { Tally }
+import ./transfers { FarFolders }
 
 // A folder's amount leaves out that of any listed folder or member beneath it.
 pub data Cause { path: TreePath, amount: Amount }
@@ -14,7 +15,7 @@ pub data Cause { path: TreePath, amount: Amount }
 pub data GroupLine { name: Text, amount: Amount }
 
 // `causes`, `groups` and `other` add up to `whole`, and that's the difference between the two
-// sizes.
+// sizes. `transfers` and `other_moved` share out what moved a second time, by its far folders.
 pub data Explanation {
   bytes_before: i128,
   bytes_after: i128,
@@ -22,6 +23,8 @@ pub data Explanation {
   causes: List<Cause>,
   groups: List<GroupLine>,
   other: Amount,
+  transfers: List<Transfer>,
+  other_moved: i128,
 }
 
 // Returns none if the branch held no files on either date, and nothing happened in it between them.
@@ -58,7 +61,8 @@ pub fn explain(
 
   claim if result is some(found) { found.causes.size <= limit }
 
-  var period = try tally_up(history, branch, from, to)
+  var far_folders = FarFolders.new()
+  var period = try tally_up(history, branch, from, to, crossing => far_folders.add(crossing))
   var lines = period.tally.give_to(groups)
     .map(taking => GroupLine { name: taking.name, amount: taking.amount })
   lines.retain(line => line.amount != Amount {})
@@ -70,6 +74,7 @@ pub fn explain(
     amount: share.amount,
   })
 
+  largest = far_folders.largest(limit)
   Explanation {
     bytes_before: period.bytes_before,
     bytes_after: period.bytes_after,
@@ -77,6 +82,8 @@ pub fn explain(
     causes,
     groups: lines,
     other: chosen.other,
+    transfers: largest,
+    other_moved: period.whole.moved - largest.sum(transfer => transfer.moved),
   }
 }
 
@@ -109,7 +116,7 @@ pub fn explain_group(
       and found.moved() == found.whole.moved
   }
 
-  var period = try tally_up(history, branch, from, to)
+  var period = try tally_up(history, branch, from, to, _ => {})
   takings = period.tally.give_to(groups)
   taking = try takings.first_where(each => each.name == name and not each.members.is_empty())
 
@@ -139,12 +146,18 @@ fn Cause.outranks(self, other: Cause) -> Bool {
 // What happened in a branch between two dates.
 data Period { tally: Tally, bytes_before: i128, bytes_after: i128, whole: Amount }
 
-fn tally_up(history: History, branch: Branch, from: Date, to: Date) -> Period? {
+fn tally_up(
+  history: History,
+  branch: Branch,
+  from: Date,
+  to: Date,
+  visit_crossing: fn(Transfer),
+) -> Period? {
   var tally = Tally(branch.path), has_changed = false
   history.each_step_back(branch, from, to, step => {
     tally.add(step)
     has_changed = true
-  })
+  }, visit_crossing)
 
   // The sizes are kept apart from the journal, so each is a check on the other.
   (before, after) = (history.total(branch, from), history.total(branch, to))

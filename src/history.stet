@@ -3,7 +3,7 @@
 import time { Date }
 import server/store
 import ./access { Branch }
-import ./changes { Change, Item, Step }
+import ./changes { Change, Item, Step, Transfer }
 import ./paths { TreePath }
 import ./totals { Total }
 import ./tree { FolderId, above_root }
@@ -122,11 +122,21 @@ pub fn History.record(edit self, date: Date, take change: Change) {
 }
 
 // Visits what happened in the branch after the end of `from` and up to the end of `to`, newest
-// first.
-pub fn History.each_step_back(self, branch: Branch, from: Date, to: Date, visit: fn(Step)) {
+// first. `visit_crossing` is also given each crossing whose far folder the caller may be told of.
+pub fn History.each_step_back(
+  self,
+  branch: Branch,
+  from: Date,
+  to: Date,
+  visit: fn(Step),
+  visit_crossing: fn(Transfer),
+) {
   var last = to, departure: JournalKey? = none
   while @journal.all().after(from).through(last).reversed().limit(1).keys() is [(date, _)] {
-    @each_step_on(branch.path, date, edit departure, visit)
+    @each_step_on(branch.path, date, edit departure, visit, crossing => {
+      if branch.may_name(crossing.path) { visit_crossing(crossing) }
+    })
+
     last = day_before(date)
   }
 }
@@ -144,6 +154,7 @@ fn History.each_step_on(
   date: Date,
   edit departure: JournalKey?,
   visit: fn(Step),
+  visit_crossing: fn(Transfer),
 ) {
   var changed: i128 = 0, carried: i128 = 0, was_moved_above = false
   for row in @journal.all().under(date).reversed() {
@@ -160,6 +171,7 @@ fn History.each_step_on(
 
     changed += step.amount().net()
     visit(step)
+    if change.crossing(branch) is some(crossing) { visit_crossing(crossing) }
   }
 
   if was_moved_above {

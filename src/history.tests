@@ -33,9 +33,13 @@ test "a folder's steps add up to what was written and deleted in it" (seed: u64)
 
   for folder in model.all_folders() {
     var growth: i128 = 0
-    tree.history.each_step_back(any_branch(path(folder)), date(from), date(to), step => {
-      growth += step.amount().growth
-    })
+    tree.history.each_step_back(
+      any_branch(path(folder)),
+      date(from),
+      date(to),
+      step => growth += step.amount().growth,
+      _ => {},
+    )
 
     expect growth == model.growth(applied, folder, from, to)
   }

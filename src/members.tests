@@ -62,7 +62,16 @@ test "groups take just the changes that they do in the model" (seed: u64) {
     expect by_path(explain(history, asked, from, to, 999, groups)?.causes else []) == by_path(rest)
 
     short = explain(history, asked, from, to, limit, groups) else panic("there was one without")
-    expect short == Explanation { ..plain, groups: lines, causes: short.causes, other: short.other }
+    transfers = plain.transfers.first_items(limit)
+    expect short == Explanation {
+      ..plain,
+      groups: lines,
+      causes: short.causes,
+      other: short.other,
+      transfers,
+      other_moved: plain.other_moved + plain.transfers[transfers.size..].sum(each => each.moved),
+    }
+
     expect total(short.causes).plus(short.other) == total(rest)
     expect total(rest) == Amount {} or not short.causes.is_empty()
   }

@@ -1,7 +1,7 @@
 // An owner's answers may depend only on what happened in their branch. So a second tree is told of
 // nothing else, and has to give the same ones.
 import random
-import ./access { any_branch }
+import ./access { owned_branch }
 import ./events { Delete, Event, Move, Write }
 import ./explanation { explain, explain_group }
 import ./model { is_within }
@@ -48,7 +48,7 @@ test "nothing outside a branch changes what its owner is told" (seed: u64) {
 
   groups = model.random_groups(edit rng)
   for folder in model.all_folders().filter(folder => is_within(folder, top)) {
-    branch = any_branch(path(folder))
+    branch = owned_branch(path(folder), [path(top)])
     for day in 0..=model.last_day {
       (from, to, limit) = (date(rng.below(day + 1)), date(day), 1 + rng.below(4))
       expect tree.history.total(branch, to) == plain.history.total(branch, to)

@@ -5,7 +5,7 @@ import time { Date }
 import server/http { Request, SignedIn }
 import server/verbs { Verbs }
 import /src/access
-import /src/changes { Amount }
+import /src/changes { Amount, Transfer }
 import /src/explanation { Cause, Explanation, GroupExplanation, GroupLine }
 import /src/paths { TreePath }
 import /src/state { database }
@@ -26,6 +26,7 @@ data Wanted is http.Query { path: TreePath, from: Date, to: Date, limit: ListSiz
 data AmountView { growth: RawJson, moved: RawJson }
 data CauseView { path: TreePath, growth: RawJson, moved: RawJson, excluding: List<TreePath> }
 data GroupLineView { name: Text, growth: RawJson, moved: RawJson }
+data TransferView { path: TreePath, moved: RawJson }
 
 data GrowthView is Json {
   bytes_before: RawJson,
@@ -35,6 +36,8 @@ data GrowthView is Json {
   folders: List<CauseView>,
   groups: List<GroupLineView>,
   other: AmountView,
+  transfers: List<TransferView>,
+  other_moved: RawJson,
 }
 
 fn show(caller: SignedIn<Text>, request: Request, wanted: Wanted) -> GrowthView {
@@ -58,6 +61,8 @@ fn view(found: Explanation) -> GrowthView {
     folders: found.causes.map(cause => cause_view(cause, found.causes)),
     groups: found.groups.map(line_view),
     other: amount_view(found.other),
+    transfers: found.transfers.map(transfer_view),
+    other_moved: json_number(found.other_moved),
   }
 }
 
@@ -70,6 +75,10 @@ fn cause_view(cause: Cause, causes: [Cause]) -> CauseView {
 fn line_view(line: GroupLine) -> GroupLineView {
   AmountView { growth, moved } = amount_view(line.amount)
   GroupLineView { name: line.name, growth, moved }
+}
+
+fn transfer_view(transfer: Transfer) -> TransferView {
+  TransferView { path: transfer.path, moved: json_number(transfer.moved) }
 }
 
 data MemberView { path: TreePath, growth: RawJson, moved: RawJson }
