@@ -1,7 +1,7 @@
 import random
 import sim
 import tasks
-import ./access { any_branch }
+import ./access { any_branch, owned_branch }
 import ./events { Event }
 import ./model
 import ./samples { date, delete, move, november, path, write }
@@ -133,6 +133,29 @@ test "an explanation stays in its branch, and accounts for every byte once" (see
     expect found.bytes_before == before.total(folder).bytes
     expect found.whole == Amount { growth, moved } and sum == found.whole
     expect found.whole == Amount {} or not found.causes.is_empty()
+  }
+}
+
+// The caller has up to three branches, which may overlap, or be the root.
+test "transfers are the model's, of those that are in the caller's branches" (seed: u64) {
+  var rng = random.new(seed), tree = Tree.new()
+  applied = model.feed(model.random_events(edit rng), event => tree.apply(event))
+  (from, to, limit) = (rng.below(3), 2 + rng.below(5), 1 + rng.below(6))
+  folders = model.all_folders()
+  for owned in [["/"], List.filled_by(1 + rng.below(3), _ => folders[rng.below(folders.size)])] {
+    for folder in folders.filter(folder => owned.any(top => model.is_within(folder, top))) {
+      expected = model.transfers(applied, folder, from, to)
+        .filter(((far, _)) => owned.any(top => model.is_within(far, top)))
+      branch = owned_branch(path(folder), owned.map(top => path(top)))
+      found = explain(tree.history, branch, date(from), date(to), limit) else {
+        expect expected.is_empty()
+        continue
+      }
+
+      listed = expected.first_items(limit)
+      expect found.transfers == listed.map(((far, moved)) => Transfer { path: path(far), moved })
+      expect found.other_moved == found.whole.moved - listed.sum(((_, moved)) => moved)
+    }
   }
 }
 

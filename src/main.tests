@@ -249,6 +249,13 @@ test "the server's replies agree with the model, however events are batched" (se
           List.filled_by(why.int_at("folders.size"), at => why.int_at("folders.{at}.{field}"))
         expect why.int_at(field) == whole and listed.sum() + why.int_at("other.{field}") == whole
       }
+
+      transfers = List.filled_by(why.int_at("transfers.size"), at => {
+        (why.text_at("transfers.{at}.path"), why.int_at("transfers.{at}.moved"))
+      })
+
+      expect transfers == model.transfers(applied, folder, from, to).first_items(2)
+      expect transfers.sum(transfer => transfer.1) + why.int_at("other_moved") == moved
     }
   })
 }

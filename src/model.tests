@@ -150,6 +150,35 @@ pub fn growth(events: [Event], folder: Str, from: Int, to: Int) -> Int {
   grown
 }
 
+// Every far folder of the moves across a folder's edge between the ends of two days, and what came
+// from it less what went there, ranked.
+pub fn transfers(events: [Event], folder: Str, from: Int, to: Int) -> List<(Text, Int)> {
+  var files = Files {}, sums = Map<Text, Int>()
+  for event in events.sorted_by(event => event.at()) {
+    is_in_period = date(from + 1).start_of_day() <= event.at() < date(to + 1).start_of_day()
+    if event is :move(move) and is_in_period {
+      (source, target) = (move.from.text(), move.to.text())
+      file_size = files.sizes.get(source)
+      bytes = file_size else files.beneath(source).sum()
+      for (near, far, moved) in [(target, source, bytes), (source, target, -bytes)] {
+        if is_beneath(near, folder) and not is_beneath(far, folder) {
+          sums.get_or_insert(if file_size is none { far[..] } else { parent_of(far) }, 0) += moved
+        }
+      }
+    }
+
+    files.apply(event)
+  }
+
+  sums.retain((_, moved) => moved != 0)
+  sums.into_list().sorted_by(((far, moved)) => (-moved.abs(), copy far))
+}
+
+fn parent_of(place: Str) -> Str {
+  parent = place.cut_last('/').0
+  if parent == "" { "/" } else { parent }
+}
+
 // Each * stands for any characters within one name, or none.
 pub fn matches(pattern: [u8], text: [u8]) -> Bool {
   first = pattern.first() else return text.is_empty()
@@ -168,8 +197,7 @@ pub fn nearest_member(folder: Str, top: Str, groups: [Group]) -> (Text, Text)? {
   matched = groups.filter(each => each.patterns.any(pattern => matches(pattern.text(), folder)))
   if matched.min_by(each => each.name) is some(first) { return (folder, first.name) }
 
-  parent = folder.cut_last('/').0
-  nearest_member(if parent == "" { "/" } else { parent }, top, groups)
+  nearest_member(parent_of(folder), top, groups)
 }
 
 // A few groups, in order of name, whose patterns often overlap on the random paths.
