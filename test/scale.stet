@@ -22,6 +22,8 @@ data Cause { path: Text, growth: Int }
 data GroupLine { name: Text, growth: Int }
 data Growth is Json { growth: Int, folders: List<Cause>, groups: List<GroupLine> = [] }
 data GroupGrowth is Json { growth: Int, members: List<Cause> }
+data Transfer { path: Text, moved: Int }
+data Moved is Json { transfers: List<Transfer>, other_moved: Int }
 
 // Starts the server, and waits until it says that it's ready.
 fn start() -> exec.Child {
@@ -187,6 +189,34 @@ fn try_groups(api: web.Client, file_count: Int) {
   })
 }
 
+// Each of the new backups is a far folder, and they all tie. A few larger ones have the longest
+// paths.
+fn try_transfers(api: web.Client, file_count: Int) {
+  for first in 0..file_count / 5 by part_size {
+    send(api, List.filled_by(part_size, at => {
+      Event.move(Move { at: noon(9), from: "/backup/new-{first + at}", to: "/vault/{first + at}" })
+    }))
+  }
+
+  for number in 0..99 {
+    far = longest_path(number, 2)
+    send(api, [
+      :resize(Write { at: noon(9), path: "/staged/f", size: 2000 - number }),
+      :move(Move { at: noon(9), from: "/staged", to: far }),
+      :move(Move { at: noon(9), from: far, to: "/vault/long-{number}" }),
+    ])
+  }
+
+  timed("saying where they came from", () => {
+    found = api.get_json<Moved>("/growth?path=/vault&from=2020-01-08&to=2020-01-09&limit=100")
+    expected = List.filled_by(99, n => Transfer { path: longest_path(n, 2), moved: 2000 - n })
+      + [Transfer { path: "/backup/new-0", moved: 1000 }]
+    if found.transfers != expected or found.other_moved != (file_count / 5 - 1) * 1000 {
+      panic("the transfers are wrong")
+    }
+  })
+}
+
 // Each move is between paths that an agent may send, but they leave a file at a path of 32 MB.
 fn try_buried_file(api: web.Client) {
   send(api, [:resize(Write { at: noon(9), path: "/0/f", size: 1 })])
@@ -223,6 +253,7 @@ fn main() {
   try_largest_requests(api)
   try_churn(api, file_count)
   try_groups(api, file_count)
+  try_transfers(api, file_count)
   try_buried_file(api)
   if exec.stop(server, :term, 30s) is not :exited(0) { panic("the server didn't stop cleanly") }
 }
