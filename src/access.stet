@@ -61,6 +61,15 @@ pub fn open(state: State, caller: http.SignedIn<Text>, path: TreePath) -> Branch
     result.path == path and (owns_it or caller.role == Role.admin.rank)
   }
 
+  // What's opened lets an owner be told of every path in their branches, and of no other.
+  claim if succeeds and caller.role != Role.admin.rank {
+    every other: TreePath {
+      result.may_name(other)
+        == (state.keys.row(caller.id) is some(key)
+          and any branch in key.branches { other.prefix.starts_with(branch.prefix) })
+    }
+  }
+
   claim if owns_it and caller.role != Role.admin.rank { succeeds }
 
   opened = Branch { path, callers_branches: branches(state, caller) }

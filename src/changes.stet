@@ -87,6 +87,19 @@ pub data Transfer { path: TreePath, moved: i128 }
 // Returns none unless this is a move with just one of its ends beneath the branch. The far folder
 // is the other end, or for a file the folder that's directly above that.
 pub fn Change.crossing(self, branch: TreePath) -> Transfer? {
+  // A crossing counts for just what it adds to the branch's `moved`, and no such move is missed.
+  claim (result is not none) == (@seen_from(branch) is some(:arrived(_) | :left(_)))
+  claim if result is some(transfer) {
+    @seen_from(branch) is some(step) and transfer.moved == step.amount().moved
+  }
+
+  claim if self is :moved(item, to) and result is some(transfer) {
+    [item.path, to].any(end => {
+      not branch.is_above(end)
+        and transfer.path == if item.folder is none { end.parent() } else { end }
+    })
+  }
+
   :moved(item, to) = self else return none
   is_arrival = branch.is_above(to)
   if is_arrival == branch.is_above(item.path) { return none }

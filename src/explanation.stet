@@ -61,12 +61,26 @@ pub fn explain(
 
   claim if result is some(found) { found.causes.size <= limit }
 
-  var far_folders = FarFolders.new()
-  var period = try tally_up(history, branch, from, to, crossing => far_folders.add(crossing))
+  // What moved is all accounted for, and no folder is named that the caller may not be told of.
+  claim if result is some(found) {
+    found.transfers.sum(transfer => transfer.moved) + found.other_moved == found.whole.moved
+      and found.transfers.size <= limit
+  }
+
+  claim if result is some(found) {
+    every transfer in found.transfers { transfer.moved != 0 and branch.may_name(transfer.path) }
+  }
+
+  var period = try tally_up(history, branch, from, to, wants_far_folders: true)
   var lines = period.tally.give_to(groups)
     .map(taking => GroupLine { name: taking.name, amount: taking.amount })
   lines.retain(line => line.amount != Amount {})
   lines.sort_by(line => -line.amount.weight())
+
+  prove lines.sum(line => line.amount.growth) + period.tally.places.sum(place => place.own.growth)
+    == period.whole.growth
+  prove lines.sum(line => line.amount.moved) + period.tally.places.sum(place => place.own.moved)
+    == period.whole.moved
 
   chosen = shortlist.of(period.tally.places, limit)
   causes = chosen.listed.map(share => Cause {
@@ -74,7 +88,10 @@ pub fn explain(
     amount: share.amount,
   })
 
-  largest = far_folders.largest(limit)
+  prove causes.sum(cause => cause.amount.growth) == chosen.listed.sum(share => share.amount.growth)
+  prove causes.sum(cause => cause.amount.moved) == chosen.listed.sum(share => share.amount.moved)
+
+  largest = period.far_folders.largest(limit)
   Explanation {
     bytes_before: period.bytes_before,
     bytes_after: period.bytes_after,
@@ -116,7 +133,7 @@ pub fn explain_group(
       and found.moved() == found.whole.moved
   }
 
-  var period = try tally_up(history, branch, from, to, _ => {})
+  var period = try tally_up(history, branch, from, to, wants_far_folders: false)
   takings = period.tally.give_to(groups)
   taking = try takings.first_where(each => each.name == name and not each.members.is_empty())
 
@@ -144,20 +161,44 @@ fn Cause.outranks(self, other: Cause) -> Bool {
 }
 
 // What happened in a branch between two dates.
-data Period { tally: Tally, bytes_before: i128, bytes_after: i128, whole: Amount }
+data Period {
+  tally: Tally,
+  far_folders: FarFolders,
+  bytes_before: i128,
+  bytes_after: i128,
+  whole: Amount,
+}
 
 fn tally_up(
   history: History,
   branch: Branch,
   from: Date,
   to: Date,
-  visit_crossing: fn(Transfer),
+  wants_far_folders: Bool,
 ) -> Period? {
-  var tally = Tally(branch.path), has_changed = false
-  history.each_step_back(branch, from, to, step => {
-    tally.add(step)
-    has_changed = true
-  }, visit_crossing)
+  claim if result is some(period) {
+    period.whole.growth == period.tally.places.sum(place => place.own.growth)
+      and period.whole.moved == period.tally.places.sum(place => place.own.moved)
+      and period.whole.net() == period.bytes_after - period.bytes_before
+  }
+
+  claim if result is some(period) {
+    every far, _ in period.far_folders.moved { branch.may_name(far) }
+  }
+
+  var tally = Tally(branch.path), far_folders = FarFolders.new(), has_changed = false
+  history.each_step_back(
+    branch,
+    from,
+    to,
+    step => {
+      tally.add(step)
+      has_changed = true
+    },
+    crossing => {
+      if wants_far_folders { far_folders.add(crossing) }
+    },
+  )
 
   // The sizes are kept apart from the journal, so each is a check on the other.
   (before, after) = (history.total(branch, from), history.total(branch, to))
@@ -165,5 +206,5 @@ fn tally_up(
   if whole.net() != after.bytes - before.bytes { panic("the journal doesn't match the totals") }
   if before.files == 0 and after.files == 0 and not has_changed { return none }
 
-  Period { tally, bytes_before: before.bytes, bytes_after: after.bytes, whole }
+  Period { tally, far_folders, bytes_before: before.bytes, bytes_after: after.bytes, whole }
 }

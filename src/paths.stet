@@ -126,7 +126,21 @@ pub fn TreePath.ancestor(self, depth: Size) -> TreePath {
 
 // The folder directly above. The root's is the root.
 pub fn TreePath.parent(self) -> TreePath {
-  TreePath { prefix: "{@prefix.trim_suffix("/").cut_last('/').0}/" }
+  claim if @is_sound() and @parts().size > 1 {
+    result.is_sound() and result.parts() == @parts()[..@parts().size - 1]
+  }
+
+  written = @prefix.trim_suffix("/")
+  (above, last) = written.cut_last('/')
+  parent = TreePath { prefix: "{above}/" }
+  prove parent.prefix.trim_suffix("/") == above
+  prove if last is some(name) {
+    written.bytes == above.bytes + ['/'] + name.bytes and not name.has('/')
+  }
+
+  prove if last is some(name) { written.parts('/') == above.parts('/') + name.parts('/') }
+  prove if last is some(name) { name.parts('/').size == 1 }
+  parent
 }
 
 // The depth of the deepest path that contains both.
