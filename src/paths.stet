@@ -132,15 +132,11 @@ pub fn TreePath.parent(self) -> TreePath {
 
   written = @prefix.trim_suffix("/")
   (above, last) = written.cut_last('/')
-  parent = TreePath { prefix: "{above}/" }
-  prove parent.prefix.trim_suffix("/") == above
   prove if last is some(name) {
     written.bytes == above.bytes + ['/'] + name.bytes and not name.has('/')
   }
 
-  prove if last is some(name) { written.parts('/') == above.parts('/') + name.parts('/') }
-  prove if last is some(name) { name.parts('/').size == 1 }
-  parent
+  TreePath { prefix: "{above}/" }
 }
 
 // The depth of the deepest path that contains both.

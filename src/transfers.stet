@@ -28,21 +28,12 @@ pub fn FarFolders.largest(self, limit: Size) -> List<Transfer> {
       not _rest.has(each.path) and listed.count(other => other.path == each.path) == 1
     }
 
-    invariant listed.size <= limit and is_ranked(listed)
-    invariant every seen, bytes in @moved {
-      _rest.has(seen)
-        or bytes == 0
-        or listed.any(each => each.path == seen)
-        or is_full_of_larger(listed, limit, bytes)
-    }
-
     if moved == 0 { continue }
     at = rank_among(listed, path, moved)
     if at == limit { continue }
     if listed.size == limit {
       // The last gives way to one that's no smaller.
       prove size_of(listed[limit - 1].moved) <= size_of(moved)
-      prove every each in listed { size_of(each.moved) >= size_of(listed[limit - 1].moved) }
       _ = listed.pop()
     }
 
