@@ -24,13 +24,14 @@ behind a TLS proxy, and set `HOSTS` to the names that it's called by.
 
     api '/growth?path=/eng&from=2026-11-30&to=2026-12-31'
 
-/eng is 7,900 bytes larger, but only 900 of them are growth:
+/eng is 7,900 bytes larger, but only 900 of them are growth. The rest came from /hr/video:
 
 ```json
 {"bytes_before":0,"bytes_after":7900,"growth":900,"moved":7000,
  "folders":[{"path":"/eng/talks","growth":0,"moved":7000,"excluding":[]},
             {"path":"/eng/builds","growth":900,"moved":0,"excluding":[]}],
- "groups":[],"other":{"growth":0,"moved":0}}
+ "groups":[],"other":{"growth":0,"moved":0},
+ "transfers":[{"path":"/hr/video","moved":7000}],"other_moved":0}
 ```
 
 ## The API
@@ -41,7 +42,7 @@ means the end of that day in UTC. An error is `{"error": CODE, "message": TEXT}`
 |-|-|
 | `GET /branches` | The paths that you may explore. Any other gets 403 |
 | `GET /folder?path=&date=` | A folder's `bytes`, `files` and `subfolders` on a date, or today. Subfolders come by name, `limit` at a time (100, up to 1,000). If there's a `next`, pass it as `after` |
-| `GET /growth?path=&from=&to=` | Why its size changed, in at most `limit` folders (10, up to 100), and its `groups` |
+| `GET /growth?path=&from=&to=` | Why its size changed, in at most `limit` folders (10, up to 100), with its `groups` and `transfers` |
 | `GET /groups/NAME/growth?path=&from=&to=` | That group's `growth` and `moved`, up to `limit` of its `members` (10, up to 100), and the `other` members' sum. It's 404 if there's no member to list, or no such group |
 
 `growth` is what was written beneath `path` less what was deleted, and `moved` is what came in less
@@ -51,6 +52,18 @@ the listed folders in its `excluding` and whatever groups took, so `folders`, `g
 add up exactly to the whole. `folders` is never empty unless the `growth` and `moved` that the groups
 leave are both 0. If no folder stands out, it has the one that changed most in the same direction as
 those, without looking inside churn.
+
+**Transfers** say where moved data came from, and where it went. A *crossing* is a move with just
+one of its ends beneath `path`, including one that a listing found. Its *far folder* is the other
+end, or for a file the folder directly above that, and goes by its name at the time of the move.
+- `transfers` lists up to `limit` far folders. Each one's `moved` is what came from there less what
+  went there, at the sizes when they were moved, and it's left out if that's 0.
+- They're ranked by the size of that number, whatever its sign, with ties by path. One that's inside
+  another is kept apart. They take no places from `folders`, and neither groups nor churn apply.
+- **An owner is only told of far folders in their own branches.** So above, the owner of /eng would
+  get no `transfers`, and an `other_moved` of 7000.
+- `other_moved` is the rest of `moved`. It includes whatever came or went because `path` itself, or
+  a folder above it, was moved.
 
 **Churn,** such as rotating backups, doesn't crowd the list. A *change* is what one folder gained or
 lost, apart from its subfolders, and a folder that was deleted whole is one change. The rule is:
@@ -129,6 +142,11 @@ that it ever had: a million that were deleted take 0.4 s, and up to 7 s on a dat
 Groups add little, unless many patterns lead into one very large folder. On a million subfolders
 that all changed, an explanation took 1 s with one group or none, 3 s with 490 more patterns to try
 on each, and 39 s when those had ten stars apiece.
+Transfers add little too, unless there are very many far folders: a million files that each came
+from a different one took 0.6 s to explain, against 0.3 s if they all went to the same one. An
+owner's branches are each tried on each crossing, which on a million adds 0.1 s for every hundred
+branches. A question's 2 GB of memory holds 400,000 far folders of the longest paths, but with
+600,000 it gets 507.
 The store may end a read that has run for a minute, which then gets 503.
 
 ## How sure it is
@@ -155,12 +173,19 @@ The rules are in NOTES.md.
   only tested.
 - An explanation names at least one folder, unless the `growth` and `moved` that its groups leave
   are both 0. That there is an explanation, and not a 404, is only tested.
+- An explanation's `transfers` and `other_moved` add up to its `moved`, and the list keeps to its
+  limit. A move is a crossing just if it has one end beneath `path`, and counts for its far folder
+  as much as it does for `moved`.
+- Given each far folder's sum, the list is in order of size, has none twice and none that's 0, and
+  only leaves out another if it's full and has no smaller one. Gathering the period's crossings
+  into those sums, and the order of ties, are only tested.
 - An event that's skipped changes nothing. Which ones are stale is only tested.
 - A path is accepted just if it's spelled as NOTES.md says, and prints as it was written. One is
   beneath another just if it starts with the same whole names.
 - A path is opened for reading only for an administrator, or for a key with a branch that contains
-  it. A recorded change shows a branch no path outside it, and is the same wherever a move came from
-  or went to. That sizes and subfolders are looked up at the opened path, and that nothing else
+  it. An owner's `transfers` names no folder outside their key's branches. Apart from its far
+  folder, a recorded change shows a branch no path outside it, and is the same wherever a move came
+  from or went to. That sizes and subfolders are looked up at the opened path, and that nothing else
   leaks, is only tested.
 - The lookup that each listing's route begins with finds it only for its agent or an administrator.
 
@@ -183,8 +208,10 @@ The rules are in NOTES.md.
 - That folder moves which only a listing shows are nothing to a folder that holds them, whatever
   files of the same names and sizes come and go outside it. NOTES.md has the one exception.
 - That an owner's answers are the same as if nothing had happened outside their branch, with moves
-  into and out of it, and moves and deletions above it. That includes groups and their members. How
-  long a reply takes isn't compared.
+  into and out of it, and moves and deletions above it. That includes groups, their members and
+  transfers. How long a reply takes isn't compared.
+- Transfers against a plain model, on random events, for administrators and for owners of up to
+  three branches, and that groups don't change them.
 - Groups' lines and members against a plain model, on random events and patterns, and every short
   wildcard against every short name.
 - That `folders` and `other` are as if the changes that groups take had never happened, on random
