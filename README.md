@@ -153,41 +153,51 @@ The store may end a read that has run for a minute, which then gets 503.
 The rules are in NOTES.md.
 
 **Proved**
-- An event, or a listing's correction, writes nothing to the history on any date but its own. The
-  one exception is the name of a folder that it has just made. That it's written at all, and with
-  the right amounts, is checked at each save or tested, and reading a size back is only tested, so
-  **exact sizes aren't proved.**
-- A move records nothing but that move, and the deletion of what was at or above its target. A
-  recorded move adds no growth to a folder above either end, and nothing at all to one above both.
-  What it means for the moved folder itself, or for one inside that, is only tested.
-- A recorded write or deletion beneath a folder counts in full as its growth, and a move across its
-  edge in full as moved. That events are recorded with the right sizes is only tested.
-- An explanation's `folders`, `groups` and `other` add up to its `growth` and its `moved`, and
-  `folders` keeps to its limit. No entry of the tally is listed twice, and the bytes that groups
-  leave in each go to just the nearest listed folder at or above it, or to `other`. Which folder a
-  change is put down to, which are chosen, their paths and the reply's JSON are only tested.
-- An entry's bytes are taken out of the tally just if there's a member at or above it, and count for
-  the nearest. Which folders are members, and of which group, is only tested.
-- A group's `members` and `other` add up to the `growth` and `moved` in the same reply, and the list
-  keeps to its limit. That those are its line in `GET /growth`, and which members are listed, is
-  only tested.
-- An explanation names at least one folder, unless the `growth` and `moved` that its groups leave
-  are both 0. That there is an explanation, and not a 404, is only tested.
-- An explanation's `transfers` and `other_moved` add up to its `moved`, and the list keeps to its
-  limit. A move is a crossing just if it has one end beneath `path`, and counts for its far folder
-  as much as it does for `moved`.
-- Given each far folder's sum, the list is in order of size, has none twice and none that's 0, and
-  only leaves out another if it's full and has no smaller one. Gathering the period's crossings
-  into those sums, and the order of ties, are only tested.
-- An event that's skipped changes nothing. Which ones are stale is only tested.
-- A path is accepted just if it's spelled as NOTES.md says, and prints as it was written. One is
-  beneath another just if it starts with the same whole names.
-- A path is opened for reading only for an administrator, or for a key with a branch that contains
-  it. An owner's `transfers` names no folder outside their key's branches. Apart from its far
-  folder, a recorded change shows a branch no path outside it, and is the same wherever a move came
-  from or went to. That sizes and subfolders are looked up at the opened path, and that nothing else
-  leaks, is only tested.
-- The lookup that each listing's route begins with finds it only for its agent or an administrator.
+
+Each proof covers one part of the work. These jobs around them are not proved, but only checked as
+it runs or tested, so **exact sizes and whole replies aren't proved:**
+- telling whose token a request has
+- recording each event, with the right sizes, and reading a size back
+- finding a period's changes, and putting each down to the right folder
+- writing the reply, with its folders' paths
+
+*Events*
+- An event, or a listing's correction, changes the history only on its own date. The one exception
+  is the name of a folder that it has just made.
+- An event that's skipped changes nothing. Which ones are skipped is only tested.
+- A move records nothing but that move, and the deletion of what was at or above its target.
+- A recorded move adds no growth to a folder above either end, and nothing at all to one above both.
+  What it means for the moved folder itself, or for one inside that, is only tested. A move that's
+  skipped, or that a listing doesn't recognize, isn't recorded as one, and can show as growth.
+- A recorded write or deletion beneath a folder counts in full as its growth. A move into it or out
+  of it counts in full as moved.
+
+*Explanations*
+- `folders`, `groups` and `other` add up to `growth` and `moved`.
+- No byte is counted twice. A change goes to the nearest group member at or above its folder. If
+  there's none, it goes to the nearest listed folder, or else to `other`. Which folders are listed,
+  and which are members of which group, is only tested.
+- At least one folder is named, unless the `growth` and `moved` that the groups leave are both 0.
+  That there is an explanation, and not a 404, is only tested.
+- A group's `members` and `other` add up to the `growth` and `moved` in the same reply. That those
+  match its line in `GET /growth`, and which members are listed, is only tested.
+- `transfers` and `other_moved` add up to `moved`. A move is a crossing just if it has one end
+  beneath `path`, and it counts as much for its far folder as it does for `moved`.
+- `transfers` has the largest far folders, in order of size, with none twice and none that's 0.
+  Adding up each far folder's crossings, and the order of ties, are only tested.
+- `folders`, `members` and `transfers` keep to `limit`.
+
+*Paths and access*
+- A path passes the spelling check just if it's spelled as NOTES.md says and has no NUL byte, and it
+  prints as it was written. That the store can then hold it isn't proved. One path is beneath
+  another just if it starts with the same whole names.
+- The check on a question's `path` lets in an owner just if it's in one of their key's branches, and
+  otherwise only administrators. The check on a listing lets in only its agent or an administrator.
+  That each route makes its check, and then looks only there, is only tested.
+- An owner's `transfers` names no folder outside their key's branches.
+- Apart from `transfers`, a recorded change shows a branch no path outside it, and a move into it or
+  out of it looks the same wherever its other end is. That nothing else leaks, as when the branch
+  itself or a folder above it is moved, is only tested.
 
 **Checked as it runs**
 - No change is saved unless each folder's total, and its history, moved by as much as its contents.
