@@ -89,3 +89,80 @@ These follow README.md or NOTES.md, or neither rules them out, but each could hu
 - The longest names in odd characters, sizes of 2^63 - 1, the years 0 and 9999, and time zones.
 
 A listing's expiry after a week, and an idempotency key's after a day, weren't tried.
+
+## 2027-01-09, a second review, of commit dac0ba2
+The code hasn't changed since the review above, so this one looks elsewhere. Times and questions are
+as they are there, and each case was seen on the built server unless it says otherwise.
+
+### Bugs, worst first
+
+**4. A project that replaces another can be left out of the explanation, however large it is.**
+
+    31 Oct  create /eng/old/m1/f to /eng/old/m4/f, 1 TB each
+     2 Nov  rm -r: delete /eng/old/m1/f, then /eng/old/m1, and so on, and last /eng/old
+     3 Nov  create /eng/new/m1/f to /eng/new/m4/f, 1 TB each
+     5 Nov  create /home/u1/f to /home/u10/f, of 1 to 10 bytes
+
+- Right, for `path=/`: the 4 TB that /eng/new gained and the 4 TB that /eng/old lost come first, as
+  those folders or as their subfolders. README.md says that "one project that replaces another is
+  listed as two folders", and that "a folder that was deleted whole is one change", as /eng/old was.
+- Got: **just /home/u10 +10 down to /home/u1 +1**, with `other` at 0. Nothing shows that anything
+  happened in /eng. The totals are right, and `path=/eng` does list the eight subfolders.
+- The answer is the same if a listing finds the deletion. If the only deletion that's reported is of
+  /eng/old, it's right: /eng/old -4 TB, and then /eng/new's four subfolders.
+- With eleven files of 1 byte in /home/u1 to /home/u11 instead, the whole list is /home +11. So nine
+  places stay empty, though README.md gives a churning folder's subfolders those that are left over.
+
+**5. A missed move becomes growth if a folder is renamed during the scan that finds it.**
+
+    31 Oct        create /o/a/v/f (7000), /o/a/k (1) and /o/b/j (2)
+    unreported    /o/a/v is moved to /o/b/v
+    20 Nov 13:00  move /o/a to /o/z, posted before the listing is finished, as README.md asks
+    20 Nov 12:00  a listing of / has /o/b/v/f (7000), /o/a/k (1) and /o/b/j (2)
+
+- Right, for `path=/o`: no growth, and a size of 7003, since /o held that folder throughout. That's
+  SPEC.md's rule. README.md says that moves which only a listing shows are nothing to a folder that
+  holds them, with one exception, which is a path that's used again. None is here.
+- Got: **`growth` 7000**, put down to /o/b/v. The size of /o was right until the listing, which made
+  it **14003**. A listing on 20 December mends the size from then on, as growth of -7000 in December,
+  and November stays wrong.
+- If it's /o/b that's renamed to /o/z, the listing deletes the file instead. /o has a size of 3 and
+  `growth` of -7000, and then +7000 in December.
+- If the rename is posted after the listing is `done`, the first case is right.
+
+### For the owner to decide
+- **A period in which over about four million folders changed can't be explained.** A first listing
+  of 4.2 million folders, with a file in each, is accepted and `done`. Then `path=/` gets 507 for
+  November, and for that one day, and neither `limit=1` nor a group helps. A smaller branch works,
+  and so did 4 million folders, in 11 s. README.md gives a memory limit only for far folders.
+- **A missed move is growth for good if the file is written before the next listing.** /o/a/f (7000)
+  became /o/b/f, and a resize of that to 7001 is reported on 3 November. /o grew by 7001 in November,
+  and still has after a December listing.
+- **One empty listing rewrites two months, and can't be undone.** An agent whose share isn't mounted
+  lists /eng with no files on 30 November, and rightly on 1 December. All of /eng is then negative
+  growth in November, and new growth in December.
+- **A group can show growth for backups that didn't grow.** With `/b/*/nightly-*`, thirty backups of
+  1000 are written in /b/nov, and /b/oct's thirty are deleted whole. The group has +30000, and /b/oct
+  -30000. With `/r/daily.*`, three that are rotated by renaming the oldest to /r/_delete.N before
+  it's deleted give the group +3000, and take three places in `folders`.
+- **A pattern for files is accepted, and never matches.** `/h/*/*.iso` gets 200, but /h/ann/x.iso
+  stays with /h/ann.
+- **A path's new owner sees its last owner's past.** /dept/7 is moved to /dept/hr, and its name is
+  used again. A key for /dept/7 that's issued afterwards is shown /dept/7/layoffs on 31 October.
+- **Reporting that nothing is beneath a file deletes the file.** A `delete` of /hr/f/x removes the
+  file /hr/f. An empty listing of /eng/f removes that file, and its `corrections` are all 0.
+
+### Also tried, with nothing wrong
+- Which folder each change is put down to, in 4,000 random histories, against a separate model that
+  follows each file and folder. They had moves inside the branch and across its edge, and no
+  deletion of an emptied folder, which is bug 1.
+- The first release's data, opened by this one after a kill at six points in or after a listing.
+- A second server on the same data, data behind a link, and each of the store's seven files cut in
+  half. It either refused to start or gave the right totals.
+- Six explanations of 2.5 million folders at once, in 4 GB. Four got 507, and events went on.
+- A listing that found 480,000 files of one name and size moved. It took 4 minutes, in proportion to
+  their number, which is several times as long as it takes to create them.
+- Paging through names with control characters, `+`, `%` and accents. Odd spellings of sizes and
+  times. An idempotency key that's reused with another body, or on `POST /keys`.
+- In simulation: an idempotency key holds for a day, through a crash, and then lapses. A listing of
+  5,000 long paths expires while the server is down, and one finished in its last minute is `done`.
