@@ -612,6 +612,27 @@ test "a listing can have the longest name" with scenarios {
   })
 }
 
+// Sends a whole listing, and returns its address.
+fn send_listing(top: Str, on_day: Int, files: [(Text, Int)]) -> Text {
+  listing = open_listing(admin(), top, on_day)
+  expect add_files(admin(), listing, files).status() == 200
+  expect finish(admin(), listing, files.size).status() == 202
+  listing
+}
+
+test "a folder with a long name of control characters is counted, and holds up no listing"
+    with scenarios {
+  with_server(() => {
+    odd = "/" + "\u{1}".repeat(4092) + "/f"
+    first = send_listing("/", november(2), [(odd, 5)])
+    second = send_listing("/hr", november(3), [("/hr/f", 9)])
+    expect becomes_done(first) and becomes_done(second)
+    expect admin().get("/folder?path=/hr").int_at("bytes") == 9
+    expect admin().get("/folder?path=/").int_at("bytes") == 14
+    expect send(admin(), [write(november(4), odd, 5)]).status() == 200
+  })
+}
+
 // Long paths make this many files take several steps to reconcile.
 fn many_files(size: Int) -> List<(Text, Int)> {
   List.filled_by(40, number => ("/{"x".repeat(4000)}/{number}", size))
