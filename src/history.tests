@@ -1,7 +1,7 @@
 import random
 import ./access { any_branch }
 import ./model
-import ./samples { date, path }
+import ./samples { date, path, write }
 import ./tree { Tree }
 
 test "on every date, each folder is the sum of the files that were beneath it" (seed: u64) {
@@ -22,6 +22,18 @@ test "on every date, each folder is the sum of the files that were beneath it" (
       expect tree.history.subfolders(branch, date(day), "a", 9)
         == expected.filter(subfolder => subfolder.name == "ab")
     }
+  }
+}
+
+test "subfolders come in order of name after any text, whatever their characters" {
+  letters = ["\u{1}", "\u{2}", "-", ".", "0", "é"]
+  names = letters.flat_map(first => ["a{first}"] + letters.map(second => "a{first}{second}"))
+  var tree = Tree.new()
+  for name in names { _ = tree.apply(write(1, "/{name}/f", 1)) }
+
+  for after in names + ["", "a", "a\u{0}", "a/", "a/-", "a./", "/"] {
+    found = tree.history.subfolders(any_branch(path("/")), date(1), after, 99)
+    expect found.map(subfolder => subfolder.name) == names.filter(name => name > after)
   }
 }
 

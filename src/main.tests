@@ -633,6 +633,35 @@ test "a folder with a long name of control characters is counted, and holds up n
   })
 }
 
+// A folder that leaves just room for a file "f". Nearly all of its path is one name, of any
+// characters that a name may have, and a digit.
+fn longest_folder(edit rng: random.Rng, digit: Int) -> Text {
+  others = ["\u{2}", "\u{1f}", " ", ".", "\\", "x", "\u{7f}", "é", "\u{10ffff}"]
+  letter = if rng.below(2) == 0 { "\u{1}" } else { others[rng.below(others.size)] }
+  (above, below) = [("", ""), ("", ""), ("/a", ""), ("", "/b")][rng.below(4)]
+  "{above}/{letter.repeat((4092 - above.size - below.size) / letter.size)}{digit}{below}"
+}
+
+// Only the real store limits its keys.
+test "any path that can be sent is counted, wherever it's sent" (seed: u64) with scenarios {
+  set_time_limit(5m)
+  with_server(() => {
+    var rng = random.new(seed)
+    [listed, written, target] =
+      List.filled_by(3, digit => longest_folder(edit rng, digit)) else panic("there are three")
+
+    top = if rng.below(2) == 0 { "/" } else { listed[..] }
+    expect becomes_done(send_listing(top, 1, [("{listed}/f", 5)]))
+    send_all([write(2, "{written}/f", 70), move(3, listed, target), delete(4, written)])
+    expect becomes_done(send_listing(if top == "/" { "/" } else { target[..] }, 5, []))
+    for on_day, bytes in [0, 5, 75, 75, 5, 0] {
+      expect admin().get("/folder?path=/&date={date(on_day)}").int_at("bytes") == bytes
+    }
+
+    expect admin().get("/folder?path={target.percent_encode()}&date={date(3)}").int_at("bytes") == 5
+  })
+}
+
 // Long paths make this many files take several steps to reconcile.
 fn many_files(size: Int) -> List<(Text, Int)> {
   List.filled_by(40, number => ("/{"x".repeat(4000)}/{number}", size))
