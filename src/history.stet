@@ -14,7 +14,7 @@ data Link { folder: FolderId? }
 type JournalKey = (Date, Int)
 
 pub type History {
-  // By parent, name and date.
+  // By parent, name and date. The name is spelled by `to_key`.
   links: store.Table<(FolderId, Text, Date), Link, store.OnDisk> = store.Table(),
   // What each folder gained on each date. A running total would make a late event rewrite every
   // date after its own.
@@ -25,9 +25,28 @@ pub type History {
   change_count: Int = 0,
 }
 
-pub History is store.Tables { may edit }
+pub History is store.Tables {
+  may edit
+  links as store.key_version(2, by: respell_link)
+}
 
 pub fn History.new() -> History { History {} }
+
+fn respell_link(was: (FolderId, Text, Date)) -> (FolderId, Text, Date)? {
+  (was.0, to_key(was.1), was.2)
+}
+
+// Inside a key, the store takes two bytes for each U+0001, and then a long name may not fit. No
+// name has a slash, so the characters that come before that can each move up by one, and keep their
+// order.
+fn to_key(name: Str) -> Text { shift_up_to('.', name, 1) }
+
+fn from_key(key: Str) -> Text { shift_up_to('/', key, -1) }
+
+fn shift_up_to(last: u8, text: Str, by: Int) -> Text {
+  shifted = text.bytes.map(byte => if byte <= last { u8(Int(byte) + by) } else { byte })
+  shifted.into_text() else panic("only ASCII has changed")
+}
 
 // Whether every gain and change that has been recorded since `was` is on that date. So is every
 // link, except to a folder that's newer than `last_id`, which is empty on every other date.
@@ -42,7 +61,7 @@ pub spec fn History.differs_only_on(self, was: History, date: Date, last_id: Fol
 }
 
 pub fn History.link(edit self, parent: FolderId, name: Str, date: Date, folder: FolderId?) {
-  @links.put((parent, name, date), Link { folder })
+  @links.put((parent, to_key(name), date), Link { folder })
 }
 
 pub fn History.add_gain(edit self, folder: FolderId, date: Date, gain: Total) {
@@ -107,7 +126,8 @@ pub fn History.relinks_since(self, before: History) -> Map<(FolderId, Text), Rel
   var relinks = Map<(FolderId, Text), Relink>()
   _ = @links.all_changes(before.links, ((parent, name, date), _, link) => {
     folder = link?.folder
-    edit relink = relinks.get_or_insert((parent, name), Relink { first: date, last: date, folder })
+    slot = (parent, from_key(name))
+    edit relink = relinks.get_or_insert(slot, Relink { first: date, last: date, folder })
     relink.first = min(relink.first, date)
     if date > relink.last { relink = Relink { ..relink, last: date, folder } }
     true
@@ -239,27 +259,36 @@ pub fn History.subfolders(
 ) -> List<Subfolder> {
   parent = @find(branch.path, date) else return []
 
+  // Unlike a name, `after` may have a slash. The character that comes next is 0.
+  (start, rest) = after.cut('/')
+  links = @links.all().under(parent)
+  later = if rest is none {
+    links.after((parent, to_key(start)))
+  } else {
+    links.from((parent, to_key("{start}0")))
+  }
+
   // Most names may be long gone, and reading on through their links is far faster than a search for
   // each. A name's last link up to the date is the one that counts.
-  var found = List<Subfolder>(), name = "", folder: FolderId? = none
-  for row in @links.all().under(parent).after((parent, after)) {
+  var found = List<Subfolder>(), key = "", folder: FolderId? = none
+  for row in later {
     (_, next, linked_on) = row.key()
-    if next != name {
-      if @subfolder(name, folder.take(), date) is some(subfolder) { found.push(subfolder) }
+    if next != key {
+      if @subfolder(key, folder.take(), date) is some(subfolder) { found.push(subfolder) }
       if found.size >= limit { return found }
-      name = next
+      key = next
     }
 
     if linked_on <= date { folder = row.value().folder }
   }
 
-  if @subfolder(name, folder, date) is some(subfolder) { found.push(subfolder) }
+  if @subfolder(key, folder, date) is some(subfolder) { found.push(subfolder) }
   found
 }
 
-fn History.subfolder(self, name: Str, folder: FolderId?, date: Date) -> Subfolder? {
+fn History.subfolder(self, key: Str, folder: FolderId?, date: Date) -> Subfolder? {
   total = @total_of(try folder, date)
-  if total.files > 0 { Subfolder { name, total } } else { none }
+  if total.files > 0 { Subfolder { name: from_key(key), total } } else { none }
 }
 
 fn History.total_of(self, folder: FolderId, date: Date) -> Total {
@@ -279,7 +308,8 @@ fn History.descend(self, top: FolderId, names: [Str], date: Date) -> FolderId? {
 }
 
 fn History.child(self, parent: FolderId, name: Str, date: Date) -> FolderId? {
-  so_far = @links.all().under((parent, name)).through((parent, name, date))
+  key = to_key(name)
+  so_far = @links.all().under((parent, key)).through((parent, key, date))
   [latest] = so_far.reversed().limit(1).values() else return none
   latest.folder
 }
