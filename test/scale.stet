@@ -11,8 +11,9 @@ const part_size = 1000
 
 data File is Json { path: Text, size: Int }
 data Write { at: Text, path: Text, size: Int }
+data Delete { at: Text, path: Text }
 data Move { at: Text, from: Text, to: Text }
-type Event = resize(Write) | move(Move)
+type Event = resize(Write) | delete(Delete) | move(Move)
 Event is Json { tag = :member("type") }
 
 data Listing is Json { id: Text, status: Text }
@@ -233,6 +234,49 @@ fn try_buried_file(api: web.Client) {
   })
 }
 
+// What a job does to /srv/app in one minute.
+fn renames(at: Str) -> List<Event> {
+  [
+    :resize(Write { at, path: "/srv/app/lock", size: 1 }),
+    :delete(Delete { at, path: "/srv/app/lock" }),
+    :move(Move { at, from: "/srv/app", to: "/srv/app.busy" }),
+    :move(Move { at, from: "/srv/app.busy", to: "/srv/app" }),
+  ]
+}
+
+data Sizes is Json { bytes_after: Int, growth: Int }
+
+fn explain_february(api: web.Client, path: Str, expected: Sizes) -> Duration {
+  began = Clock.monotonic()
+  found = api.get_json<Sizes>("/growth?path={path}&from=2020-01-31&to=2020-02-28")
+  if found != expected { panic("the explanation of {path} is wrong") }
+
+  taken = Clock.monotonic() - began
+  Console.print("explaining {path}: {taken.ms()} ms")
+  taken
+}
+
+// A folder is renamed each minute, among many other events.
+fn try_renames(api: web.Client, file_count: Int) {
+  send(api, [:resize(Write { at: "2020-01-31T12:00:00Z", path: "/srv/app/data", size: 100 })])
+  minutes = file_count * 4 / 250
+  for minute in 0..minutes {
+    at = "{Moment.from_seconds(1_580_601_600) + 24h * minute / minutes}"  // on 2 February
+    send(
+      api,
+      renames(at) + List.filled_by(250, number => {
+        Event.resize(Write { at, path: "/home/{minute}/{number}", size: 1 })
+      }),
+    )
+  }
+
+  growth = minutes * 250
+  for_root = explain_february(api, "/", Sizes { bytes_after: growth + 100, growth })
+  if explain_february(api, "/srv/app", Sizes { bytes_after: 100, growth: 0 }) > for_root * 10 + 2s {
+    panic("a folder that's often renamed takes too long to explain")
+  }
+}
+
 fn main() {
   url = settings.url("URL") else panic("URL isn't set")
   file_count = settings.int("FILES", part_size) else 50_000
@@ -255,5 +299,6 @@ fn main() {
   try_groups(api, file_count)
   try_transfers(api, file_count)
   try_buried_file(api)
+  try_renames(api, file_count)
   if exec.stop(server, :term, 30s) is not :exited(0) { panic("the server didn't stop cleanly") }
 }
