@@ -234,13 +234,31 @@ fn try_buried_file(api: web.Client) {
   })
 }
 
-// What a job does to /srv/app in one minute.
-fn renames(at: Str) -> List<Event> {
+// The ways in which a job can keep taking a folder away and putting one back. `moved` is that
+// folder, or the one above it. One that comes from a `stock` is a different folder each time.
+table Job     | path: Str      | moved: Str   | stock: Str? | bytes: Int {
+  itself      | "/srv/app"     | "/srv/app"   | none        | 100
+  above       | "/above/app"   | "/above"     | none        | 100
+  empty       | "/empty/app"   | "/empty"     | none        | 0
+  fresh       | "/fresh/app"   | "/fresh/app" | "/apps"     | 100
+  fresh_above | "/release/app" | "/release"   | "/releases" | 100
+}
+
+fn Job.set_up(self, at: Str, minutes: Int) -> List<Event> {
+  spares = if @stock is some(stock) { List.filled_by(minutes, n => "{stock}/{n}") } else { [] }
+  (spares + [copy @moved]).map(top => {
+    Event.resize(Write { at, path: "{top}{@path[@moved.size..]}/data", size: @bytes })
+  })
+}
+
+fn Job.run(self, at: Str, minute: Int) -> List<Event> {
+  away = if @stock is none { "{@moved}.busy" } else { "{@moved}.{minute}" }
+  back = if @stock is some(stock) { "{stock}/{minute}" } else { copy away }
   [
-    :resize(Write { at, path: "/srv/app/lock", size: 1 }),
-    :delete(Delete { at, path: "/srv/app/lock" }),
-    :move(Move { at, from: "/srv/app", to: "/srv/app.busy" }),
-    :move(Move { at, from: "/srv/app.busy", to: "/srv/app" }),
+    :resize(Write { at, path: "{@path}/lock", size: 1 }),
+    :delete(Delete { at, path: "{@path}/lock" }),
+    :move(Move { at, from: @moved, to: away }),
+    :move(Move { at, from: back, to: @moved }),
   ]
 }
 
@@ -256,25 +274,33 @@ fn explain_february(api: web.Client, path: Str, expected: Sizes) -> Duration {
   taken
 }
 
-// A folder is renamed each minute, among many other events.
+// Each job runs once a minute, among many other events.
 fn try_renames(api: web.Client, file_count: Int) {
-  send(api, [:resize(Write { at: "2020-01-31T12:00:00Z", path: "/srv/app/data", size: 100 })])
   minutes = file_count * 4 / 250
+  for job in Job.all {
+    for part in job.set_up("2020-01-31T12:00:00Z", minutes).chunks(part_size) {
+      send(api, copy part)
+    }
+  }
+
   for minute in 0..minutes {
     at = "{Moment.from_seconds(1_580_601_600) + 24h * minute / minutes}"  // on 2 February
     send(
       api,
-      renames(at) + List.filled_by(250, number => {
+      Job.all.flat_map(job => job.run(at, minute)) + List.filled_by(250, number => {
         Event.resize(Write { at, path: "/home/{minute}/{number}", size: 1 })
       }),
     )
   }
 
   growth = minutes * 250
-  for_root = explain_february(api, "/", Sizes { bytes_after: growth + 100, growth })
-  if explain_february(api, "/srv/app", Sizes { bytes_after: 100, growth: 0 }) > for_root * 10 + 2s {
-    panic("a folder that's often renamed takes too long to explain")
-  }
+  for_root = explain_february(api, "/", Sizes { bytes_after: growth + 200 * minutes + 400, growth })
+  slow = Job.all.filter(job => {
+    explain_february(api, job.path, Sizes { bytes_after: job.bytes, growth: 0 })
+      > for_root * 10 + 2s
+  })
+
+  if not slow.is_empty() { panic("these take too long to explain: {slow}") }
 }
 
 fn main() {
