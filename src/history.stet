@@ -5,6 +5,7 @@ import server/store
 import ./access { Branch }
 import ./changes { Change, Item, Step, Transfer }
 import ./paths { TreePath }
+import ./replay { Replay }
 import ./totals { Total }
 import ./tree { FolderId, above_root }
 
@@ -151,9 +152,9 @@ pub fn History.each_step_back(
   visit: fn(Step),
   visit_crossing: fn(Transfer),
 ) {
-  var last = to, departure: JournalKey? = none
+  var last = to, has_left = false
   while @journal.all().after(from).through(last).reversed().limit(1).keys() is [(date, _)] {
-    @each_step_on(branch.path, date, edit departure, visit, crossing => {
+    @each_step_on(branch.path, date, edit has_left, visit, crossing => {
       if branch.may_name(crossing.path) { visit_crossing(crossing) }
     })
 
@@ -166,61 +167,71 @@ fn day_before(date: Date) -> Date { date.plus_days(-1) else panic("no event is b
 // All of a date's moves of the branch itself make one step. So it doesn't show whether the branch
 // went alone or inside a larger folder.
 //
-// `departure` is the next thing to happen to the branch, if that moves it away. It only counts if
+// `has_left` is whether the next thing to happen to the branch moves it away. That only counts if
 // the branch held something, or it would give away the move of a folder above.
 fn History.each_step_on(
   self,
   branch: TreePath,
   date: Date,
-  edit departure: JournalKey?,
+  edit has_left: Bool,
   visit: fn(Step),
   visit_crossing: fn(Transfer),
 ) {
-  var changed: i128 = 0, carried: i128 = 0, was_moved_above = false
+  var changed: i128 = 0, carried: i128 = 0, replayed: Replayed? = none
   for row in @journal.all().under(date).reversed() {
     change = @narrow(row.value(), branch, date)
-    if change.carried(branch) is some(bytes) { carried += bytes } else { was_moved_above = true }
     if change is :moved(item, to) and (item.path.contains(branch) or to.contains(branch)) {
-      departure = if item.path.contains(branch) { row.key() } else { none }
+      if change.carried(branch) is some(bytes) {
+        carried += bytes
+        has_left = bytes < 0
+      } else {
+        if replayed is none { replayed = @replay(branch, date) }
+        has_left = replayed is some(found) and found.departures.has(row.key())
+      }
     }
 
     step = change.seen_from(branch) else continue
-    if departure.take() is some(key) and @replayed_size(branch, key, enough: 1) > 0 {
-      visit(:vacated)
-    }
+    if replace(edit has_left, false) { visit(:vacated) }
 
     changed += step.amount().net()
     visit(step)
     if change.crossing(branch) is some(crossing) { visit_crossing(crossing) }
   }
 
-  if was_moved_above {
-    carried = @replayed_size(branch, (date, @change_count))
-      - @total_at(branch, day_before(date)).bytes
-      - changed
+  if replayed is some(found) {
+    carried = found.final_size - @total_at(branch, day_before(date)).bytes - changed
   }
 
   if carried != 0 { visit(:carried(carried)) }
 }
 
-// A folder's size just before `end`, worked out from that date's journal and the sizes of the day
-// before. It follows the folder back through any moves that brought it there. To save time, it may
-// return less once the size is known to be `enough`.
-fn History.replayed_size(self, folder: TreePath, end: JournalKey, enough: i128? = none) -> i128 {
-  var place = folder, gained: i128 = 0
-  for row in @journal.all().under(end.0).before(end).reversed() {
-    if enough is some(least) and gained >= least { return gained }
+// `departures` are the moves in which the branch left inside a larger folder, and held something.
+data Replayed { final_size: i128, departures: Set<JournalKey> }
+
+// Works from that date's journal, and the sizes of the day before.
+fn History.replay(self, branch: TreePath, date: Date) -> Replayed {
+  var replay = Replay.new(), moves = List<JournalKey>()
+  replay.mark(branch)
+  for row in @journal.all().under(date).reversed() {
     change = row.value()
-    match change {
-      :moved(item, to) if to.contains(place) => {
-        place = paths.of_names(item.path.names() + place.names()[to.depth() + 1..])
-      }
-      :moved(item, _) | :deleted(item) if item.path.contains(place) => return gained
-      else => if change.seen_from(place) is some(step) { gained += step.amount().net() }
+    replay.undo(change)
+    if change is :moved(item, _) and item.path.is_above(branch) {
+      replay.mark(branch)
+      moves.push(row.key())
     }
   }
 
-  gained + @total_at(place, day_before(end.0)).bytes
+  sizes = replay.sizes(
+    (parent, name) => @child(parent, name, day_before(date)),
+    folder => @total_of(folder, day_before(date)).bytes,
+  )
+
+  var departures = Set<JournalKey>()
+  for index, key in moves {
+    if sizes[index + 1] > 0 { departures.add(key) }
+  }
+
+  Replayed { final_size: sizes[0], departures }
 }
 
 // Turns the deletion of a folder above the branch into that of the branch. Nothing changes inside a

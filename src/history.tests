@@ -56,3 +56,24 @@ test "a folder's steps add up to what was written and deleted in it" (seed: u64)
     expect growth == model.growth(applied, folder, from, to)
   }
 }
+
+test "a replay finds the moves that took a branch away with something in it" (seed: u64) {
+  var rng = random.new(seed), tree = Tree.new()
+  applied = model.feed(model.random_events(edit rng), event => tree.apply(event))
+  for folder in model.all_folders() {
+    var files = model.Files {}, counts = Map<Date, Int>()
+    for event in applied.sorted_by(event => event.at()) {
+      if event is :move(move) and move.from.is_above(path(folder)) {
+        if files.total(folder).bytes > 0 { counts.increment(time.date(event.at())) }
+      }
+
+      files.apply(event)
+    }
+
+    for day in 1..=model.last_day {
+      found = tree.history.replay(path(folder), date(day))
+      expect found.final_size == model.files_on(applied, day).total(folder).bytes
+      expect found.departures.size == (counts.get(date(day)) else 0)
+    }
+  }
+}
