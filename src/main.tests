@@ -722,6 +722,33 @@ test "whatever fails, a listing that was accepted is reconciled to the end" with
   })
 }
 
+// On 2 November, deletes those paths in turn, or else sends a listing that has only /eng/keep/f.
+fn remove_or_list(gone: [Text]) {
+  if each(true, false) {
+    send_all(gone.map(place => delete(november(2), place)))
+  } else {
+    expect becomes_done(send_listing("/", november(2), [("/eng/keep/f", 1)]))
+  }
+}
+
+test "a removed folder's loss doesn't follow the one that's built in its place" with scenarios {
+  with_server(() => {
+    is_nested = each(true, false)
+    gone: List<Text> = if is_nested {
+      ["/eng/build/x/old", "/eng/build/x"]
+    } else {
+      ["/eng/build/old"]
+    }
+
+    create_all(0, [("/eng/keep/f", 1), (gone[0], 5000)])
+    remove_or_list(gone + ["/eng/build"])
+    create_all(3, [("/eng/build/new", 5200)])
+    move_all(4, [("/eng/build", "/eng/release")])
+    loser = if is_nested { "/eng/build/x" } else { "/eng/build" }
+    expect explained("path=/eng") == "200 [] [/eng/release 5200, {loser} -5000] 0"
+  })
+}
+
 // What moved in the period, as its whole, its transfers and its other_moved.
 fn transferred(
   query: Str = "path=/eng",
