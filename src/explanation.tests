@@ -4,7 +4,8 @@ import tasks
 import ./access { any_branch, owned_branch }
 import ./events { Event }
 import ./model
-import ./samples { date, delete, move, november, path, write }
+import ./samples { an_hour_later, date, delete, move, november, path, write }
+import ./scans { reconcile }
 import ./tree { Tree }
 
 // Explains what happened after day 1, as each listed folder's path, growth and moved bytes.
@@ -200,9 +201,13 @@ fn tree_after(events: [Event]) -> Tree {
 
 // What's put down to each folder when there's room for them all, summed over those pasts.
 fn amounts(branch: Str, pasts: [List<Event>]) -> Map<Text, Amount> {
+  amounts_after(0, branch, pasts.map(past => tree_after(past)))
+}
+
+fn amounts_after(day: Int, branch: Str, trees: [Tree]) -> Map<Text, Amount> {
   var sums = Map<Text, Amount>()
-  for past in pasts {
-    found = explain(tree_after(past).history, any_branch(path(branch)), date(0), date(9), 99)
+  for tree in trees {
+    found = explain(tree.history, any_branch(path(branch)), date(day), date(9), 99)
     for cause in found?.causes else [] {
       edit sum = sums.get_or_insert(cause.path.text(), Amount {})
       sum = sum.plus(cause.amount)
@@ -237,6 +242,62 @@ test "once a branch has gone, nothing in its successor changes where its growth 
   }
 
   expect amounts("/co/eng", [lives.flat_map(events => events)]) == amounts("/co/eng", lives)
+}
+
+// How the service learns that a folder has gone.
+type Ending =
+  | whole
+  | piece_by_piece
+  | files_then_folder
+  | files_then_parent
+  | files_then_listing
+  | listing
+  | slow_listing  // It comes after the first events in the next folder at that path.
+
+test "however a folder was deleted, its successor doesn't change where its losses are put" (
+  ending: Ending,
+  seed: u64,
+) {
+  var rng = random.new(seed), judge = model.Judge {}
+  (top, kept) = ("/co/build", "/co/kept")
+  before = [write(1, kept, 1), write(1, "{top}/old", 500)]
+    + life(edit rng, top, 1)
+    + life(edit rng, top, 2)
+  for event in before { _ = judge.apply(event) }
+
+  pieces = judge.files.removal(top)
+  files = pieces.filter(piece => judge.files.sizes.has(piece))
+  deleted: List<Text> = match ending {
+    :whole => [top]
+    :piece_by_piece => pieces
+    :files_then_folder => files + [top]
+    :files_then_parent => files + ["/co"]
+    :files_then_listing => files
+    :listing | :slow_listing => []
+  }
+
+  // Until the listing comes, an event at an old file's path would be taken for news of that file.
+  day = 3 + rng.below(2)
+  rebuilt =
+    life(edit rng, if ending is :slow_listing { "{top}/new" } else { top }, day).map(an_hour_later)
+  renamed = life(edit rng, top, 5) + [move(6, top, "/co/release")].first_items(rng.below(4))
+
+  listed_top = ["/", "/co", top][rng.below(3)]
+  listed: List<(Text, Int)> = if listed_top == top { [] } else { [(kept, 1)] }
+  var first = tree_after(before + deleted.map(place => delete(3, place))), both = copy first
+  if ending is :files_then_listing | :listing | :slow_listing {
+    _ = reconcile(edit first, listed_top, listed, 3)
+    if ending is not :slow_listing { both = copy first }
+  }
+
+  for event in rebuilt { _ = both.apply(event) }
+  if ending is :slow_listing { _ = reconcile(edit both, listed_top, listed, 3) }
+  for event in renamed { _ = both.apply(event) }
+
+  (together, apart) = ([both], [first, tree_after(rebuilt + renamed)])
+  for branch in ["/", "/co", top, "{top}/a"] {
+    expect amounts_after(1, branch, together) == amounts_after(1, branch, apart)
+  }
 }
 
 fn explain_november(branch: Str, events: [Event], limit: Size = 10) -> Explanation {

@@ -43,6 +43,20 @@ pub fn Files.apply(edit self, event: Event) {
   }
 }
 
+// What `rm -r` deletes, in order: each file, and each folder once it's empty.
+pub fn Files.removal(self, top: Str) -> List<Text> {
+  var places = Set.of([copy top])
+  for file in @sizes.keys() {
+    var place = file[..]
+    while is_beneath(place, top) {
+      places.add(place)
+      place = parent_of(place)
+    }
+  }
+
+  places.keys().sorted().reversed()
+}
+
 pub fn paths_of(event: Event) -> List<Text> {
   match event {
     :create(write) | :resize(write) => [write.path.text()]

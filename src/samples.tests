@@ -26,6 +26,14 @@ pub fn move(day: Int, from: Str, to: Str) -> Event {
   :move(Move { at: noon(day), from: path(from), to: path(to) })
 }
 
+pub fn an_hour_later(event: Event) -> Event {
+  match event {
+    :create(written) | :resize(written) => :create(Write { ..written, at: written.at + 1h })
+    :delete(deleted) => :delete(Delete { ..deleted, at: deleted.at + 1h })
+    :move(moved) => :move(Move { ..moved, at: moved.at + 1h })
+  }
+}
+
 pub fn group(name: Str, patterns: [Str]) -> Group {
   Group { name, patterns: patterns.map(pattern => path(pattern)) }
 }

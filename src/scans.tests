@@ -12,9 +12,9 @@ fn tree_of(events: [Event]) -> Tree {
   tree
 }
 
-// Reconciles a listing that was made on day 10, one path at a time.
-fn reconcile(edit tree: Tree, top: Str, files: [(Text, Int)]) -> Corrections {
-  scan = Scan { id: "1", path: path(top), at: noon(10) }
+// Reconciles a listing that was made at noon on that day, one path at a time.
+pub fn reconcile(edit tree: Tree, top: Str, files: [(Text, Int)], day: Int = 10) -> Corrections {
+  scan = Scan { id: "1", path: path(top), at: noon(day) }
   var scans = Scans {}, progress = Progress {}
   for (file, size) in files { expect scans.add(scan, path(file), size) == :added }
   while progress.pass is not :done { scans.reconcile(scan, edit progress, edit tree, 1) }
