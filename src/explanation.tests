@@ -4,7 +4,7 @@ import tasks
 import ./access { any_branch, owned_branch }
 import ./events { Event }
 import ./model
-import ./samples { an_hour_later, date, delete, move, november, path, write }
+import ./samples { an_hour_later, date, delete, move, noon, november, path, write }
 import ./scans { reconcile }
 import ./tree { Tree }
 
@@ -90,7 +90,7 @@ test "a journal that doesn't match the sizes isn't passed off as a move" {
   var tree = Tree.new()
   for event in [write(1, "/eng/a/f", 50), move(3, "/eng", "/rd")] { _ = tree.apply(event) }
   var history = copy tree.history
-  history.record(date(day), :grew(path("{branch}/forged"), 7))
+  history.record(noon(day), :grew(path("{branch}/forged"), 7))
 
   sim.allow_panics(1)
   expect tasks.isolated(

@@ -12,7 +12,7 @@ import ./tree { FolderId, above_root }
 // The folder that a name stands for, from the end of some date until the name's next link.
 data Link { folder: FolderId? }
 
-type JournalKey = (Date, Int)
+type JournalKey = (Date, Moment, Int)
 
 pub type History {
   // By parent, name and date. The name is spelled by `to_key`.
@@ -20,15 +20,15 @@ pub type History {
   // What each folder gained on each date. A running total would make a late event rewrite every
   // date after its own.
   gains: store.Table<(FolderId, Date), Total, store.OnDisk> = store.Table(),
-  // Every change, by its date and then the order that it came in. A late event only counts if it's
-  // independent of the later ones, so that order is as good as the order in time.
-  journal: store.Table<(Date, Int), Change, store.OnDisk> = store.Table(),
+  // Every change, by its date, its time and then the order that it came in.
+  journal: store.Table<(Date, Moment, Int), Change, store.OnDisk> = store.Table(),
   change_count: Int = 0,
 }
 
 pub History is store.Tables {
   may edit
   links as store.key_version(2, by: respell_link)
+  journal as store.key_version(2, by: add_time)
 }
 
 pub fn History.new() -> History { History {} }
@@ -36,6 +36,10 @@ pub fn History.new() -> History { History {} }
 fn respell_link(was: (FolderId, Text, Date)) -> (FolderId, Text, Date)? {
   (was.0, to_key(was.1), was.2)
 }
+
+// A late event only counts if it's independent of the later ones, so the order that they came in
+// will do for changes whose times weren't kept.
+fn add_time(was: (Date, Int)) -> (Date, Moment, Int)? { (was.0, was.0.start_of_day(), was.1) }
 
 // Inside a key, the store takes two bytes for each U+0001, and then a long name may not fit. No
 // name has a slash, so the characters that come before that can each move up by one, and keep their
@@ -53,7 +57,9 @@ fn shift_up_to(last: u8, text: Str, by: Int) -> Text {
 // link, except to a folder that's newer than `last_id`, which is empty on every other date.
 pub spec fn History.differs_only_on(self, was: History, date: Date, last_id: FolderId) -> Bool {
   every key: (FolderId, Date) { key.1 == date or @gains.row(key) == was.gains.row(key) }
-    and every key: (Date, Int) { key.0 == date or @journal.row(key) == was.journal.row(key) }
+    and every key: (Date, Moment, Int) {
+      key.0 == date or @journal.row(key) == was.journal.row(key)
+    }
     and every key: (FolderId, Text, Date) {
       key.2 == date
         or @links.row(key) == was.links.row(key)
@@ -90,7 +96,7 @@ pub spec fn History.has_same_journal(self, was: History) -> Bool {
 // Whether each change that has been recorded since `was` is that move, or deletes what was in its
 // way.
 pub spec fn History.only_moves_since(self, was: History, from: TreePath, to: TreePath) -> Bool {
-  every key: (Date, Int) {
+  every key: (Date, Moment, Int) {
     @journal.row(key) == was.journal.row(key) or match @journal.row(key) {
       some(:moved(item, target)) => item.path == from and target == to
       some(:deleted(item)) => item.path.contains(to)
@@ -103,7 +109,7 @@ pub spec fn History.only_moves_since(self, was: History, from: TreePath, to: Tre
 // says happened then. Only the root's are compared in full, since it holds every path.
 pub fn History.follows_journal_since(self, before: History, root: FolderId?) -> Bool {
   var unexplained = Map<Date, i128>()
-  only_adds = @journal.all_changes(before.journal, ((date, _), old_change, new_change) => {
+  only_adds = @journal.all_changes(before.journal, ((date, _, _), old_change, new_change) => {
     step = new_change?.seen_from(paths.root)
     unexplained.get_or_insert(date, 0) += step?.amount().net() else 0
     old_change is none
@@ -137,8 +143,8 @@ pub fn History.relinks_since(self, before: History) -> Map<(FolderId, Text), Rel
   relinks
 }
 
-pub fn History.record(edit self, date: Date, take change: Change) {
-  @journal.put((date, @change_count), change)
+pub fn History.record(edit self, at: Moment, take change: Change) {
+  @journal.put((time.date(at), at, @change_count), change)
   @change_count += 1
 }
 
@@ -153,7 +159,7 @@ pub fn History.each_step_back(
   visit_crossing: fn(Transfer),
 ) {
   var last = to, has_left = false
-  while @journal.all().after(from).through(last).reversed().limit(1).keys() is [(date, _)] {
+  while @journal.all().after(from).through(last).reversed().limit(1).keys() is [(date, _, _)] {
     @each_step_on(branch.path, date, edit has_left, visit, crossing => {
       if branch.may_name(crossing.path) { visit_crossing(crossing) }
     })

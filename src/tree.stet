@@ -81,7 +81,7 @@ fn Tree.write(edit self, write: Write) -> Outcome {
   if old_size is none { @make_room(path, trail, at) }
   @put(path, :file(size), at)
   growth = size - (old_size else 0)
-  if growth != 0 { @history.record(time.date(at), :grew(path, growth)) }
+  if growth != 0 { @history.record(at, :grew(path, growth)) }
   :applied
 }
 
@@ -105,7 +105,7 @@ fn Tree.move(edit self, move: Move) -> Outcome {
   @make_room(to, target, at)
   @put(from, :nothing, at)
   @put(to, content, at)
-  @history.record(time.date(at), :moved(content.as_item(from), to))
+  @history.record(at, :moved(content.as_item(from), to))
   :applied
 }
 
@@ -117,7 +117,7 @@ fn Tree.make_room(edit self, path: TreePath, trail: Trail, at: Moment) {
 
   in_the_way = path.ancestor(depth)
   @put(in_the_way, :nothing, at)
-  @history.record(time.date(at), :deleted(content.as_item(in_the_way)))
+  @history.record(at, :deleted(content.as_item(in_the_way)))
 }
 
 // Makes stale any event in this folder from before `at`, since a listing has taken its place.

@@ -155,7 +155,7 @@ pub fn slipped(slip: Slip?) -> (Tree, Tree) {
     :gain_on_another_date => tree.shift_gain(a, 4, 3)
     :gain_on_a_busy_date => tree.shift_gain(root, 4, 5)
     :unrecorded_write => tree.put(path("/a/z"), :file(8), samples.noon(4))
-    :change_that_never_was => tree.history.record(date(4), :grew(path("/a/z"), 8))
+    :change_that_never_was => tree.history.record(samples.noon(4), :grew(path("/a/z"), 8))
     :link_to_another_folder => tree.history.link(root, "d", date(5), a)
     :old_link_left => {
       _ = tree.entries.update((root, "a"), entry => {
