@@ -6,21 +6,26 @@ import ./tree { FolderId }
 // A file, or a whole folder, and its size at the time.
 pub data Item { path: TreePath, folder: FolderId?, bytes: i128 }
 
-pub type Change = grew(file: TreePath, by: i128) | deleted(Item) | moved(item: Item, to: TreePath)
+pub type Change =
+  | grew(file: TreePath, by: i128)
+  | deleted(Item)
+  | moved(item: Item, to: TreePath)
+  | removed(folder: TreePath)  // It was deleted once it was empty, so any later one is another.
 
 // A change as one branch sees it.
 pub type Step =
   | grew(file: TreePath, by: i128)
   | deleted(Item)
+  | removed(folder: TreePath)
   | arrived(Item)
   | left(Item)
   | rearranged(item: Item, to: TreePath)
   | carried(bytes: i128)  // The branch itself came or went, perhaps inside a larger folder.
-  | vacated  // It left after the earlier steps, so the later ones are in other folders.
+  | vacated  // It had gone after the earlier steps, so the later ones are in other folders.
 
 spec fn Step.is_within(self, branch: TreePath) -> Bool {
   match self {
-    :grew(file, _) => branch.contains(file)
+    :grew(path, _) | :removed(path) => branch.contains(path)
     :deleted(item) | :arrived(item) | :left(item) => branch.contains(item.path)
     :rearranged(item, to) => branch.contains(item.path) and branch.contains(to)
     :carried(_) | :vacated => true
@@ -63,12 +68,22 @@ pub fn Change.seen_from(self, branch: TreePath) -> Step? {
       is_whole_branch = item.path == branch and item.folder is not none
       if is_whole_branch or branch.is_above(item.path) { :deleted(item) } else { none }
     }
+    :removed(folder) => if branch.is_above(folder) { :removed(folder) } else { none }
     :moved(item, to) => match (branch.is_above(item.path), branch.is_above(to)) {
       (true, true) => :rearranged(item, to)
       (true, false) => :left(item)
       (false, true) => :arrived(Item { ..item, path: to })
       (false, false) => none
     }
+  }
+}
+
+// Whether this deletes the branch or a folder above it, whatever the branch held.
+pub fn Change.deletes(self, branch: TreePath) -> Bool {
+  match self {
+    :deleted(item) => item.folder is not none and item.path.contains(branch)
+    :removed(folder) => folder.contains(branch)
+    :grew(_, _) | :moved(_, _) => false
   }
 }
 
@@ -139,7 +154,7 @@ pub fn Step.amount(self) -> Amount {
     :deleted(item) => Amount { growth: -item.bytes }
     :arrived(item) => Amount { moved: item.bytes }
     :left(item) => Amount { moved: -item.bytes }
-    :rearranged(_, _) | :vacated => Amount {}
+    :removed(_) | :rearranged(_, _) | :vacated => Amount {}
     :carried(bytes) => Amount { moved: bytes }
   }
 }

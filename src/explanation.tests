@@ -63,6 +63,10 @@ test "growth that left with the branch doesn't follow a later folder of the same
   expect summary("/co/eng", events) == "/co/eng 0 -1000, /co/eng/a 1000 0, /co/eng/b 7 0"
 }
 
+test "deleting what held no files doesn't give a branch an explanation" {
+  expect summary("/eng", [write(1, "/f", 1), delete(2, each("/eng", "/eng/a"))]) == "none"
+}
+
 test "an owner can't tell that a folder above was moved while their branch was empty" {
   emptied: List<Event> = [
     write(1, "/co/eng/a/f", 50),

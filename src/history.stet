@@ -100,7 +100,7 @@ pub spec fn History.only_moves_since(self, was: History, from: TreePath, to: Tre
     @journal.row(key) == was.journal.row(key) or match @journal.row(key) {
       some(:moved(item, target)) => item.path == from and target == to
       some(:deleted(item)) => item.path.contains(to)
-      some(:grew(_, _)) | none => false
+      some(:grew(_, _) | :removed(_)) | none => false
     }
   }
 }
@@ -196,6 +196,7 @@ fn History.each_step_on(
       }
     }
 
+    if change.deletes(branch) { visit(:vacated) }
     step = change.seen_from(branch) else continue
     if replace(edit has_left, false) { visit(:vacated) }
 

@@ -8,13 +8,14 @@ import ./model { is_within }
 import ./samples { date, path }
 import ./tree { Tree }
 
-// The event as an owner would tell it, given the files that it left. What came in was made a moment
-// before in `nowhere`, what left went there, and nothing ever happened to a folder above.
-fn retold(event: Event, after: model.Files, branch: Str, nowhere: Str) -> List<Event> {
+// The event as an owner would tell it, given the files that it found. What came in was made a
+// moment before in `nowhere`, what left went there, and nothing ever happened to a folder above.
+fn retold(event: Event, before: model.Files, branch: Str, nowhere: Str) -> List<Event> {
   (at, places) = (event.at(), model.paths_of(event))
   if places.all(place => is_within(place, branch)) { return [event] }
 
-  var told = List<Event>()
+  var told = List<Event>(), after = copy before
+  after.apply(event)
   for index, place in places {
     if not model.overlap(place, branch) { continue }
     part = if is_within(place, branch) { place[..] } else { branch }
@@ -23,7 +24,11 @@ fn retold(event: Event, after: model.Files, branch: Str, nowhere: Str) -> List<E
       continue
     }
 
-    told.push(:delete(Delete { at, path: path(part) }))
+    is_reported = event is :delete(_) and not before.sizes.has(place)
+    if is_reported or before.total(place).files > 0 {
+      told.push(:delete(Delete { at, path: path(part) }))
+    }
+
     for file, size in after.sizes {
       if is_within(file, part) {
         told.push(:create(Write { at, path: path("{nowhere}/in{file[part.size..]}"), size }))
@@ -40,10 +45,11 @@ test "nothing outside a branch changes what its owner is told" (seed: u64) {
   var rng = random.new(seed), tree = Tree.new(), plain = Tree.new(), files = model.Files {}
   top = ["/a", "/a/ab", "/ab/a/a"][rng.below(3)]
   for number, event in model.feed(model.random_events(edit rng), event => tree.apply(event)) {
-    files.apply(event)
     for told in retold(event, files, top, "/nowhere/{number}") {
       expect plain.apply(told) != :stale
     }
+
+    files.apply(event)
   }
 
   groups = model.random_groups(edit rng)

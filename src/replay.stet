@@ -26,6 +26,7 @@ pub fn Replay.undo(edit self, change: Change) {
   match change {
     :grew(file, by) => _ = @gain_above(file, by)
     :deleted(item) => _ = @detach(item.path, -item.bytes)
+    :removed(_) => {}
     :moved(item, to) => {
       _ = @detach(item.path, -item.bytes)
       node = @detach(to, item.bytes) else return

@@ -77,6 +77,11 @@ fn Tally.undo(edit self, step: Step) -> Size {
       @files.get(slot) else parent.place
     }
     :deleted(item) | :left(item) => @undo_leaving(item)
+    :removed(folder) => {
+      (parent, slot) = @locate(folder)
+      _ = @folders.swap_remove(slot)  // That was a later folder of the same name.
+      parent.place
+    }
     :arrived(item) => {
       if item.folder is none { @take_file(item.path) } else { @take_folder(item.path).place }
     }

@@ -92,6 +92,7 @@ fn Tree.delete(edit self, delete: Delete) -> Outcome {
 
   @make_room(path, trail, at)
   @put(path, :nothing, at)  // Even if nothing was there, its creation may still be on the way.
+  if trail.end().content.total().files == 0 { @history.record(at, :removed(path)) }
   :applied
 }
 
