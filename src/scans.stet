@@ -41,6 +41,9 @@ GoneIndexes is store.Indexes<FileKey, Gone> {
   }
 }
 
+// A folder in which the scan has no files, though the tree had some.
+data Vanished {}
+
 fn path_in(key: FileKey) -> BelowRoot {
   TreePath.read(key.1.trim_suffix("/")) else panic("a listed file has a valid path")
 }
@@ -48,6 +51,7 @@ fn path_in(key: FileKey) -> BelowRoot {
 pub type Scans {
   files: store.Table<FileKey, Listed, store.OnDisk, ListedIndexes> = store.Table(),
   gone: store.Table<FileKey, Gone, store.OnDisk, GoneIndexes> = store.Table(),
+  vanished: store.Table<FileKey, Vanished, store.OnDisk> = store.Table(),
 }
 
 pub Scans is store.Tables { may edit }
@@ -61,13 +65,19 @@ pub fn Scans.add(edit self, scan: Scan, path: TreePath, size: FileSize) -> Added
   require scan.path.is_above(path)
 
   key: FileKey = (scan.id, path.prefix)
-  neighbors = @files.all().under(scan.id).before(key).reversed().limit(1).keys()
-    + @files.all().under(scan.id).after(key).limit(1).keys()
-  if neighbors.any(neighbor => path_in(neighbor).overlaps(path)) { return :clashes }
-
   is_repeat = @files.has(key)
+  if not is_repeat and @neighbors(scan, path).any(file => file.overlaps(path)) { return :clashes }
+
   @files.put(key, Listed { size })
   if is_repeat { :repeated } else { :added }
+}
+
+// The listed files on either side of the path. No other shares more of its names.
+fn Scans.neighbors(self, scan: Scan, path: TreePath) -> List<TreePath> {
+  key: FileKey = (scan.id, path.prefix)
+  keys = @files.all().under(scan.id).before(key).reversed().limit(1).keys()
+    + @files.all().under(scan.id).from(key).limit(1).keys()
+  keys.map(neighbor => path_in(neighbor))
 }
 
 // Returns false once there's nothing left of that scan.
@@ -75,13 +85,14 @@ pub fn Scans.forget_some(edit self, id: Str) -> Bool {
   not @files.remove_range(:under(id), 2000).is_empty()
 }
 
-// Making the tree match takes four passes.
+// Making the tree match takes five passes.
 // - `resizing` goes through the listed files, corrects their sizes, and marks those that are new.
 // - `removing` goes through the tree's files, and deletes those that aren't listed, unless they
-//   have a twin.
+//   have a twin. It notes the folders that have vanished, and deletes those that were empty.
 // - `moving` moves those to their twins, and deletes any that are left over.
+// - `closing` records that the vanished folders were deleted, now that their files have gone.
 // - `creating` adds the new files that weren't moved there, and forgets the listed ones.
-pub type Pass = resizing | removing | moving | creating | done
+pub type Pass = resizing | removing | moving | closing | creating | done
 
 // `stale` counts the differences that were left alone, because something newer is known.
 pub data Corrections {
@@ -110,7 +121,10 @@ pub fn Scans.reconcile(
 ) {
   claim tree.differs_only_on(old tree, scan.at)
 
-  if progress == Progress {} { tree.seal(scan.path, scan.at) }
+  if progress == Progress {} {
+    tree.seal(scan.path, scan.at)
+    @remove_if_empty(scan, scan.path, edit tree)
+  }
 
   var spent = 0
   while spent < budget and not progress.is_done() {
@@ -118,6 +132,7 @@ pub fn Scans.reconcile(
     next = match progress.pass {
       :removing => tree.next_after(after, scan.path)
       :moving => @first_gone(scan, after)
+      :closing => @next_vanished(scan, after)
       else => @next_after(scan, after)
     }
 
@@ -132,6 +147,7 @@ pub fn Scans.reconcile(
       :resizing => @resize(scan, path, edit tree, edit progress.corrections)
       :removing => @remove(scan, path, edit tree, edit progress.corrections)
       :moving => spent += @move(scan, path, edit tree, edit progress.corrections)
+      :closing => @close(scan, path, edit tree)
       :creating => @create(scan, path, edit tree, edit progress.corrections)
       :done => {}
     }
@@ -153,6 +169,11 @@ fn Scans.first_gone(self, scan: Scan, start: TreePath) -> TreePath? {
   path_in(key)
 }
 
+fn Scans.next_vanished(self, scan: Scan, start: TreePath) -> TreePath? {
+  rest = @vanished.all().under(scan.id).from((scan.id, start.prefix))
+  rest.limit(1).keys().first().map(path_in)
+}
+
 fn Scans.listed(self, scan: Scan, path: TreePath) -> Listed {
   @files.get((scan.id, path.prefix)) else panic("the path came from this scan")
 }
@@ -172,16 +193,51 @@ fn Scans.resize(edit self, scan: Scan, path: TreePath, edit tree: Tree, edit mad
 fn Scans.remove(edit self, scan: Scan, path: TreePath, edit tree: Tree, edit made: Corrections) {
   claim tree.differs_only_on(old tree, scan.at)
 
+  if path.room() >= 0 and @files.has((scan.id, path.prefix)) { return }
+  if tree.file_count(path) == 0 { return @remove_if_empty(scan, path, edit tree) }
+
+  // The folder itself may be stale, if there's a new one at its path.
+  if not tree.is_stale(path, scan.at) and @outermost_lacked(scan, path.parent()) is some(folder) {
+    if not @vanished.has((scan.id, folder.prefix)) {
+      @vanished.put((scan.id, folder.prefix), Vanished {})
+    }
+  }
+
   // Nothing at or beneath such a path can be listed, so it goes whole.
   if path.room() < 0 { return delete_files(scan, path, edit tree, edit made) }
 
-  if @files.has((scan.id, path.prefix)) { return }
   size = tree.file_size(path) else return
   if @new_twin(twin_key(scan.id, path, size), scan.path) is not none {
     @gone.put((scan.id, path.prefix), Gone { size })
   } else {
     delete_files(scan, path, edit tree, edit made)
   }
+}
+
+// A listing can't tell an empty folder from one that has gone.
+fn Scans.remove_if_empty(self, scan: Scan, path: TreePath, edit tree: Tree) {
+  claim tree.differs_only_on(old tree, scan.at)
+
+  if path.room() < 0 or not tree.is_empty_folder(path) { return }
+  if @outermost_lacked(scan, path) is not none {
+    _ = tree.apply(:delete(Delete { at: scan.at, path }))
+  }
+}
+
+// The highest folder at or above that one in which the scan looked, and found no files. It's never
+// the root.
+fn Scans.outermost_lacked(self, scan: Scan, folder: TreePath) -> TreePath? {
+  var depth = max(scan.path.depth(), 1)
+  for file in @neighbors(scan, folder) {
+    depth = max(depth, folder.shared_depth(file.parent()) + 1)
+  }
+
+  if depth <= folder.depth() { folder.ancestor(depth) } else { none }
+}
+
+fn Scans.close(edit self, scan: Scan, folder: TreePath, edit tree: Tree) {
+  @vanished.remove((scan.id, folder.prefix))
+  tree.close(folder, scan.at)
 }
 
 fn delete_files(scan: Scan, path: TreePath, edit tree: Tree, edit made: Corrections) {

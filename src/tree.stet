@@ -136,6 +136,17 @@ pub fn Tree.seal(edit self, folder: TreePath, at: Moment) {
   }
 }
 
+// Records that the folder had gone by `at`. Whatever has come to its path since is in another.
+pub fn Tree.close(edit self, folder: TreePath, at: Moment) {
+  claim @differs_only_on(old self, at)
+
+  @history.record(at, :removed(folder))
+}
+
+pub fn Tree.is_empty_folder(self, path: TreePath) -> Bool {
+  @trail(path).end().content is :folder(folder) and folder.total.files == 0
+}
+
 pub fn Tree.is_stale(self, path: TreePath, at: Moment) -> Bool { @trail(path).is_newer_than(at) }
 
 pub fn Tree.file_size(self, path: TreePath) -> FileSize? { @trail(path).end().content.file_size() }
