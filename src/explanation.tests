@@ -4,7 +4,7 @@ import tasks
 import ./access { any_branch, owned_branch }
 import ./events { Event }
 import ./model
-import ./samples { an_hour_later, date, delete, move, noon, november, path, write }
+import ./samples { an_hour_later, date, delete, group, move, noon, november, path, write }
 import ./scans { reconcile }
 import ./tree { Tree }
 
@@ -258,6 +258,22 @@ type Ending =
   | listing
   | slow_listing  // It comes after the first events in the next folder at that path.
 
+// The paths whose deletion is reported, in order.
+fn Ending.deletions(self, held: model.Files, top: Str) -> List<Text> {
+  pieces = held.removal(top)
+  files = pieces.filter(piece => held.sizes.has(piece))
+  match self {
+    :whole => [top]
+    :piece_by_piece => pieces
+    :files_then_folder => files + [copy top]
+    :files_then_parent => files + [path(top).parent().text()]
+    :files_then_listing => files
+    :listing | :slow_listing => []
+  }
+}
+
+fn Ending.has_listing(self) -> Bool { self is :files_then_listing | :listing | :slow_listing }
+
 test "however a folder was deleted, its successor doesn't change where its losses are put" (
   ending: Ending,
   seed: u64,
@@ -269,16 +285,7 @@ test "however a folder was deleted, its successor doesn't change where its losse
     + life(edit rng, top, 2)
   for event in before { _ = judge.apply(event) }
 
-  pieces = judge.files.removal(top)
-  files = pieces.filter(piece => judge.files.sizes.has(piece))
-  deleted: List<Text> = match ending {
-    :whole => [top]
-    :piece_by_piece => pieces
-    :files_then_folder => files + [top]
-    :files_then_parent => files + ["/co"]
-    :files_then_listing => files
-    :listing | :slow_listing => []
-  }
+  deleted = ending.deletions(judge.files, top)
 
   // Until the listing comes, an event at an old file's path would be taken for news of that file.
   day = 3 + rng.below(2)
@@ -289,7 +296,7 @@ test "however a folder was deleted, its successor doesn't change where its losse
   listed_top = ["/", "/co", top][rng.below(3)]
   listed: List<(Text, Int)> = if listed_top == top { [] } else { [(kept, 1)] }
   var first = tree_after(before + deleted.map(place => delete(3, place))), both = copy first
-  if ending is :files_then_listing | :listing | :slow_listing {
+  if ending.has_listing() {
     _ = reconcile(edit first, listed_top, listed, 3)
     if ending is not :slow_listing { both = copy first }
   }
@@ -510,4 +517,92 @@ test "several rotations, of any sizes and however renamed, never hide the folder
 
   found = explain_november("/", events, limit + grown.size)
   for (folder, size) in grown { expect found.lists(folder, size) }
+}
+
+// Up to 30 subfolders of `top`, in any arrangement, each with a file. No two sizes tie.
+fn project(edit rng: random.Rng, top: Str) -> model.Files {
+  var files = model.Files {}
+  for number in 0..1 + rng.below(30) {
+    files.sizes["{top}{random_folders(edit rng, 2)}/m{number}/f"] =
+      1_000_000_000_000 + rng.below(300_000_000_000)
+  }
+
+  files
+}
+
+fn writes(day: Int, files: model.Files) -> List<Event> {
+  files.sizes.map((file, size) => write(day, file, size))
+}
+
+fn Explanation.growth_within(self, top: Str) -> i128 {
+  @causes.filter(cause => model.is_within(cause.path.text(), top)).sum(cause => cause.amount.growth)
+}
+
+// The removal may take up to three dates, and there are more small changes than places.
+test "however a project was deleted, it and the one that replaces it are listed" (
+  ending: Ending,
+  seed: u64,
+) {
+  var rng = random.new(seed)
+  (gone, new) = (project(edit rng, "/eng/team/old"), project(edit rng, "/eng/new"))
+  (deleted, days) = (ending.deletions(gone, "/eng/team/old"), 1 + rng.below(3))
+  var tree = tree_after(writes(1, gone))
+  for index, place in deleted {
+    _ = tree.apply(delete(2 + index * days / deleted.size, place))
+  }
+
+  later = writes(5, new) + List.filled_by(20, at => write(5, "/home/{at}/f", at + 1))
+  if ending is :slow_listing {
+    for event in later { _ = tree.apply(event) }
+  }
+
+  if ending.has_listing() { _ = reconcile(edit tree, ["/", "/eng"][rng.below(2)], [], 4) }
+  for event in later { _ = tree.apply(event) }
+
+  found = explain(tree.history, any_branch(paths.root), date(1), date(9), 10)
+    else panic("there are files")
+  expect found.growth_within("/eng/team/old") == -gone.total("/").bytes
+  expect found.growth_within("/eng/new") * 2 > new.total("/").bytes
+}
+
+// A backup has a few parts. The group may name the backups, or just one part of each.
+test "however backups are deleted night by night, they're churn, and a group takes its share" (
+  seed: u64,
+) {
+  var rng = random.new(seed), files = model.Files {}
+  (joint, nights, parts) = (["-", "/"][rng.below(2)], 8 + rng.below(23), 1 + rng.below(3))
+  ending = [Ending.piece_by_piece, :files_then_folder, :listing][rng.below(3)]
+  for night in 1..=nights {
+    for part in 0..parts { files.sizes["/backup/oct{joint}{night}/{part}/f"] = 1000 }
+  }
+
+  var tree = tree_after(writes(0, files))
+  for night in 1..=nights {
+    oldest = "/backup/oct{joint}{night}"
+    for place in ending.deletions(files, oldest) { _ = tree.apply(delete(night, place)) }
+    files.apply(delete(night, oldest))
+    for part in 0..parts {
+      made = write(night, "/backup/nov{joint}{night}/{part}/f", 1001)
+      files.apply(made)
+      _ = tree.apply(made)
+    }
+
+    if ending.has_listing() {
+      _ = reconcile(edit tree, "/", files.sizes.map((file, size) => (file, size)), night)
+    }
+  }
+
+  for event in [delete(nights, "/backup/oct"), write(nights, "/eng/builds/out", 800)] {
+    _ = tree.apply(event)
+  }
+
+  (root, from, to) = (any_branch(paths.root), date(0), date(nights))
+  expect explain(tree.history, root, from, to, 3) is some(found) and found.lists("/eng/builds", 800)
+
+  pattern = "/backup/*{joint}*"
+  for (members, count) in [(pattern[..], parts), ("{pattern}/0", 1)] {
+    grouped = explain(tree.history, root, from, to, 10, [group("backups", [members])])
+    expect grouped?.groups
+      == [GroupLine { name: "backups", amount: Amount { growth: nights * count } }]
+  }
 }
