@@ -143,6 +143,10 @@ pub fn Amount.plus(self, other: Amount) -> Amount {
   Amount { growth: @growth + other.growth, moved: @moved + other.moved }
 }
 
+pub fn Amount.minus(self, other: Amount) -> Amount {
+  Amount { growth: @growth - other.growth, moved: @moved - other.moved }
+}
+
 // Shrinking explains as much as growing does.
 pub fn Amount.weight(self) -> i128 { @growth.abs() + @moved.abs() }
 

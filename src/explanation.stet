@@ -191,8 +191,8 @@ fn tally_up(
     branch,
     from,
     to,
-    step => {
-      tally.add(step)
+    (date, step) => {
+      tally.add(date, step)
       if step is not :removed(_) | :vacated { has_changed = true }
     },
     crossing => {

@@ -519,10 +519,10 @@ test "several rotations, of any sizes and however renamed, never hide the folder
   for (folder, size) in grown { expect found.lists(folder, size) }
 }
 
-// Up to 30 subfolders of `top`, in any arrangement, each with a file. No two sizes tie.
-fn project(edit rng: random.Rng, top: Str) -> model.Files {
+// That many subfolders of `top`, in any arrangement, each with a file. No two sizes tie.
+fn project(edit rng: random.Rng, top: Str, count: Int) -> model.Files {
   var files = model.Files {}
-  for number in 0..1 + rng.below(30) {
+  for number in 0..count {
     files.sizes["{top}{random_folders(edit rng, 2)}/m{number}/f"] =
       1_000_000_000_000 + rng.below(300_000_000_000)
   }
@@ -544,7 +544,8 @@ test "however a project was deleted, it and the one that replaces it are listed"
   seed: u64,
 ) {
   var rng = random.new(seed)
-  (gone, new) = (project(edit rng, "/eng/team/old"), project(edit rng, "/eng/new"))
+  count = 1 + rng.below(30)
+  (gone, new) = (project(edit rng, "/eng/team/old", count), project(edit rng, "/eng/new", count))
   (deleted, days) = (ending.deletions(gone, "/eng/team/old"), 1 + rng.below(3))
   var tree = tree_after(writes(1, gone))
   for index, place in deleted {

@@ -155,14 +155,20 @@ pub fn History.each_step_back(
   branch: Branch,
   from: Date,
   to: Date,
-  visit: fn(Step),
+  visit: fn(Date, Step),
   visit_crossing: fn(Transfer),
 ) {
   var last = to, has_left = false
   while @journal.all().after(from).through(last).reversed().limit(1).keys() is [(date, _, _)] {
-    @each_step_on(branch.path, date, edit has_left, visit, crossing => {
-      if branch.may_name(crossing.path) { visit_crossing(crossing) }
-    })
+    @each_step_on(
+      branch.path,
+      date,
+      edit has_left,
+      step => visit(date, step),
+      crossing => {
+        if branch.may_name(crossing.path) { visit_crossing(crossing) }
+      },
+    )
 
     last = day_before(date)
   }

@@ -49,7 +49,7 @@ test "a folder's steps add up to what was written and deleted in it" (seed: u64)
       any_branch(path(folder)),
       date(from),
       date(to),
-      step => growth += step.amount().growth,
+      (_, step) => growth += step.amount().growth,
       _ => {},
     )
 

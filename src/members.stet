@@ -14,8 +14,8 @@ pub spec fn Taking.adds_up(self) -> Bool {
 }
 
 // Takes each change that has a member at or above it out of `places`, and gives it to the nearest.
-// `top` is the branch's path. A member of several groups is in the first.
-pub fn take_changes(edit places: List<Place>, top: TreePath, groups: [Group]) -> List<Taking> {
+// `group_of` comes from `find`.
+pub fn take_changes(edit places: List<Place>, groups: [Group], group_of: [Size?]) -> List<Taking> {
   claim result.size == groups.size and every taking in result { taking.adds_up() }
   claim if groups.is_empty() { places == old places }
 
@@ -27,7 +27,6 @@ pub fn take_changes(edit places: List<Place>, top: TreePath, groups: [Group]) ->
 
   if groups.is_empty() { return [] }
 
-  group_of = find(places, top, groups)
   shares = shortlist.take_out(edit places, group_of.map(group => group is not none))
   var takings = groups.map(group => Taking { name: group.name })
   for place in branch..shares.size {
@@ -48,12 +47,25 @@ pub fn take_changes(edit places: List<Place>, top: TreePath, groups: [Group]) ->
   takings
 }
 
-// For each place that's a member, the position of its group.
-fn find(places: [Place], top: TreePath, groups: [Group]) -> List<Size?> {
+// Whether each place has a member at or above it.
+pub fn taken(places: [Place], group_of: [Size?]) -> List<Bool> {
+  var is_taken = group_of.map(group => group is not none)
+  for place in branch..places.size {
+    if is_taken[places[place].parent] { is_taken[place] = true }
+  }
+
+  is_taken
+}
+
+// For each place that's a member, the position of its group. `top` is the branch's path. A member
+// of several groups is in the first.
+pub fn find(places: [Place], top: TreePath, groups: [Group]) -> List<Size?> {
+  var group_of = List<Size?>.filled(places.size, none)
+  if groups.is_empty() { return group_of }
+
   var children = List.filled(places.size, List<Size>())
   for place in branch..places.size { children[places[place].parent].push(place) }
 
-  var group_of = List<Size?>.filled(places.size, none)
   for position, group in groups {
     for pattern in group.patterns {
       for place in matching(places, children, top, pattern) {

@@ -2,15 +2,17 @@
 // growth follows a file or a folder that's later moved within the branch.
 //
 // It goes back through the steps, undoing each move, so it always knows where a path will end up.
+import time { Date }
 import ./changes { Amount, Item, Step }
 import ./groups { Group }
 import ./members { Taking }
 import ./paths { TreePath }
+import ./removals { Removals, Spot }
 import ./shortlist { Place }
 
 // A folder at the time that the tally has gone back to. If it's later deleted, or leaves the
 // branch, then its subfolders share its place, since all that they gained goes with it.
-data Folder { id: Int, place: Size, is_leaving: Bool = false }
+data Folder { id: Int, spot: Spot, is_leaving: Bool = false }
 
 // A name in one of those folders.
 type Slot = (Int, Text)
@@ -21,13 +23,14 @@ pub type Tally {
   places_by_name: Map<(Size, Text), Size> = Map(),
   folders: Map<Slot, Folder> = Map(),
   folder_count: Int = 0,
-  // The places of the files that are going to be moved to another folder.
-  files: Map<Slot, Size> = Map(),
+  // Where the files end up that are going to be moved to another folder.
+  files: Map<Slot, Spot> = Map(),
+  removals: Removals = Removals.new(),
 }
 
 pub fn Tally.new(branch: TreePath) -> Tally {
   var tally = Tally { branch }
-  _ = tally.branch_place()  // It has one even if nothing happened.
+  _ = tally.branch_spot()  // It has a place even if nothing happened.
   tally
 }
 
@@ -35,22 +38,27 @@ spec fn Tally.growth(self) -> Int { @places.sum(place => place.own.growth) }
 spec fn Tally.moved(self) -> Int { @places.sum(place => place.own.moved) }
 
 // Steps have to be added newest first.
-pub fn Tally.add(edit self, step: Step) {
+pub fn Tally.add(edit self, date: Date, step: Step) {
   claim @growth() == (old self).growth() + step.amount().growth
   claim @moved() == (old self).moved() + step.amount().moved
 
-  place = @undo(step)
-  @credit(place, step.amount())
+  spot = @undo(step)
+  @credit(spot.place, step.amount())
+  @removals.add(spot, date, step.amount())
 }
 
-// Once every step has been added, this leaves only the changes that no group takes.
+// Once every step has been added, this leaves only the changes that no group takes. Of those,
+// the ones in a removed folder become one.
 pub fn Tally.give_to(edit self, groups: [Group]) -> List<Taking> {
-  members.take_changes(edit @places, @branch, groups)
+  group_of = members.find(@places, @branch, groups)
+  is_taken = members.taken(@places, group_of)
+  @removals.gather(edit @places, is_taken)
+  members.take_changes(edit @places, groups, group_of)
 }
 
-fn Tally.branch_place(edit self) -> Size {
+fn Tally.branch_spot(edit self) -> Spot {
   branch = copy @branch
-  @folder(branch.names()).place
+  @folder(branch.names()).spot
 }
 
 fn Tally.credit(edit self, place: Size, amount: Amount) {
@@ -67,64 +75,66 @@ pub fn Tally.path_of(self, place: Size) -> TreePath {
   paths.of_names(@branch.names()[..@branch.depth()] + names.reversed())
 }
 
-// Goes back to just before the step, and returns the place that it counts for.
-fn Tally.undo(edit self, step: Step) -> Size {
+// Goes back to just before the step, and returns the spot that it counts for.
+fn Tally.undo(edit self, step: Step) -> Spot {
   claim @growth() == (old self).growth() and @moved() == (old self).moved()
 
   match step {
     :grew(file, _) => {
       (parent, slot) = @locate(file)
-      @files.get(slot) else parent.place
+      @files.get(slot) else parent.spot
     }
     :deleted(item) | :left(item) => @undo_leaving(item)
     :removed(folder) => {
       (parent, slot) = @locate(folder)
-      _ = @folders.swap_remove(slot)  // That was a later folder of the same name.
-      parent.place
+      var removed = @new_folder(parent, slot.1)
+      if removed.spot.removal is none { removed.spot.removal = removed.id }
+      @folders[slot] = removed
+      removed.spot
     }
     :arrived(item) => {
-      if item.folder is none { @take_file(item.path) } else { @take_folder(item.path).place }
+      if item.folder is none { @take_file(item.path) } else { @take_folder(item.path).spot }
     }
     :rearranged(item, to) => @undo_move(item, to)
-    :carried(_) => @branch_place()
+    :carried(_) => @branch_spot()
     :vacated => {
       @folders = Map()
       @files = Map()
-      @branch_place()
+      @branch_spot()
     }
   }
 }
 
-fn Tally.undo_leaving(edit self, item: Item) -> Size {
+fn Tally.undo_leaving(edit self, item: Item) -> Spot {
   (parent, slot) = @locate(item.path)
   if item.folder is none {
     _ = @files.swap_remove(slot)  // That was a later file of the same name.
-    return parent.place
+    return parent.spot
   }
 
   folder = Folder { ..@new_folder(parent, slot.1), is_leaving: true }
   @folders[slot] = folder
-  folder.place
+  folder.spot
 }
 
-fn Tally.undo_move(edit self, item: Item, to: TreePath) -> Size {
+fn Tally.undo_move(edit self, item: Item, to: TreePath) -> Spot {
   (parent, slot) = @locate(item.path)
   if item.folder is none {
-    place = @take_file(to)
+    spot = @take_file(to)
 
     // Programs often save by renaming a temporary file, and those needn't be remembered.
-    if place == parent.place { _ = @files.swap_remove(slot) } else { @files[slot] = place }
-    return place
+    if spot == parent.spot { _ = @files.swap_remove(slot) } else { @files[slot] = spot }
+    return spot
   }
 
   folder = @take_folder(to)
   @folders[slot] = folder
-  folder.place
+  folder.spot
 }
 
-fn Tally.take_file(edit self, path: TreePath) -> Size {
+fn Tally.take_file(edit self, path: TreePath) -> Spot {
   (parent, slot) = @locate(path)
-  @files.swap_remove(slot) else parent.place
+  @files.swap_remove(slot) else parent.spot
 }
 
 fn Tally.take_folder(edit self, path: TreePath) -> Folder {
@@ -141,7 +151,7 @@ fn Tally.locate(edit self, path: TreePath) -> (Folder, Slot) {
 fn Tally.folder(edit self, names: [Str]) -> Folder {
   claim @growth() == (old self).growth() and @moved() == (old self).moved()
 
-  var folder = Folder { id: 0, place: shortlist.other }
+  var folder = Folder { id: 0, spot: Spot { place: shortlist.other } }
   for name in names[@branch.depth()..] {
     slot: Slot = (folder.id, name)
     if @folders.get(slot) is some(known) {
@@ -159,7 +169,8 @@ fn Tally.new_folder(edit self, parent: Folder, name: Str) -> Folder {
   @folder_count += 1
   if parent.is_leaving { return Folder { ..parent, id: @folder_count } }
 
-  place = @places_by_name.get_or_insert((parent.place, name), @places.size)
-  if place == @places.size { @places.push(Place { parent: parent.place, name }) }
-  Folder { id: @folder_count, place }
+  above = parent.spot.place
+  place = @places_by_name.get_or_insert((above, name), @places.size)
+  if place == @places.size { @places.push(Place { parent: above, name }) }
+  Folder { id: @folder_count, spot: Spot { ..parent.spot, place } }
 }

@@ -154,8 +154,8 @@ pub fn Tree.file_size(self, path: TreePath) -> FileSize? { @trail(path).end().co
 pub fn Tree.file_count(self, path: TreePath) -> Int { @trail(path).end().content.total().files }
 
 // The file that follows this path in a walk of everything beneath `top`. So that one call can't
-// take long, the walk also stops at names that now hold nothing, and at folders whose paths are too
-// long to send, which it doesn't enter.
+// take long, the walk also stops at names that now hold nothing, at empty folders, and at folders
+// whose paths are too long to send, which it doesn't enter.
 pub fn Tree.next_after(self, path: TreePath, top: TreePath) -> TreePath? {
   (names, trail) = (path.names(), @trail(path))
   var room = path.room()
@@ -175,7 +175,9 @@ pub fn Tree.next_after(self, path: TreePath, top: TreePath) -> TreePath? {
 // they take more than `room` bytes.
 fn Tree.way_down(self, take start: Content, after: Str, room: Int) -> List<Text> {
   var names = List<Text>(), content = start, used = 0
-  while content is :folder(folder) and folder.total.files > 0 and used <= room {
+  while content is :folder(folder)
+      and (names.is_empty() or folder.total.files > 0)
+      and used <= room {
     skipped = if names.is_empty() { after } else { "" }
     rest = @entries.all().under(folder.id).after((folder.id, skipped))
     [((_, name), entry)] = rest.limit(1).to_list() else break
