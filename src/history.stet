@@ -17,6 +17,9 @@ type JournalKey = (Date, Moment, Int)
 pub type History {
   // By parent, name and date. The name is spelled by `to_key`.
   links: store.Table<(FolderId, Text, Date), Link, store.OnDisk> = store.Table(),
+  // The same by time, for a listing to tell what its scan saw. This lacks those from the start of
+  // 1970, and those that were made before it was kept.
+  timed_links: store.Table<(FolderId, Text, Moment), Link, store.OnDisk> = store.Table(),
   // What each folder gained on each date. A running total would make a late event rewrite every
   // date after its own.
   gains: store.Table<(FolderId, Date), Total, store.OnDisk> = store.Table(),
@@ -67,8 +70,10 @@ pub spec fn History.differs_only_on(self, was: History, date: Date, last_id: Fol
     }
 }
 
-pub fn History.link(edit self, parent: FolderId, name: Str, date: Date, folder: FolderId?) {
-  @links.put((parent, to_key(name), date), Link { folder })
+pub fn History.link(edit self, parent: FolderId, name: Str, at: Moment, folder: FolderId?) {
+  key = to_key(name)
+  @links.put((parent, key, time.date(at)), Link { folder })
+  if at > Moment.epoch() { @timed_links.put((parent, key, at), Link { folder }) }
 }
 
 pub fn History.add_gain(edit self, folder: FolderId, date: Date, gain: Total) {
@@ -336,4 +341,21 @@ fn History.child(self, parent: FolderId, name: Str, date: Date) -> FolderId? {
   so_far = @links.all().under((parent, key)).through((parent, key, date))
   [latest] = so_far.reversed().limit(1).values() else return none
   latest.folder
+}
+
+// The folder that the name stood for at that time.
+pub fn History.child_at(self, parent: FolderId, name: Str, at: Moment) -> FolderId? {
+  key = to_key(name)
+  so_far = @timed_links.all().under((parent, key)).through((parent, key, at))
+  [latest] =
+    so_far.reversed().limit(1).values() else return @child(parent, name, day_before(time.date(at)))
+  latest.folder
+}
+
+// The folder that the name was next given to.
+pub fn History.next_child(self, parent: FolderId, name: Str, at: Moment) -> FolderId? {
+  key = to_key(name)
+  [next] = @timed_links.all().under((parent, key)).after((parent, key, at)).limit(1).values()
+    else return none
+  next.folder
 }

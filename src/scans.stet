@@ -5,13 +5,14 @@ import server/store
 import ./events { BelowRoot, Delete, Move, Write }
 import ./paths { TreePath }
 import ./totals { FileSize }
-import ./tree { Tree }
+import ./tree { FolderId, Traced, Tree }
 
 // A listing of everything beneath `path`, which an agent began to make at the time `at`.
 pub data Scan { id: Text, path: TreePath, at: Moment }
 
-// A file `is_new` if the tree lacks it, so that it may be one that was moved from elsewhere.
-data Listed { size: FileSize, is_new: Bool = false }
+// A file `is_new` if the tree lacks it, so that it may be one that was moved from elsewhere. If
+// the tree has it in a folder that has since been renamed, that's the one that it's `found_in`.
+data Listed { size: FileSize, is_new: Bool = false, found_in: FolderId? = none }
 
 // A scan's id and a path's prefix. In that order, everything beneath a path comes right after it.
 type FileKey = (Text, Text)
@@ -23,21 +24,25 @@ fn twin_key(id: Str, path: TreePath, size: FileSize) -> TwinKey {
   (id, sha256.sha256(path.name()), size)
 }
 
-data ListedIndexes { new_files: store.Index<TwinKey> }
+data ListedIndexes { new_files: store.Index<TwinKey>, found: store.Index<(Text, FolderId, Text)> }
 
 ListedIndexes is store.Indexes<FileKey, Listed> {
   fn add_keys(edit self, key: FileKey, file: Listed) {
     if file.is_new { @new_files.add(twin_key(key.0, path_in(key), file.size)) }
+    if file.found_in is some(folder) { @found.add((key.0, folder, path_in(key).name())) }
   }
 }
 
-// A file of the tree's that the scan lacks. It has a *twin*, a new file with its name and size.
-data Gone { size: FileSize }
-data GoneIndexes { files: store.Index<TwinKey> }
+// A file of the tree's that the scan lacks. It has a *twin*, a new file with its name and size. It
+// goes by its path at the time of the scan, and `is_renamed` if a folder above it has been since.
+data Gone { size: FileSize, is_renamed: Bool = false }
+data GoneIndexes { files: store.Index<TwinKey>, in_place: store.Index<TwinKey> }
 
 GoneIndexes is store.Indexes<FileKey, Gone> {
   fn add_keys(edit self, key: FileKey, file: Gone) {
-    @files.add(twin_key(key.0, path_in(key), file.size))
+    twins = twin_key(key.0, path_in(key), file.size)
+    @files.add(twins)
+    if not file.is_renamed { @in_place.add(twins) }
   }
 }
 
@@ -89,7 +94,8 @@ pub fn Scans.forget_some(edit self, id: Str) -> Bool {
 // - `resizing` goes through the listed files, corrects their sizes, and marks those that are new.
 // - `removing` goes through the tree's files, and deletes those that aren't listed, unless they
 //   have a twin. It notes the folders that have vanished, and deletes those that were empty.
-// - `moving` moves those to their twins, and deletes any that are left over.
+// - `moving` moves those to their twins, and deletes any that are left over. If either of a pair
+//   has been renamed since the scan began, both are left to the next listing.
 // - `closing` records that the vanished folders were deleted, now that their files have gone.
 // - `creating` adds the new files that weren't moved there, and forgets the listed ones.
 pub type Pass = resizing | removing | moving | closing | creating | done
@@ -130,7 +136,7 @@ pub fn Scans.reconcile(
   while spent < budget and not progress.is_done() {
     after = progress.last_seen else scan.path
     next = match progress.pass {
-      :removing => tree.next_after(after, scan.path)
+      :removing => tree.next_after(after, scan.path, scan.at)
       :moving => @first_gone(scan, after)
       :closing => @next_vanished(scan, after)
       else => @next_after(scan, after)
@@ -144,8 +150,8 @@ pub fn Scans.reconcile(
 
     spent += work_for(path)
     match progress.pass {
-      :resizing => @resize(scan, path, edit tree, edit progress.corrections)
-      :removing => @remove(scan, path, edit tree, edit progress.corrections)
+      :resizing => spent += @resize(scan, path, edit tree, edit progress.corrections)
+      :removing => spent += @remove(scan, path, edit tree, edit progress.corrections)
       :moving => spent += @move(scan, path, edit tree, edit progress.corrections)
       :closing => @close(scan, path, edit tree)
       :creating => @create(scan, path, edit tree, edit progress.corrections)
@@ -178,47 +184,96 @@ fn Scans.listed(self, scan: Scan, path: TreePath) -> Listed {
   @files.get((scan.id, path.prefix)) else panic("the path came from this scan")
 }
 
-fn Scans.resize(edit self, scan: Scan, path: TreePath, edit tree: Tree, edit made: Corrections) {
+// Returns the work that was done at other paths, as the next two passes do.
+fn Scans.resize(
+  edit self,
+  scan: Scan,
+  path: TreePath,
+  edit tree: Tree,
+  edit made: Corrections,
+) -> Int {
   claim tree.differs_only_on(old tree, scan.at)
 
-  size = @listed(scan, path).size
-  known_size = tree.file_size(path)
-    else return @files.put((scan.id, path.prefix), Listed { size, is_new: true })
+  var work = 0
+  (size, known) = (@listed(scan, path).size, tree.known(path, scan.at))
+  renamed = if known.is_stale { renamed_files(scan, path, tree, edit work) } else { [] }
+  if renamed.filter_map(traced => traced.file).first_where(file => file.1 == size) is some(file) {
+    @files.put((scan.id, path.prefix), Listed { size, found_in: file.0 })
+    if known.file_size is none { made.stale += 2 }  // It differs at its old path and its new one.
+  } else if known.file_size is none {
+    @files.put((scan.id, path.prefix), Listed { size, is_new: true })
+  } else if known.file_size != size {
+    outcome = tree.apply(:resize(Write { at: scan.at, path, size }))
+    if outcome is :applied { made.resized += 1 } else { made.stale += 1 }
+  }
 
-  if known_size == size { return }
-  outcome = tree.apply(:resize(Write { at: scan.at, path, size }))
-  if outcome is :applied { made.resized += 1 } else { made.stale += 1 }
+  work
 }
 
-fn Scans.remove(edit self, scan: Scan, path: TreePath, edit tree: Tree, edit made: Corrections) {
+// Where a listed path leads, if a rename is all that has made it stale. The scan may have seen its
+// folders before they were renamed, or after.
+fn renamed_files(scan: Scan, path: TreePath, tree: Tree, edit work: Int) -> List<Traced> {
+  [scan.at, scan.at + forever].filter_map(
+    named_at => tree.trace(path, scan.at, named_at, edit work)
+  )
+}
+
+fn Scans.remove(
+  edit self,
+  scan: Scan,
+  path: TreePath,
+  edit tree: Tree,
+  edit made: Corrections,
+) -> Int {
   claim tree.differs_only_on(old tree, scan.at)
 
-  if path.room() >= 0 and @files.has((scan.id, path.prefix)) { return }
-  if tree.file_count(path) == 0 { return @remove_if_empty(scan, path, edit tree) }
+  var work = 0
+  if path.room() >= 0 and @files.has((scan.id, path.prefix)) { return work }
 
-  // The folder itself may be stale, if there's a new one at its path.
-  if not tree.is_stale(path, scan.at) and @outermost_lacked(scan, path.parent()) is some(folder) {
-    if not @vanished.has((scan.id, folder.prefix)) {
-      @vanished.put((scan.id, folder.prefix), Vanished {})
+  known = tree.known(path, scan.at)
+  if known.is_stale {
+    if tree.trace(path, scan.at, scan.at, edit work)?.file is some((folder, size)) {
+      if @files.count_by(it => it.found, (scan.id, folder, path.name())) > 0 { return work }
+      if not @keep_for_twin(scan, path, Gone { size, is_renamed: true }) { made.stale += 1 }
+    } else if known.file_size is not none {
+      made.stale += 1
     }
-  }
-
-  // Nothing at or beneath such a path can be listed, so it goes whole.
-  if path.room() < 0 { return delete_files(scan, path, edit tree, edit made) }
-
-  size = tree.file_size(path) else return
-  if @new_twin(twin_key(scan.id, path, size), scan.path) is not none {
-    @gone.put((scan.id, path.prefix), Gone { size })
+  } else if known.file_count == 0 {
+    @remove_if_empty(scan, path, edit tree)
   } else {
-    delete_files(scan, path, edit tree, edit made)
+    @note_vanished(scan, path.parent())
+
+    // A folder only gets here if its path is too long for anything in it to be listed.
+    is_kept = known.file_size is some(size) and @keep_for_twin(scan, path, Gone { size })
+    if not is_kept { delete_files(scan, path, edit tree, edit made) }
   }
+
+  work
+}
+
+// Leaves the file to the next pass, if it has a twin and a path that could have been listed.
+fn Scans.keep_for_twin(edit self, scan: Scan, path: TreePath, file: Gone) -> Bool {
+  if path.room() < 0 or @new_twin(twin_key(scan.id, path, file.size), scan.path) is none {
+    return false
+  }
+
+  @gone.put((scan.id, path.prefix), file)
+  true
+}
+
+// A file has gone from that folder. The one that's noted may be stale, if there's a new one at its
+// path.
+fn Scans.note_vanished(edit self, scan: Scan, folder: TreePath) {
+  key: FileKey = (scan.id, (@outermost_lacked(scan, folder) else return).prefix)
+  if not @vanished.has(key) { @vanished.put(key, Vanished {}) }
 }
 
 // A listing can't tell an empty folder from one that has gone.
 fn Scans.remove_if_empty(self, scan: Scan, path: TreePath, edit tree: Tree) {
   claim tree.differs_only_on(old tree, scan.at)
 
-  if path.room() < 0 or not tree.is_empty_folder(path) { return }
+  known = tree.known(path, scan.at)
+  if path.room() < 0 or not known.is_folder or known.file_count > 0 { return }
   if @outermost_lacked(scan, path) is not none {
     _ = tree.apply(:delete(Delete { at: scan.at, path }))
   }
@@ -241,7 +296,7 @@ fn Scans.close(edit self, scan: Scan, folder: TreePath, edit tree: Tree) {
 }
 
 fn delete_files(scan: Scan, path: TreePath, edit tree: Tree, edit made: Corrections) {
-  file_count = tree.file_count(path)
+  file_count = tree.known(path, scan.at).file_count
   if file_count == 0 { return }
   outcome = tree.apply(:delete(Delete { at: scan.at, path }))
   if outcome is :applied { made.deleted += file_count } else { made.stale += file_count }
@@ -258,18 +313,25 @@ fn Scans.move(
 ) -> Int {
   claim tree.differs_only_on(old tree, scan.at)
 
-  Gone { size } = @gone.get((scan.id, path.prefix)) else panic("the path came from this scan")
-  Pair { from, to, work } = @closest_pair(scan, path, size) else {
+  size = @gone_file(scan, path).size
+  Pair { from, to, work: searching } = @closest_pair(scan, path, size) else {
     @delete_gone(scan, path, edit tree, edit made)
     return 0
   }
 
-  // A file that's stale is left alone, and the other one may still have a twin.
-  if tree.is_stale(from, scan.at) {
+  // A file that's stale is left alone, and the other one may still have a twin. But if it's only
+  // been renamed, then to correct the other would turn a move into growth.
+  var work = searching
+  (is_from_stale, is_to_stale) = (tree.is_stale(from, scan.at), tree.is_stale(to, scan.at))
+  if is_from_stale and tree.trace(from, scan.at, scan.at, edit work) is none {
     @gone.remove((scan.id, from.prefix))
     made.stale += 1
-  } else if tree.is_stale(to, scan.at) {
+  } else if is_to_stale and renamed_files(scan, to, tree, edit work).is_empty() {
     @create(scan, to, edit tree, edit made)
+  } else if is_from_stale or is_to_stale {
+    @gone.remove((scan.id, from.prefix))
+    @files.remove((scan.id, to.prefix))
+    made.stale += 2
   } else if tree.file_size(from) == size and not from.overlaps(to) {
     _ = tree.apply(:move(Move { at: scan.at, from, to }))
     @gone.remove((scan.id, from.prefix))
@@ -284,6 +346,10 @@ fn Scans.move(
   work
 }
 
+fn Scans.gone_file(self, scan: Scan, path: TreePath) -> Gone {
+  @gone.get((scan.id, path.prefix)) else panic("the path came from this scan")
+}
+
 fn Scans.delete_gone(
   edit self,
   scan: Scan,
@@ -292,7 +358,12 @@ fn Scans.delete_gone(
   edit made: Corrections,
 ) {
   @gone.remove((scan.id, path.prefix))
-  if tree.file_size(path) is not none { delete_files(scan, path, edit tree, edit made) }
+  known = tree.known(path, scan.at)
+  if known.is_stale {
+    made.stale += 1
+  } else if known.file_size is not none {
+    delete_files(scan, path, edit tree, edit made)
+  }
 }
 
 data Pair { from: TreePath, to: TreePath, work: Int = 0 }
@@ -310,13 +381,18 @@ fn Scans.closest_pair(self, scan: Scan, gone: TreePath, size: FileSize) -> Pair?
     fork = pair.from.shared_depth(pair.to) + 1
     if @new_twin(twins, pair.from.ancestor(fork)) is some(nearer) {
       pair.to = nearer
+    } else if @gone_twin(twins, pair.to.ancestor(fork)) is some(nearer) {
+      pair.from = nearer
+    } else if @gone_file(scan, pair.from).is_renamed {
+      // The scan may only have missed that one, so another that's as near goes first.
+      pair.from = @gone_twin_in_place(twins, pair.to.ancestor(fork - 1)) else return pair
     } else {
-      pair.from = @gone_twin(twins, pair.to.ancestor(fork)) else return pair
+      return pair
     }
   }
 }
 
-// These two find the first such file that's at or beneath `top`.
+// These three find the first such file that's at or beneath `top`.
 fn Scans.new_twin(self, twins: TwinKey, top: TreePath) -> TreePath? {
   within = @files.all_with_key(it => it.new_files, twins).with_prefix((twins.0, top.prefix))
   within.limit(1).keys().first().map(path_in)
@@ -327,10 +403,15 @@ fn Scans.gone_twin(self, twins: TwinKey, top: TreePath) -> TreePath? {
   within.limit(1).keys().first().map(path_in)
 }
 
+fn Scans.gone_twin_in_place(self, twins: TwinKey, top: TreePath) -> TreePath? {
+  within = @gone.all_with_key(it => it.in_place, twins).with_prefix((twins.0, top.prefix))
+  within.limit(1).keys().first().map(path_in)
+}
+
 fn Scans.create(edit self, scan: Scan, path: TreePath, edit tree: Tree, edit made: Corrections) {
   claim tree.differs_only_on(old tree, scan.at)
 
-  Listed { size, is_new } = @listed(scan, path)
+  Listed { size, is_new, .. } = @listed(scan, path)
   @files.remove((scan.id, path.prefix))
   if not is_new { return }
 

@@ -65,6 +65,29 @@ test "a missed rename isn't growth because a copy was moved after the scan" {
   expect summary(tree, "/") == ""
 }
 
+test "a missed rename isn't shrinking because the scan missed a copy that was being renamed" {
+  var tree = tree_of([write(1, "/old/f", 500), write(1, "/a/f", 500), move(11, "/a", "/b")])
+  _ = reconcile(edit tree, "/", [("/z/f", 500)])
+  expect summary(tree, "/") == "" and tree.file_size(path("/z/f")) == 500
+}
+
+test "one end of a missed move is corrected if the other has since been deleted or written" {
+  (later, bytes) = each(
+    ([move(11, "/a", "/z"), delete(11, "/z")], 502),
+    ([move(11, "/b", "/z"), delete(11, "/z/v")], 3),
+    ([move(11, "/b", "/z"), write(11, "/z/v/f", 600)], 603),
+  )
+  var tree = tree_of([write(1, "/a/v/f", 500), write(1, "/a/k", 1), write(1, "/b/j", 2)] + later)
+  _ = reconcile(edit tree, "/", [("/b/v/f", 500), ("/a/k", 1), ("/b/j", 2)])
+  expect tree.history.total(any_branch(paths.root), date(11)).bytes == bytes
+}
+
+test "a file that was both moved and copied is growth once, although its folder was renamed" {
+  var tree = tree_of([write(1, "/a/f", 500), move(11, "/a", "/z")])
+  _ = reconcile(edit tree, "/", [("/b/f", 500), ("/c/f", 500)])
+  expect summary(tree, "/") == "/c 500 0"
+}
+
 test "a listing doesn't undo what happened after it began" {
   var tree = tree_of([
     write(1, "/moved/f", 1),
@@ -200,9 +223,13 @@ fn long_path(edit rng: random.Rng, top: Str) -> Text {
 test "however deep moves have buried files, a listing goes in small steps to its end" (seed: u64) {
   var rng = random.new(seed), tree = Tree.new(), scans = Scans {}, progress = Progress {}
   rounds = 1 + rng.below(12)
+  var files = model.Files {}
   for round in 0..rounds {
-    _ = tree.apply(write(1, long_path(edit rng, "/{round}/new") + "/f", 1 + rng.below(2)))
-    _ = tree.apply(move(1, "/{round}", long_path(edit rng, "/{round + 1}/old")))
+    made = write(1, long_path(edit rng, "/{round}/new") + "/f", 1 + rng.below(2))
+    for event in [made, move(1, "/{round}", long_path(edit rng, "/{round + 1}/old"))] {
+      files.apply(event)
+      _ = tree.apply(event)
+    }
   }
 
   // Something newer is known of one part of it, at times.
@@ -219,7 +246,10 @@ test "however deep moves have buried files, a listing goes in small steps to its
     expect (progress.last_seen?.prefix.size else 0) <= 3 * 4096
   }
 
-  expect tree.history.total(any_branch(paths.root), date(3)).bytes == spared + 2
+  // The listed file may have been moved out of that part, and then it's left to the next listing.
+  is_left = is_spared and files.sizes.any((file, size) => size == 2 and file.size <= 4096)
+  expect tree.history.total(any_branch(paths.root), date(3)).bytes
+    == spared + if is_left { 0 } else { 2 }
 }
 
 // A listing that's being reconciled as events come, and what the model makes of it all.
@@ -260,6 +290,28 @@ fn Race.check_corrections(edit self, tree: Tree) {
   }
 }
 
+// Whether that file has come or gone, and may be one end of a move whose other end has been
+// renamed.
+fn Race.may_leave(self, file: Str) -> Bool {
+  var earlier = model.Files {}, renamed = List<Text>()
+  for event in @applied.sorted_by(event => event.at()) {
+    if event.at() < @scan.at { earlier.apply(event) }
+    if event.at() > @scan.at and event is :move(_) { renamed.extend(model.paths_of(event)) }
+  }
+
+  (size, others) = match (@judge.files.sizes.get(file), @listed.sizes.get(file)) {
+    (some(gone), none) => (gone, copy @listed)
+    (none, some(new)) => (new, earlier)
+    else => return false
+  }
+
+  others.sizes.any((other, its_size) => {
+    its_size == size
+      and path(other).name() == path(file).name()
+      and renamed.any(folder => model.is_beneath(other, folder))
+  })
+}
+
 test "a listing corrects all that it may and no more, whenever older and newer events come" (
   seed: u64,
 ) {
@@ -291,7 +343,7 @@ test "a listing corrects all that it may and no more, whenever older and newer e
 
   for file in race.known_files() {
     if model.overlap(file, top) and not race.judge.is_stale(file, scan.at) {
-      expect tree.file_size(path(file)) == race.listed.sizes.get(file)
+      expect tree.file_size(path(file)) == race.listed.sizes.get(file) or race.may_leave(file)
     }
   }
 

@@ -1,5 +1,7 @@
 // The file tree as it now stands. An entry is stored under its folder's id and not its path, so
 // moving or deleting a folder takes the same work however much it holds.
+part renames
+
 import time
 import server/store
 import ./changes { Item }
@@ -13,7 +15,7 @@ pub type FolderId = Int
 // The root is the only entry of this folder.
 pub const above_root: FolderId = 0
 
-data Folder { id: FolderId, total: Total = Total {} }
+data Folder { id: FolderId, total: Total = Total {}, moved_at: Moment = Moment.epoch() }
 type Content = nothing | file(FileSize) | folder(Folder)
 
 fn Content.total(self) -> Total {
@@ -43,8 +45,16 @@ data Entry {
   changed_at: Moment = Moment.epoch(),   // the last event here or anywhere beneath
 }
 
+data EntryIndexes { folder: store.Index<FolderId> }
+
+EntryIndexes is store.Indexes<(FolderId, Text), Entry> {
+  fn add_keys(edit self, _slot: (FolderId, Text), entry: Entry) {
+    if entry.content.folder_id() is some(id) { @folder.add_unique(id) }
+  }
+}
+
 pub type Tree {
-  entries: store.Table<(FolderId, Text), Entry, store.OnDisk> = store.Table(),
+  entries: store.Table<(FolderId, Text), Entry, store.OnDisk, EntryIndexes> = store.Table(),
   last_id: FolderId = above_root,
   pub readonly history: History = History.new(),
 }
@@ -100,8 +110,9 @@ fn Tree.move(edit self, move: Move) -> Outcome {
   Move { at, from, to } = move
   (source, target) = (@trail(from), @trail(to))
   if source.is_newer_than(at) or target.is_newer_than(at) { return :stale }
-  content = source.end().content
+  var content = source.end().content
   if content.total().files == 0 { return :missing }
+  if edit content is :folder(folder) { folder.moved_at = at }
 
   @make_room(to, target, at)
   @put(from, :nothing, at)
@@ -143,26 +154,37 @@ pub fn Tree.close(edit self, folder: TreePath, at: Moment) {
   @history.record(at, :removed(folder))
 }
 
-pub fn Tree.is_empty_folder(self, path: TreePath) -> Bool {
-  @trail(path).end().content is :folder(folder) and folder.total.files == 0
-}
-
 pub fn Tree.is_stale(self, path: TreePath, at: Moment) -> Bool { @trail(path).is_newer_than(at) }
 
 pub fn Tree.file_size(self, path: TreePath) -> FileSize? { @trail(path).end().content.file_size() }
 
-pub fn Tree.file_count(self, path: TreePath) -> Int { @trail(path).end().content.total().files }
+// What's at a path now, and whether an event there would be stale.
+pub data Known { file_size: FileSize?, is_folder: Bool, file_count: Int, is_stale: Bool }
 
-// The file that follows this path in a walk of everything beneath `top`. So that one call can't
-// take long, the walk also stops at names that now hold nothing, at empty folders, and at folders
-// whose paths are too long to send, which it doesn't enter.
-pub fn Tree.next_after(self, path: TreePath, top: TreePath) -> TreePath? {
-  (names, trail) = (path.names(), @trail(path))
+pub fn Tree.known(self, path: TreePath, at: Moment) -> Known {
+  trail = @trail(path)
+  content = trail.end().content
+  Known {
+    file_size: content.file_size(),
+    is_folder: content is :folder(_),
+    file_count: content.total().files,
+    is_stale: trail.is_newer_than(at),
+  }
+}
+
+// The file that follows this path in a walk of everything beneath `top`, by the names that folders
+// had at `at`. So that one call can't take long, the walk also stops at names that now hold no
+// files or have been replaced since, and at folders whose paths are too long to send, which it
+// doesn't enter.
+pub fn Tree.next_after(self, path: TreePath, top: TreePath, at: Moment) -> TreePath? {
+  (names, folders) = (path.names(), @folders_at(path, at))
   var room = path.room()
   for depth in reverse top.depth()..names.size {
-    below = @way_down(trail.entries[depth].content, names.get(depth + 1) else "", room)
-    if not below.is_empty() {
-      return paths.of_names(names[..depth + 1] + below.map(name => name[..]))
+    if folders.get(depth) is some(folder) {
+      below = @way_down(folder, names.get(depth + 1) else "", room, at)
+      if not below.is_empty() {
+        return paths.of_names(names[..depth + 1] + below.map(name => name[..]))
+      }
     }
 
     room += names[depth].size + 1
@@ -173,17 +195,17 @@ pub fn Tree.next_after(self, path: TreePath, top: TreePath) -> TreePath? {
 
 // The name of the folder's next entry, then that of the first entry in that, and so on down until
 // they take more than `room` bytes.
-fn Tree.way_down(self, take start: Content, after: Str, room: Int) -> List<Text> {
-  var names = List<Text>(), content = start, used = 0
-  while content is :folder(folder)
-      and (names.is_empty() or folder.total.files > 0)
-      and used <= room {
+fn Tree.way_down(self, start: FolderId, after: Str, room: Int, at: Moment) -> List<Text> {
+  var names = List<Text>(), id = start, used = 0
+  while used <= room {
     skipped = if names.is_empty() { after } else { "" }
-    rest = @entries.all().under(folder.id).after((folder.id, skipped))
-    [((_, name), entry)] = rest.limit(1).to_list() else break
+    [((_, name), entry)] =
+      @entries.all().under(id).after((id, skipped)).limit(1).to_list() else break
     used += name.size + 1
     names.push(name)
-    content = entry.content
+    :folder(folder) = entry.content else break
+    if folder.total.files == 0 or entry.replaced_at > at { break }
+    id = folder.id
   }
 
   names
@@ -244,7 +266,7 @@ fn Tree.save(edit self, parent: FolderId, name: Str, was: Entry, entry: Entry) {
   // A folder that's made on the way to a file is dated from when its name was last freed, so that a
   // late event can still go in it. It's empty until its first file, and so isn't shown.
   if entry.content.folder_id() != was.content.folder_id() {
-    @history.link(parent, name, time.date(entry.replaced_at), entry.content.folder_id())
+    @history.link(parent, name, entry.replaced_at, entry.content.folder_id())
   }
 
   @entries.put((parent, name), entry)

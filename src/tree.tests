@@ -156,15 +156,15 @@ pub fn slipped(slip: Slip?) -> (Tree, Tree) {
     :gain_on_a_busy_date => tree.shift_gain(root, 4, 5)
     :unrecorded_write => tree.put(path("/a/z"), :file(8), samples.noon(4))
     :change_that_never_was => tree.history.record(samples.noon(4), :grew(path("/a/z"), 8))
-    :link_to_another_folder => tree.history.link(root, "d", date(5), a)
+    :link_to_another_folder => tree.history.link(root, "d", samples.noon(5), a)
     :old_link_left => {
       _ = tree.entries.update((root, "a"), entry => {
         entry.content = :folder(Folder { id: 9, total: entry.content.total() })
       })
     }
-    :link_too_early => tree.history.link(root, "c", date(1), c)
-    :link_too_late => tree.history.link(root, "d", date(6), c)
-    :link_of_no_entry => tree.history.link(root, "e", date(5), c)
+    :link_too_early => tree.history.link(root, "c", samples.noon(1), c)
+    :link_too_late => tree.history.link(root, "d", samples.noon(6), c)
+    :link_of_no_entry => tree.history.link(root, "e", samples.noon(5), c)
   }
 
   (before, tree)
@@ -179,4 +179,40 @@ test "a gain on the wrong date, a wrong link or a wrong journal is noticed" {
   slip = each(Slip.all.filter(slip => slip is not :extra_gain))
   (before, after) = slipped(slip)
   expect not after.keeps_history_since(before)
+}
+
+// The file at that path, by the names of day 2, or else why there's none.
+fn traced(events: [Event], file: Str) -> Text {
+  var work = 0
+  tree = tree_of([write(1, "/a/b/f", 7), write(1, "/a/g", 1)] + events)
+  found =
+    tree.trace(path(file), samples.noon(2), samples.noon(2), edit work) else return "not renamed"
+  if found.file is some((_, size)) { "{size}" } else { "no file" }
+}
+
+test "a path is traced through the folders that have been renamed since" {
+  renames: List<Event> = each(
+    [move(3, "/a", "/c")],
+    [move(3, "/a", "/c"), write(4, "/a/b/f", 9)],
+    [move(3, "/a", "/c"), move(3, "/c", "/a")],
+    [move(3, "/a/b", "/c"), delete(4, "/a")],
+  )
+  expect traced(renames, "/a/b/f") == "7" and traced(renames, "/a/b/x/y") == "no file"
+}
+
+test "a path is traced by a name that its folder had only for a time" {
+  expect traced([move(3, "/a", "/c"), move(4, "/c", "/d")], "/c/b/f") == "7"
+}
+
+test "a path isn't traced if more than a rename has happened to it, or less" {
+  events: List<Event> = each(
+    [],
+    [move(2, "/a", "/c"), move(2, "/c", "/a")],
+    [move(3, "/a", "/c"), delete(4, "/c")],
+    [move(3, "/a", "/c"), delete(4, "/c/b")],
+    [move(3, "/a", "/c"), write(4, "/c/b/f", 7)],
+    [delete(3, "/a"), write(4, "/a/b/f", 7)],
+  )
+  expect traced(events, "/a/b/f") == "not renamed"
+  expect traced([delete(3, "/x"), write(4, "/x/g", 1)], "/x/f") == "not renamed"
 }
