@@ -12,11 +12,19 @@ import ./tree { FolderId, above_root }
 // The folder that a name stands for, from the end of some date until the name's next link.
 data Link { folder: FolderId? }
 
+data LinkIndexes { folder: store.Index<(FolderId, Date)> }
+
+LinkIndexes is store.Indexes<(FolderId, Text, Date), Link> {
+  fn add_keys(edit self, key: (FolderId, Text, Date), link: Link) {
+    if link.folder is some(id) { @folder.add((id, key.2)) }
+  }
+}
+
 type JournalKey = (Date, Moment, Int)
 
 pub type History {
   // By parent, name and date. The name is spelled by `to_key`.
-  links: store.Table<(FolderId, Text, Date), Link, store.OnDisk> = store.Table(),
+  links: store.Table<(FolderId, Text, Date), Link, store.OnDisk, LinkIndexes> = store.Table(),
   // The same by time, for a listing to tell what its scan saw. This lacks those from the start of
   // 1970, and those that were made before it was kept.
   timed_links: store.Table<(FolderId, Text, Moment), Link, store.OnDisk> = store.Table(),
@@ -358,4 +366,12 @@ pub fn History.next_child(self, parent: FolderId, name: Str, at: Moment) -> Fold
   [next] = @timed_links.all().under((parent, key)).after((parent, key, at)).limit(1).values()
     else return none
   next.folder
+}
+
+// The parent and the name that the folder had last. If it's been deleted, these may be earlier
+// ones.
+pub fn History.last_home(self, folder: FolderId) -> (FolderId, Text)? {
+  homes = @links.all_by(it => it.folder).under(folder)
+  [(parent, key, _)] = homes.reversed().limit(1).keys() else return none
+  (parent, from_key(key))
 }

@@ -40,11 +40,14 @@ pub fn Tree.trace(self, path: TreePath, at: Moment, named_at: Moment, edit work:
 fn Tree.last_move_of(self, folder: FolderId, edit work: Int) -> Moment? {
   var id = folder, moved_at = Moment.epoch(), room = paths.root.room()
   while id != above_root and room >= 0 {
-    ((parent, name), entry) = try @entries.find(it => it.folder, id)
-    if entry.content is :folder(found) { moved_at = max(moved_at, found.moved_at) }
+    (parent, name) = try @history.last_home(id)
+    :folder(found) = @entries.get((parent, name))?.content else return none
+    if found.id != id { return none }
+
+    moved_at = max(moved_at, found.moved_at)
     id = parent
     room -= name.size + 1
-    work += 1 + name.size / 32
+    work += 2 + name.size / 32
   }
 
   moved_at

@@ -45,16 +45,8 @@ data Entry {
   changed_at: Moment = Moment.epoch(),   // the last event here or anywhere beneath
 }
 
-data EntryIndexes { folder: store.Index<FolderId> }
-
-EntryIndexes is store.Indexes<(FolderId, Text), Entry> {
-  fn add_keys(edit self, _slot: (FolderId, Text), entry: Entry) {
-    if entry.content.folder_id() is some(id) { @folder.add_unique(id) }
-  }
-}
-
 pub type Tree {
-  entries: store.Table<(FolderId, Text), Entry, store.OnDisk, EntryIndexes> = store.Table(),
+  entries: store.Table<(FolderId, Text), Entry, store.OnDisk> = store.Table(),
   last_id: FolderId = above_root,
   pub readonly history: History = History.new(),
 }

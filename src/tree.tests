@@ -216,3 +216,19 @@ test "a path isn't traced if more than a rename has happened to it, or less" {
   expect traced(events, "/a/b/f") == "not renamed"
   expect traced([delete(3, "/x"), write(4, "/x/g", 1)], "/x/f") == "not renamed"
 }
+
+test "a folder is found by its id for as long as it's in the tree" (seed: u64) {
+  var rng = random.new(seed), tree = Tree {}, work = 0
+  for event in model.random_events(edit rng) { _ = tree.apply(event) }
+
+  var held = Set<FolderId>(), waiting: List<FolderId> = [above_root]
+  while waiting.pop() is some(parent) {
+    held.add(parent)
+    entries = tree.entries.all().under(parent).values()
+    waiting.extend(entries.filter_map(entry => entry.content.folder_id()))
+  }
+
+  for id in 1..=tree.last_id {
+    expect (tree.last_move_of(id, edit work) is not none) == held.has(id)
+  }
+}
