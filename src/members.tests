@@ -1,9 +1,12 @@
 import random
-import ./access { any_branch }
+import time { Date }
+import ./access { Branch, any_branch }
 import ./events { Event }
 import ./explanation { Cause, Explanation, GroupLine, explain, explain_group }
+import ./history { History }
 import ./model
 import ./samples { date, delete, group, move, path, write }
+import ./tally { Tally }
 import ./tree { Tree }
 
 fn total(causes: [Cause]) -> Amount {
@@ -30,10 +33,25 @@ fn ranked_members(changes: [Cause], top: Str, groups: [Group], name: Str) -> Lis
 
 fn by_path(causes: [Cause]) -> List<Cause> { causes.sorted_by(cause => cause.path.text()) }
 
-// With no groups and room for every folder, an explanation shows where each change is put down.
-test "groups take just the changes that they do in the model" (seed: u64) {
+// Where each change is put down, before those in a removed folder become one.
+fn changes_in(history: History, asked: Branch, from: Date, to: Date) -> List<Cause> {
+  var tally = Tally(asked.path)
+  history.each_step_back(asked, from, to, (day, step) => tally.add(day, step), _ => {})
+  causes = List.filled_by(tally.places.size, place => {
+    Cause { path: tally.path_of(place), amount: tally.places[place].own }
+  })
+
+  causes.filter(cause => cause.amount != Amount {})
+}
+
+// With room for every folder and no removals, an explanation shows just those changes.
+test "groups take just the changes that they do in the model" (has_removals: Bool, seed: u64) {
   var rng = random.new(seed), tree = Tree.new()
-  for event in model.random_events(edit rng) { _ = tree.apply(event) }
+  for event in model.random_events(edit rng) {
+    is_removal = event is :delete(gone) and tree.known(gone.path, gone.at).file_count == 0
+    if has_removals or not is_removal { _ = tree.apply(event) }
+  }
+
   groups = model.random_groups(edit rng)
   (from, to, limit) = (date(rng.below(3)), date(3 + rng.below(4)), 1 + rng.below(4))
 
@@ -44,9 +62,12 @@ test "groups take just the changes that they do in the model" (seed: u64) {
       continue
     }
 
+    changes = changes_in(history, asked, from, to)
+    expect has_removals or by_path(plain.causes) == by_path(changes)
+
     var lines = List<GroupLine>()
     for name in groups.map(each => each.name) {
-      ranked = ranked_members(plain.causes, top, groups, name)
+      ranked = ranked_members(changes, top, groups, name)
       if total(ranked) != Amount {} { lines.push(GroupLine { name, amount: total(ranked) }) }
 
       inside = explain_group(history, asked, from, to, limit, groups, name)
@@ -57,9 +78,14 @@ test "groups take just the changes that they do in the model" (seed: u64) {
     }
 
     lines.sort_by(line => (-line.amount.weight(), copy line.name))
-    rest =
-      plain.causes.filter(cause => model.nearest_member(cause.path.text(), top, groups) is none)
-    expect by_path(explain(history, asked, from, to, 999, groups)?.causes else []) == by_path(rest)
+    rest = changes.filter(cause => model.nearest_member(cause.path.text(), top, groups) is none)
+    listed = explain(history, asked, from, to, 999, groups)?.causes else []
+    expect listed.all(cause => model.nearest_member(cause.path.text(), top, groups) is none)
+    expect if has_removals {
+      total(listed) == total(rest)
+    } else {
+      by_path(listed) == by_path(rest)
+    }
 
     short = explain(history, asked, from, to, limit, groups) else panic("there was one without")
     transfers = plain.transfers.first_items(limit)
@@ -95,19 +121,33 @@ fn busy_folders(edit rng: random.Rng, stem: Str) -> List<Event> {
   events
 }
 
+// Deletes the files that those events leave in the folder, on one date or over several.
+fn emptying(edit rng: random.Rng, events: [Event], top: Str) -> List<Event> {
+  var files = model.Files {}
+  for event in events { files.apply(event) }
+  days = 1 + rng.below(8)
+  left = files.sizes.keys().filter(file => model.is_beneath(file, top))
+  left.map(file => delete(7 + rng.below(days), file))
+}
+
 fn explain_all(events: [Event], top: Str, limit: Size, groups: [Group]) -> Explanation {
   var tree = Tree.new()
   for event in [write(1, "/srv/f", 1)] + events.sorted_by(event => event.at()) {
     expect tree.apply(event) == :applied
   }
 
-  explain(tree.history, any_branch(path(top)), date(1), date(9), limit, groups)
+  explain(tree.history, any_branch(path(top)), date(1), date(16), limit, groups)
     else panic("/srv has a file")
 }
 
 test "the folders are listed as if the changes that groups take had never happened" (seed: u64) {
   var rng = random.new(seed)
-  (rest, taken) = (busy_folders(edit rng, "work-"), busy_folders(edit rng, "tmp-"))
+  var rest = busy_folders(edit rng, "work-"), taken = busy_folders(edit rng, "tmp-")
+  if rng.below(2) == 0 {
+    rest += emptying(edit rng, rest, "/srv/0") + [delete(16, "/srv/0")]
+    taken += emptying(edit rng, taken, "/srv/0")
+  }
+
   (top, limit) = (["/", "/srv"][rng.below(2)], 1 + rng.below(12))
   scratch = group("scratch", ["/srv/tmp-*", "/srv/*/tmp-*", "/srv/*/*/tmp-*"])
 
