@@ -58,12 +58,18 @@ fn send(api: web.Client, events: List<Event>) {
   if receipt.applied != events.size { panic("an event was skipped") }
 }
 
-// Lists files of 10 bytes each, and returns the listing's id.
-fn send_listing(api: web.Client, day: Int, file_count: Int, path_of: fn(Int) -> Text) -> Text {
+// Lists files that are all of one size, and returns the listing's id.
+fn send_listing(
+  api: web.Client,
+  day: Int,
+  file_count: Int,
+  path_of: fn(Int) -> Text,
+  size: Int = 10,
+) -> Text {
   opening = json.object().put("path", "/").put("at", noon(day)).finish()
   id = api.post_json<Listing>("/listings", opening).id
   for first in 0..file_count by part_size {
-    files = List.filled_by(part_size, at => File { path: path_of(first + at), size: 10 })
+    files = List.filled_by(part_size, at => File { path: path_of(first + at), size })
     _ = api.post_json<Listing>("/listings/{id}/files", json.object().put("files", files).finish())
   }
 
@@ -104,7 +110,12 @@ fn try_large_tree(api: web.Client, file_count: Int) {
     if growth_on(api, 4).growth != file_count { panic("the growth is wrong") }
   })
 
-  for day in [2, 3] {
+  timed("a missed move of everything, whose source is renamed during the scan", () => {
+    send(api, [:move(Move { at: "2020-01-05T13:00:00Z", from: "/c", to: "/d" })])
+    wait_for(api, send_listing(api, 5, file_count, number => file_path("e", number), size: 11))
+  })
+
+  for day in [2, 3, 5] {
     if growth_on(api, day) != Growth { growth: 0, folders: [] } { panic("a rename was growth") }
   }
 }
@@ -114,7 +125,7 @@ fn longest_path(number: Int, depth: Int) -> Text {
   ("/{number}" + "/{"x".repeat(4085 / depth - 1)}".repeat(depth - 1)).pad_end(4096, 'x')
 }
 
-fn try_largest_requests(api: web.Client) {
+fn try_largest_requests(api: web.Client, file_count: Int) {
   timed("the largest batches", () => {
     send(api, List.filled_by(1000, n => Event.resize(Write {
       at: noon(5),
@@ -139,6 +150,12 @@ fn try_largest_requests(api: web.Client) {
     wait_for(api, send_listing(api, 6, 1000, n => longest_path(n, if n < 20 { 2040 } else { 1 })))
     wait_for(api, send_listing(api, 7, 0, _ => ""))
     if growth_on(api, 7).growth != -10_000 { panic("an empty listing didn't delete everything") }
+  })
+
+  timed("explaining the large tree's removal", () => {
+    if not growth_on(api, 6).folders.has(Cause { path: "/d", growth: -11 * file_count }) {
+      panic("the removal isn't one change")
+    }
   })
 }
 
@@ -320,7 +337,7 @@ fn main() {
   if api.get_json<Folder>("/folder?path=/") != whole { panic("files were lost") }
 
   try_large_tree(api, file_count)
-  try_largest_requests(api)
+  try_largest_requests(api, file_count)
   try_churn(api, file_count)
   try_groups(api, file_count)
   try_transfers(api, file_count)
