@@ -1,10 +1,10 @@
 # Notes
 
 ## Open questions
-- **May an owner be told a far folder that's outside their branches?** Decided: no. The ticket for
-  `transfers` makes no exception for owners, but it doesn't lift rule 4, and a name like /hr/layoffs
-  can be a secret. So those bytes are in an owner's `other_moved`, and they have to ask an
-  administrator where they came from.
+- **Does a deleted folder's loss follow the folder above it, if that lives on and is renamed?**
+  Decided: yes. If /eng/ci/x is deleted and /eng/ci becomes /eng/builds, the loss is listed as
+  /eng/builds/x, even if there's a new x. Otherwise, renaming a folder of rotating backups would
+  part the deleted ones from the new ones, and they'd no longer be churn.
 
 ## Rules that must always hold
 1. A folder's size on any date is the exact sum of the files that were beneath it.
@@ -23,6 +23,12 @@
    except in breaking ties.
 10. Only administrators set groups, or see their patterns. There are at most 50.
 11. An explanation's `transfers` and `other_moved` add up exactly to its `moved`.
+12. A listing never turns a move that it finds into growth, or a wrong size, because a folder was
+    renamed during its scan.
+13. A deleted folder's loss is never put down to a later folder's new name.
+14. Every listing whose finish was accepted becomes `done`, whatever another listing holds.
+
+README.md gives the limits of 12 and 13, where the reports can't settle what happened.
 
 ## Other rules
 - A path names a place, in a key and in a question alike, so nobody gains access to a place by a
@@ -46,7 +52,8 @@
 - An idempotency key lasts a day. Without one, a repeated move can be applied twice.
 - A listing's corrections count on its own date, so the first listing is all growth on that date.
 - Within one listing, a file that has gone counts as moved if a new one has its name and size. The
-  nearest are paired first, so a file only crosses a folder's edge if it has no such twin inside.
+  nearest are paired first, so a file only crosses a folder's edge if it has no such twin inside. Of
+  gone files that are as near, one whose folder was renamed during the scan comes last.
 - A listing doesn't notice a missed move whose old path is in use again. If /logs/now became
   /logs/jan and there's a new /logs/now/f, it sees f resized and /logs/jan/f written. /logs has the
   right growth, unless f has a twin that came or went elsewhere.
@@ -57,7 +64,8 @@
 - Only its agent or an administrator may use a listing. One that isn't finished in a week is
   `expired`, and then forgotten.
 - An explanation names a folder as it was called at the end of the period, and growth follows a file
-  or a folder that's moved within the branch. One that was deleted or left is listed whole.
+  or a folder that's moved within the branch. One that left, or was deleted with files in it, is
+  listed whole.
 - If the folder that's asked about is itself moved, what came or went is put down to it, and its
   subfolders keep their own growth, under the names that they had when it left.
 - Data that leaves a branch and comes back elsewhere made two moves, which cancel out in the total.
@@ -76,4 +84,4 @@
 - A group whose members cancel out exactly has no line in `groups`, but can still be looked inside.
 - A folder's `excluding` names only listed folders, and not the groups' members beneath it.
 - An owner's `transfers` has the far folders that are in any of their key's branches. The others
-  take none of its places.
+  take none of its places, and are in `other_moved`.

@@ -11,7 +11,9 @@ data that was only moved or renamed.
 
 `ADMIN_TOKENS` lists the administrators as `name:token,name:token`. It listens on `HOST` and `PORT`
 (127.0.0.1:8080), and keeps its data in the folder `DATA` (data/). To serve other machines, put it
-behind a TLS proxy, and set `HOSTS` to the names that it's called by.
+behind a TLS proxy, and set `HOSTS` to the names that it's called by. Back the data up before an
+update. The first start may convert it, which takes about ten seconds for a million folders, and
+then an earlier release can't open it.
 
     api() { curl -s -H "Authorization: Bearer $ADMIN" "127.0.0.1:8080$@"; echo; }
 
@@ -49,9 +51,9 @@ means the end of that day in UTC. An error is `{"error": CODE, "message": TEXT}`
 what left. A move inside `path` is neither. The deepest folders with the largest changes are listed,
 and a parent is named for a change that's spread over many children. A folder's numbers leave out
 the listed folders in its `excluding` and whatever groups took, so `folders`, `groups` and `other`
-add up exactly to the whole. `folders` is never empty unless the `growth` and `moved` that the groups
-leave are both 0. If no folder stands out, it has the one that changed most in the same direction as
-those, without looking inside churn.
+add up exactly to the whole. `folders` is never empty unless the `growth` and `moved` that the
+groups leave are both 0. If no folder stands out, it has the one that changed most in the same
+direction as those, without looking inside churn.
 
 **Transfers** say where moved data came from, and where it went. A *crossing* is a move with just
 one of its ends beneath `path`, including one that a listing found. Its *far folder* is the other
@@ -87,6 +89,21 @@ counts with the churn.
 - The subfolders of a churning folder get only the places that are left over. To see more of them,
   ask about that folder, since churn in `path` itself is ranked change by change.
 
+**A deleted folder's** losses stay under its own name, and a later folder at that path doesn't take
+them along when it's renamed. It's deleted once that's reported, or a listing has no file beneath
+it. If it was emptied first, as by `rm -r`, it's still one change, of the deepest folder that holds
+all that it lost. The limits are:
+- **A third of its loss has to come on one date,** as it does if the removal spans three dates or
+  fewer. Otherwise it's taken for backups that went night by night, and each subfolder is a change
+  of its own. They are too if it's the folder that's asked about.
+- **Being emptied isn't being deleted.** If a folder is filled again before its deletion is reported
+  or a listing finds it gone, or that report is skipped as stale, it's still the same folder. And a
+  listing can't tell an empty folder from one that has gone, so it counts both as deleted.
+- A listing doesn't find a folder gone if it was renamed after the scan began, or if it was already
+  empty and has been written in since.
+- Releases that didn't have this rule kept no record of deleting an empty folder, so it doesn't
+  apply to the deletions that they were told of.
+
 **Groups** are the remedy where that rule falls short. It goes by size alone, so it can miss real
 growth that's beside the backups or makes up for what they lost, and backups of widely different
 sizes can fill the list. Nor can it say that 300 people's caches are what grew in /home. So name
@@ -105,10 +122,11 @@ With the nightly folders directly in /srv, an explanation then has:
 - A pattern is spelled like a path other than /, and each `*` stands for any characters within one
   name, or none.
 - A *member* is a folder beneath `path` whose whole path, at the end of the period, matches a
-  pattern. `path` itself never is, so asking about a member looks inside it. One that matches several
-  groups is in the first by name.
+  pattern. `path` itself never is, so asking about a member looks inside it. One that matches
+  several groups is in the first by name.
 - A change belongs to the nearest member at or above its folder. A folder that came, left or was
-  deleted whole is one change, so deleting /home/ann isn't put down to the cache that was in it.
+  deleted whole is one change, so deleting /home/ann isn't put down to the cache that was in it. But
+  if it's emptied a file at a time, the groups take their share before the rest becomes one change.
 - Each group whose `growth` or `moved` isn't 0 has a line, which takes none of the `limit` places.
   `folders` are chosen from the rest, as if that were the whole.
 - Groups and members are ranked as folders are, with ties by name or by path. The churn rule doesn't
@@ -126,6 +144,15 @@ An agent should send an `Idempotency-Key` header with each batch, and reuse it o
 post the events that it has before it finishes a listing, except for its very first listing, which
 should be `done` before any events follow.
 
+**Folders may be renamed during a scan.** If a listing finds a missed move, and a folder above
+either end has been renamed since its `at`, it leaves both ends to the next listing, and counts them
+as `stale`. Until then the data stays at its old end. A copy is still growth, under whichever name
+the scan saw the original. The limits are:
+- A scan can miss a folder that's renamed as it runs. Then a copy of one of its files looks like a
+  move, and isn't counted until the next listing.
+- A rename that's posted after the listing is finished may come too late. If the scan saw the new
+  name, the rename replaces what the listing has put there, until the next one.
+
 | For administrators | |
 |-|-|
 | `POST /keys` | Takes a `name` and a `role`, which is `agent`, or `owner` with `branches`. Only this reply has the `token` |
@@ -137,17 +164,16 @@ should be `done` before any events follow.
 
 On four cores with a million files, a first listing took about a minute, a million events 18 s, and
 explaining them 0.3 s. Renaming the whole tree took 1 ms. An explanation's time grows with the
-number of events in its period, on the whole server. A folder's list of subfolders reads past all
-that it ever had: a million that were deleted take 0.4 s, and up to 7 s on a date before they came.
-Groups add little, unless many patterns lead into one very large folder. On a million subfolders
-that all changed, an explanation took 1 s with one group or none, 3 s with 490 more patterns to try
-on each, and 39 s when those had ten stars apiece.
-Transfers add little too, unless there are very many far folders: a million files that each came
-from a different one took 0.6 s to explain, against 0.3 s if they all went to the same one. An
-owner's branches are each tried on each crossing, which on a million adds 0.1 s for every hundred
-branches. A question's 2 GB of memory holds 400,000 far folders of the longest paths, but with
-600,000 it gets 507.
-The store may end a read that has run for a minute, which then gets 503.
+number of events in its period, on the whole server, however often the folder was renamed. A
+folder's list of subfolders reads past all that it ever had: a million that were deleted take 0.4 s,
+and up to 7 s on a date before they came. Groups add little, unless many patterns lead into one very
+large folder. On a million subfolders that all changed, an explanation took 1 s with one group or
+none, 3 s with 490 more patterns to try on each, and 39 s when those had ten stars apiece. Transfers
+add little too, unless there are very many far folders: a million files that each came from a
+different one took 0.6 s to explain, against 0.3 s if they all went to the same one. An owner's
+branches are each tried on each crossing, which on a million adds 0.1 s for every hundred branches.
+A question's 2 GB of memory holds 400,000 far folders of the longest paths, but with 600,000 it gets
+507. The store may end a read that has run for a minute, which then gets 503.
 
 ## How sure it is
 The rules are in NOTES.md.
@@ -162,8 +188,8 @@ it runs or tested, so **exact sizes and whole replies aren't proved:**
 - writing the reply, with its folders' paths
 
 *Events*
-- An event, or a listing's correction, changes the history only on its own date. The one exception
-  is the name of a folder that it has just made.
+- An event, or a listing's correction, changes the history that replies come from only on its own
+  date. The one exception is the name of a folder that it has just made.
 - An event that's skipped changes nothing. Which ones are skipped is only tested.
 - A move records nothing but that move, and the deletion of what was at or above its target.
 - A recorded move adds no growth to a folder above either end, and nothing at all to one above both.
@@ -177,6 +203,8 @@ it runs or tested, so **exact sizes and whole replies aren't proved:**
 - No byte is counted twice. A change goes to the nearest group member at or above its folder. If
   there's none, it goes to the nearest listed folder, or else to `other`. Which folders are listed,
   and which are members of which group, is only tested.
+- Making one change of a removed folder's changes loses no byte and adds none. Which changes those
+  are, and where they go, is only tested.
 - At least one folder is named, unless the `growth` and `moved` that the groups leave are both 0.
   That there is an explanation, and not a 404, is only tested.
 - A group's `members` and `other` add up to the `growth` and `moved` in the same reply. That those
@@ -189,7 +217,7 @@ it runs or tested, so **exact sizes and whole replies aren't proved:**
 
 *Paths and access*
 - A path passes the spelling check just if it's spelled as NOTES.md says and has no NUL byte, and it
-  prints as it was written. That the store can then hold it isn't proved. One path is beneath
+  prints as it was written. That the store can then hold it is only tested. One path is beneath
   another just if it starts with the same whole names.
 - The check on a question's `path` lets in an owner just if it's in one of their key's branches, and
   otherwise only administrators. The check on a listing lets in only its agent or an administrator.
@@ -226,13 +254,17 @@ it runs or tested, so **exact sizes and whole replies aren't proved:**
   wildcard against every short name.
 - That `folders` and `other` are as if the changes that groups take had never happened, on random
   folders that come, go and churn.
-- That a listing goes in small steps, however deep moves have buried its files.
-- That what happens in a folder doesn't change where the growth of an earlier one at that path,
-  which was moved away or deleted, is put.
+- That only real copies are growth, whatever is renamed during a scan, on random missed moves.
+- That a listing goes in small steps, however deep moves have buried its files, and that listings
+  and events count the longest names in any characters.
+- That what happens in a folder doesn't change where the growth or the losses of an earlier one at
+  that path are put, whether that was moved away, deleted whole or in pieces, or found gone.
+- That a project and the one that replaces it are both listed, however it was deleted, and that
+  backups which go night by night are still churn, and stay in their group.
 - That churn doesn't hide the folders that grew: on one rotating folder of random depth and shape,
   and on up to three flat ones whose backups differ in size, drift and are renamed.
 - Crashes, disk faults, retries and callers who act at once, in simulation. test/scale.stet runs the
-  built server on a large tree and the largest requests.
+  built server on a large tree, the largest requests and folders that are often renamed.
 - A folder with a long history, by a script that's too slow for the gate. After `stet build`:
 
       DATA=$(mktemp -d) PORT=8081 URL=http://127.0.0.1:8081 PROGRAM=$PWD/tmp/main \
