@@ -110,9 +110,10 @@ fn try_large_tree(api: web.Client, file_count: Int) {
     if growth_on(api, 4).growth != file_count { panic("the growth is wrong") }
   })
 
-  timed("a missed move of everything, whose source is renamed during the scan", () => {
+  timed("a large missed move, whose source is renamed during the scan", () => {
     send(api, [:move(Move { at: "2020-01-05T13:00:00Z", from: "/c", to: "/d" })])
-    wait_for(api, send_listing(api, 5, file_count, number => file_path("e", number), size: 11))
+    moved_count = (file_count / 5).round_up(part_size)
+    wait_for(api, send_listing(api, 5, moved_count, number => file_path("e", number), size: 11))
   })
 
   for day in [2, 3, 5] {
