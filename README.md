@@ -62,8 +62,8 @@ end, or for a file the folder directly above that, and goes by its name at the t
   went there, at the sizes when they were moved, and it's left out if that's 0.
 - They're ranked by the size of that number, whatever its sign, with ties by path. One that's inside
   another is kept apart. They take no places from `folders`, and neither groups nor churn apply.
-- **An owner is only told of far folders in their own branches.** So above, the owner of /eng would
-  get no `transfers`, and an `other_moved` of 7000.
+- **An owner is only told of far folders in their own branches,** and the others take no places. So
+  above, the owner of /eng would get no `transfers`, and an `other_moved` of 7000.
 - `other_moved` is the rest of `moved`. It includes whatever came or went because `path` itself, or
   a folder above it, was moved.
 
@@ -128,7 +128,8 @@ With the nightly folders directly in /srv, an explanation then has:
   deleted whole is one change, so deleting /home/ann isn't put down to the cache that was in it. But
   if it's emptied a file at a time, the groups take their share before the rest becomes one change.
 - Each group whose `growth` or `moved` isn't 0 has a line, which takes none of the `limit` places.
-  `folders` are chosen from the rest, as if that were the whole.
+  One whose members cancel out exactly has no line, but you can still look inside it. `folders` are
+  chosen from the rest, as if that were the whole.
 - Groups and members are ranked as folders are, with ties by name or by path. The churn rule doesn't
   apply to them.
 
