@@ -9,72 +9,17 @@ import server/scenarios {
   Reply, TestClient, anonymous, as_user, becomes_true, day, kill, start, wait,
 }
 import ./events as file_events { Event, Write }
-import ./listings as stored_listings { File }
 import ./model
+import ./scenes/client {
+  add_files, admin, amount_in, becomes_done, create_all, explained, finish, in_november, list_in,
+  move_all, new_agent, new_key, new_owner, open_listing, send, send_all, send_listing, set_group,
+}
 import ./samples { an_hour_later, date, delete, move, noon, november, path, write }
 
-const admin_token = "a-long-token-for-the-tests"
+pub const admin_token = "a-long-token-for-the-tests"
 
-fn with_server(scene: fn()) {
+pub fn with_server(scene: fn()) {
   scenarios.run(main, settings: ["ADMIN_TOKENS=root:{admin_token}"], scene)
-}
-
-fn bearer(name: Str, token: Str) -> TestClient {
-  as_user(name).with_header("authorization", "Bearer {token}")
-}
-
-fn admin() -> TestClient { bearer("root", admin_token) }
-
-fn new_key(name: Str, role: Str, branches: List<Text>) -> TestClient {
-  body = json.object().put("name", name).put("role", role).put("branches", branches).finish()
-  bearer(name, admin().post("/keys", body).text_at("token"))
-}
-
-fn new_agent() -> TestClient { new_key("scanner", "agent", []) }
-fn new_owner(branch: Str) -> TestClient { new_key("owner of {branch}", "owner", [branch]) }
-
-test "a key outlasts a crash, and works until it's revoked" with scenarios {
-  with_server(() => {
-    issued = admin().post("/keys", `{"name":"Ann","role":"owner","branches":["/eng"]}`)
-    ann = bearer("ann", issued.text_at("token"))
-    kill()
-    start([])
-
-    listed = admin().get("/keys")
-    expect listed.json_at("keys.0.branches") == `["/eng"]`
-    expect not listed.contains(issued.text_at("token"))
-    expect ann.get("/keys").status() == 403
-
-    expect admin().delete("/keys/{issued.text_at("id")}").status() == 204
-    expect admin().delete("/keys/{issued.text_at("id")}").status() == 404
-    expect ann.get("/keys").status() == 401
-  })
-}
-
-test "only administrators issue keys" with scenarios {
-  with_server(() => {
-    body = `{"name":"spare","role":"agent"}`
-    expect anonymous().post("/keys", body).status() == 401
-    expect new_agent().post("/keys", body).status() == 403
-    expect new_owner("/").post("/keys", body).status() == 403
-  })
-}
-
-test "a key that makes no sense is refused" with scenarios {
-  with_server(() => {
-    for body in [
-      `{"name":"a","role":"admin"}`,
-      `{"name":"a","role":"owner"}`,
-      `{"name":"a","role":"owner","branches":["/eng/../hr"]}`,
-      `{"name":"a","role":"agent","branches":["/eng"]}`,
-    ] {
-      expect admin().post("/keys", body).status() == 400
-    }
-  })
-}
-
-fn send(agent: TestClient, batch: List<Event>) -> Reply {
-  agent.post("/events", json.object().put("events", batch).finish())
 }
 
 test "an agent is told which events were skipped" with scenarios {
@@ -260,10 +205,6 @@ test "the server's replies agree with the model, however events are batched" (se
   })
 }
 
-fn set_group(name: Str, patterns: List<Text>, caller: TestClient = admin()) -> Reply {
-  caller.put("/groups/{name}", json.object().put("patterns", patterns).finish())
-}
-
 test "groups are listed by name, replaced and deleted, and outlast a crash" with scenarios {
   with_server(() => {
     expect admin().get("/groups").body == `{"groups":[]}`
@@ -335,37 +276,6 @@ test "there's no 51st group, even if several are set at once" with scenarios {
     expect set_group("a", ["/y"]).status() == 200
     expect admin().get("/groups").int_at("groups.size") == 50
   })
-}
-
-const in_november = "from=2026-10-31&to=2026-11-30"
-
-fn send_all(batch: List<Event>) {
-  expect send(admin(), batch.sorted_by(event => event.at())).int_at("applied") == batch.size
-}
-
-fn create_all(on_day: Int, files: [(Str, Int)]) {
-  send_all(files.map(((file, size)) => write(november(on_day), file, size)))
-}
-
-// The growth of the part of a reply that has that prefix, and what moved unless that's 0.
-fn amount_in(reply: Reply, prefix: Str) -> Text {
-  (growth, moved) = (reply.int_at("{prefix}growth"), reply.int_at("{prefix}moved"))
-  if moved == 0 { "{growth}" } else { "{growth} moved {moved}" }
-}
-
-fn list_in(reply: Reply, list: Str, label: Str) -> Text {
-  lines = List.filled_by(reply.int_at("{list}.size"), at => {
-    "{reply.text_at("{list}.{at}.{label}")} {amount_in(reply, "{list}.{at}.")}"
-  })
-
-  "[{lines.join(", ")}]"
-}
-
-// November's explanation, as its whole, its groups, its folders and its other.
-fn explained(query: Str = "path=/", caller: TestClient = admin()) -> Text {
-  reply = caller.get("/growth?{query}&{in_november}")
-  lists = "{list_in(reply, "groups", "name")} {list_in(reply, "folders", "path")}"
-  "{amount_in(reply, "")} {lists} {amount_in(reply, "other.")}"
 }
 
 fn send_nightly_backups() {
@@ -545,25 +455,6 @@ test "an owner is shown only the groups and members that changed in their branch
   })
 }
 
-// Returns the listing's address.
-fn open_listing(agent: TestClient, top: Str, on_day: Int) -> Text {
-  opened = agent.post("/listings", json.object().put("path", top).put("at", noon(on_day)).finish())
-  "/listings/{opened.text_at("id")}"
-}
-
-fn add_files(agent: TestClient, listing: Str, files: [(Text, Int)]) -> Reply {
-  part = files.map(((file, size)) => File { path: path(file), size })
-  agent.post("{listing}/files", json.object().put("files", part).finish())
-}
-
-fn finish(agent: TestClient, listing: Str, file_count: Int) -> Reply {
-  agent.post("{listing}/finish", json.object().put("file_count", file_count).finish())
-}
-
-fn becomes_done(listing: Str) -> Bool {
-  becomes_true(5m, () => admin().get(listing).text_at("status") == "done")
-}
-
 test "a listing comes in parts, and counts only once they've all come" with scenarios {
   with_server(() => {
     agent = new_agent()
@@ -610,14 +501,6 @@ test "a listing can have the longest name" with scenarios {
     _ = finish(admin(), listing, 1)
     expect becomes_done(listing)
   })
-}
-
-// Sends a whole listing, and returns its address.
-fn send_listing(top: Str, on_day: Int, files: [(Text, Int)]) -> Text {
-  listing = open_listing(admin(), top, on_day)
-  expect add_files(admin(), listing, files).status() == 200
-  expect finish(admin(), listing, files.size).status() == 202
-  listing
 }
 
 test "a folder with a long name of control characters is counted, and holds up no listing"
@@ -836,10 +719,6 @@ fn transferred(
   })
 
   "{reply.int_at("moved")} [{lines.join(", ")}] {reply.int_at("other_moved")}"
-}
-
-fn move_all(on_day: Int, moves: [(Str, Str)]) {
-  send_all(moves.map(((from, to)) => move(november(on_day), from, to)))
 }
 
 test "an explanation says where a folder came from or went, even if a group takes it"
