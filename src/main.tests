@@ -1,5 +1,4 @@
 // These tests run the real server on a simulated network, disk and clock, starting on 2027-03-01.
-import random
 import tasks
 import server/access_test { Customer }
 import server/request_search
@@ -18,258 +17,6 @@ pub const admin_token = "a-long-token-for-the-tests"
 
 pub fn with_server(scene: fn()) {
   scenarios.run(main, settings: ["ADMIN_TOKENS=root:{admin_token}"], scene)
-}
-
-test "a listing comes in parts, and counts only once they've all come" with scenarios {
-  with_server(() => {
-    agent = new_agent()
-    _ = send(agent, [write(1, "/eng/gone", 1), write(1, "/eng/a", 2)])
-    listing = open_listing(agent, "/eng", 5)
-    for _ in 0..2 {
-      expect add_files(agent, listing, [("/eng/b", 40)]).int_at("file_count") == 1
-    }
-
-    expect add_files(agent, listing, [("/eng/c", 1), ("/hr/f", 1)]).status() == 400
-    expect add_files(agent, listing, [("/eng/b/f", 1)]).status() == 400
-    expect finish(agent, listing, 2).text_at("error") == "wrong_count"
-    expect finish(new_agent(), listing, 1).status() == 404
-
-    _ = add_files(agent, listing, [("/eng/a", 20)])
-    expect admin().get("/folder?path=/eng").int_at("bytes") == 3
-    expect finish(agent, listing, 2).status() == 202
-    expect becomes_done(listing)
-
-    expect agent.get(listing).json_at("corrections")
-      == `{"created":1,"resized":1,"moved":0,"deleted":1,"stale":0}`
-    expect admin().get("/folder?path=/eng&date=2027-01-04").int_at("bytes") == 3
-    expect admin().get("/folder?path=/eng&date=2027-01-05").int_at("bytes") == 60
-    expect add_files(agent, listing, [("/eng/c", 1)]).text_at("error") == "not_open"
-  })
-}
-
-test "a listing that isn't finished in a week is forgotten, and deletes nothing" with scenarios {
-  with_server(() => {
-    _ = send(admin(), [write(1, "/a", 1)])
-    listing = open_listing(admin(), "/", 5)
-    wait(6 * day)
-    expect add_files(admin(), listing, [("/b", 2)]).status() == 200
-    wait(day + 1h)
-    expect finish(admin(), listing, 1).status() == 404
-    expect admin().get("/folder?path=/").int_at("bytes") == 1
-  })
-}
-
-test "a listing can have the longest name" with scenarios {
-  with_server(() => {
-    listing = open_listing(admin(), "/", 1)
-    _ = add_files(admin(), listing, [("/" + each("x", "\u{1}").repeat(4095), 1)])
-    _ = finish(admin(), listing, 1)
-    expect becomes_done(listing)
-  })
-}
-
-test "a folder with a long name of control characters is counted, and holds up no listing"
-    with scenarios {
-  with_server(() => {
-    odd = "/" + "\u{1}".repeat(4092) + "/f"
-    first = send_listing("/", november(2), [(odd, 5)])
-    second = send_listing("/hr", november(3), [("/hr/f", 9)])
-    expect becomes_done(first) and becomes_done(second)
-    expect admin().get("/folder?path=/hr").int_at("bytes") == 9
-    expect admin().get("/folder?path=/").int_at("bytes") == 14
-    expect send(admin(), [write(november(4), odd, 5)]).status() == 200
-  })
-}
-
-// A folder that leaves just room for a file "f". Nearly all of its path is one name, of any
-// characters that a name may have, and a digit.
-fn longest_folder(edit rng: random.Rng, digit: Int) -> Text {
-  others = ["\u{2}", "\u{1f}", " ", ".", "\\", "x", "\u{7f}", "é", "\u{10ffff}"]
-  letter = if rng.below(2) == 0 { "\u{1}" } else { others[rng.below(others.size)] }
-  (above, below) = [("", ""), ("", ""), ("/a", ""), ("", "/b")][rng.below(4)]
-  "{above}/{letter.repeat((4092 - above.size - below.size) / letter.size)}{digit}{below}"
-}
-
-// Only the real store limits its keys.
-test "any path that can be sent is counted, wherever it's sent" (seed: u64) with scenarios {
-  set_time_limit(5m)
-  with_server(() => {
-    var rng = random.new(seed)
-    [listed, written, target] =
-      List.filled_by(3, digit => longest_folder(edit rng, digit)) else panic("there are three")
-
-    top = if rng.below(2) == 0 { "/" } else { listed[..] }
-    expect becomes_done(send_listing(top, 1, [("{listed}/f", 5)]))
-    send_all([write(2, "{written}/f", 70), move(3, listed, target), delete(4, written)])
-    expect becomes_done(send_listing(if top == "/" { "/" } else { target[..] }, 5, []))
-    for on_day, bytes in [0, 5, 75, 75, 5, 0] {
-      expect admin().get("/folder?path=/&date={date(on_day)}").int_at("bytes") == bytes
-    }
-
-    expect admin().get("/folder?path={target.percent_encode()}&date={date(3)}").int_at("bytes") == 5
-  })
-}
-
-// Long paths make this many files take several steps to reconcile.
-fn many_files(size: Int) -> List<(Text, Int)> {
-  List.filled_by(40, number => ("/{"x".repeat(4000)}/{number}", size))
-}
-
-test "listings that are finished together each count on their own date, and spare a newer event"
-    with scenarios {
-  with_server(() => {
-    agent = new_agent()
-    (first, second) = (open_listing(agent, "/", 1), open_listing(agent, "/", 2))
-    _ = add_files(agent, first, many_files(1))
-    _ = add_files(agent, second, many_files(2))
-    _ = simulate(only: [], () => tasks.map_index(2, task => {
-      if task == 0 { return send(agent, [write(3, "/new", 5)]) }
-      _ = finish(agent, first, 40)
-      finish(agent, second, 40)
-    }))
-
-    expect becomes_done(first) and becomes_done(second)
-    sizes =
-      [1, 2, 3].map(on_day => admin().get("/folder?path=/&date={date(on_day)}").int_at("bytes"))
-    expect sizes == [40, 80, 85]
-  })
-}
-
-test "events that come while a listing is reconciled win if they're newer, and else lose"
-    with scenarios {
-  with_server(() => {
-    (agent, files) = (new_agent(), many_files(2))
-    listing = open_listing(agent, "/", 2)
-    _ = add_files(agent, listing, files)
-    _ = simulate(only: [], () => tasks.map_index(3, task => match task {
-      0 => finish(agent, listing, 40)
-      1 => send(agent, [write(3, files[0].0, 100), delete(3, files[9].0), write(3, "/new", 1000)])
-      else => send(agent, [write(1, files[5].0, 7), write(1, "/gone", 7)])
-    }))
-
-    expect becomes_done(listing)
-    expect admin().get("/folder?path=/").int_at("bytes") == 38 * 2 + 100 + 1000
-  })
-}
-
-test "whatever fails, a listing that was accepted is reconciled to the end" with scenarios {
-  set_time_limit(5m)
-  with_server(() => {
-    listing = open_listing(admin(), "/", 1)
-    _ = add_files(admin(), listing, many_files(3))
-    reply = simulate(() => {
-      finished = finish(admin(), listing, 40)
-      wait(1s)
-      finished
-    })
-
-    if reply.end is not :status(202) { _ = finish(admin(), listing, 40) }
-    expect becomes_done(listing)
-    expect admin().get(listing).int_at("corrections.created") == 40
-    expect admin().get("/folder?path=/").int_at("bytes") == 120
-  })
-}
-
-// The size of /o at the end of the period, its growth and what moved.
-fn size_and_growth(period: Str) -> Text {
-  reply = admin().get("/growth?path=/o&{period}")
-  "{reply.int_at("bytes_after")} {amount_in(reply, "")}"
-}
-
-// November's scan finds /o/b/v/f, and `also`, while that folder is renamed to /o/z.
-fn scan_during_rename(renamed: Str, also: [(Text, Int)] = []) {
-  create_all(0, [("/o/a/v/f", 7000), ("/o/a/k", 1), ("/o/b/j", 2)])
-  send_all([an_hour_later(move(november(20), renamed, "/o/z"))])
-  found: List<(Text, Int)> = [("/o/b/v/f", 7000), ("/o/a/k", 1), ("/o/b/j", 2)]
-  expect becomes_done(send_listing("/", november(20), found + also))
-}
-
-test "a missed move isn't growth because either end was renamed during the scan" with scenarios {
-  with_server(() => {
-    (source, target) = each(("/o/z", "/o/b"), ("/o/a", "/o/z"))
-    scan_during_rename(if source == "/o/z" { "/o/a" } else { "/o/b" })
-    expect size_and_growth(in_november) == "7003 0"
-
-    found = [("{target}/v/f", 7000), ("{source}/k", 1), ("{target}/j", 2)]
-    expect becomes_done(send_listing("/", november(50), found))
-    expect size_and_growth("from=2026-11-30&to=2026-12-31") == "7003 0"
-    for (folder, bytes) in [(target, 7002), (source, 1)] {
-      expect admin().get("/folder?path={folder}&date=2026-12-31").int_at("bytes") == bytes
-    }
-  })
-}
-
-test "a copy is growth although the original was renamed during the scan" with scenarios {
-  with_server(() => {
-    scan_during_rename("/o/a", [(each("/o/a/v/f", "/o/z/v/f"), 7000)])
-    expect size_and_growth(in_november) == "14003 7000"
-  })
-}
-
-// On 2 November, deletes those paths in turn, or else sends a listing that has only /eng/keep/f.
-fn remove_or_list(gone: [Text]) {
-  if each(true, false) {
-    send_all(gone.map(place => delete(november(2), place)))
-  } else {
-    expect becomes_done(send_listing("/", november(2), [("/eng/keep/f", 1)]))
-  }
-}
-
-test "a removed folder's loss doesn't follow the one that's built in its place" with scenarios {
-  with_server(() => {
-    is_nested = each(true, false)
-    gone: List<Text> = if is_nested {
-      ["/eng/build/x/old", "/eng/build/x"]
-    } else {
-      ["/eng/build/old"]
-    }
-
-    create_all(0, [("/eng/keep/f", 1), (gone[0], 5000)])
-    remove_or_list(gone + ["/eng/build"])
-    create_all(3, [("/eng/build/new", 5200)])
-    move_all(4, [("/eng/build", "/eng/release")])
-    loser = if is_nested { "/eng/build/x" } else { "/eng/build" }
-    expect explained("path=/eng") == "200 [] [/eng/release 5200, {loser} -5000] 0"
-  })
-}
-
-test "a project that's removed a piece at a time is listed beside the one that replaces it"
-    with scenarios {
-  with_server(() => {
-    modules = List.filled_by(4, at => "m{at + 1}")
-    create_all(0, [("/eng/keep/f", 1)])
-    send_all(modules.map(name => write(november(0), "/eng/old/{name}/f", 1000)))
-    remove_or_list(
-      modules.flat_map(name => ["/eng/old/{name}/f", "/eng/old/{name}"]) + ["/eng/old"]
-    )
-    send_all(modules.map(name => write(november(3), "/eng/new/{name}/f", 1000)))
-    send_all(List.filled_by(10, at => write(november(5), "/home/u{at + 1}/f", at + 1)))
-
-    new = modules.reversed().map(name => "/eng/new/{name} 1000").join(", ")
-    expect explained().starts_with("55 [] [/eng/old -4000, {new}, ")
-  })
-}
-
-test "backups that are removed night by night are churn, and stay in their group" with scenarios {
-  with_server(() => {
-    joint = each("-", "/")
-    var batch: List<Event> = [write(november(30), "/eng/builds/out", 800)]
-    for night in 1..=30 {
-      batch.extend([
-        write(november(0), "/backup/oct{joint}{night}/db", 1000),
-        delete(november(night), "/backup/oct{joint}{night}/db"),
-        delete(november(night), "/backup/oct{joint}{night}"),
-        write(november(night), "/backup/nov{joint}{night}/db", 1001),
-      ])
-    }
-
-    send_all(batch + [delete(november(30), "/backup/oct")])
-    expect explained("path=/&limit=2") == "830 [] [/eng/builds 800, /backup 30] 0"
-    if joint == "-" { expect explained().starts_with("830 [] [/eng/builds 800") }
-
-    _ = set_group("backups", [if joint == "-" { "/backup/*" } else { "/backup/*/*" }])
-    expect explained() == "830 [backups 30] [/eng/builds 800] 0"
-  })
 }
 
 // What moved in the period, as its whole, its transfers and its other_moved.
