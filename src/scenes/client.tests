@@ -4,7 +4,7 @@ import server/scenarios { Reply, TestClient, as_user, becomes_true }
 import /src/events { Event }
 import /src/listings { File }
 import /src/main { admin_token }
-import /src/samples { move, noon, november, path, write }
+import /src/samples { date, move, noon, november, path, write }
 
 pub fn bearer(name: Str, token: Str) -> TestClient {
   as_user(name).with_header("authorization", "Bearer {token}")
@@ -68,7 +68,12 @@ pub fn send_listing(top: Str, on_day: Int, files: [(Text, Int)]) -> Text {
   listing
 }
 
+pub fn bytes_on(on_day: Int, folder: Str) -> Int {
+  admin().get("/folder?path={folder}&date={date(on_day)}").int_at("bytes")
+}
+
 pub const in_november = "from=2026-10-31&to=2026-11-30"
+pub const in_december = "from=2026-11-30&to=2026-12-31"
 
 // The growth of the part of a reply that has that prefix, and what moved unless that's 0.
 pub fn amount_in(reply: Reply, prefix: Str) -> Text {
@@ -84,9 +89,13 @@ pub fn list_in(reply: Reply, list: Str, label: Str) -> Text {
   "[{lines.join(", ")}]"
 }
 
-// November's explanation, as its whole, its groups, its folders and its other.
-pub fn explained(query: Str = "path=/", caller: TestClient = admin()) -> Text {
-  reply = caller.get("/growth?{query}&{in_november}")
+// An explanation, as its whole, its groups, its folders and its other.
+pub fn explained(
+  query: Str = "path=/",
+  caller: TestClient = admin(),
+  period: Str = in_november,
+) -> Text {
+  reply = caller.get("/growth?{query}&{period}")
   lists = "{list_in(reply, "groups", "name")} {list_in(reply, "folders", "path")}"
   "{amount_in(reply, "")} {lists} {amount_in(reply, "other.")}"
 }

@@ -3,8 +3,8 @@ import json
 import tasks
 import server/scenarios { Reply, TestClient }
 import /src/main { with_server }
-import /src/samples { delete, move, write }
-import ./client { admin, new_agent, new_owner, send }
+import /src/samples { delete, move, november, write }
+import ./client { admin, bytes_on, new_agent, new_owner, send }
 
 test "an agent is told which events were skipped" with scenarios {
   with_server(() => {
@@ -31,6 +31,24 @@ test "one bad event refuses its whole batch" with scenarios {
     }
 
     expect send(agent, [move(3, "/a", "/b")]).text_at("skipped.0.reason") == "missing"
+  })
+}
+
+// Posts the creation of those files in /a, late on 1 November in New York.
+fn create_named(names: [List<u8>]) -> Reply {
+  opening = `{"type":"create","at":"2026-11-01T23:30:00-05:00","size":5,"path":"/a/`
+  batch = names.map(name => concat([opening, name, `"}`])).join(",")
+  agent = admin().with_header("content-type", "application/json")
+  agent.call_with_bytes("POST", "/events", concat([`{"events":[`, batch, "]}"]))
+}
+
+test "a name that isn't UTF-8 refuses its whole batch, and a time counts on its date in UTC"
+    with scenarios {
+  with_server(() => {
+    expect create_named([['f'], [0xFF]]).status() == 400
+    expect bytes_on(november(30), "/") == 0
+    expect create_named([['f']]).status() == 200
+    expect bytes_on(november(1), "/") == 0 and bytes_on(november(2), "/") == 5
   })
 }
 

@@ -5,8 +5,8 @@ import /src/events { Event }
 import /src/main { with_server }
 import /src/samples { delete, move, november, write }
 import ./client {
-  admin, amount_in, create_all, explained, in_november, list_in, new_agent, new_owner, send_all,
-  set_group,
+  admin, amount_in, create_all, explained, in_november, list_in, move_all, new_agent, new_owner,
+  send_all, set_group,
 }
 
 test "groups are listed by name, replaced and deleted, and outlast a crash" with scenarios {
@@ -180,6 +180,17 @@ test "a group doesn't look into a folder that was deleted whole" with scenarios 
     ])
     send_all([delete(november(2), "/home/ann"), delete(november(2), "/home/bob/.cache")])
     expect explained() == "-550 [caches -200] [/home/ann -350] 0"
+  })
+}
+
+test "a group doesn't get the loss of a member that was renamed out of it, and then deleted"
+    with scenarios {
+  with_server(() => {
+    _ = set_group("daily", ["/r/daily.*"])
+    create_all(0, [("/r/daily.0/db", 1000)])
+    move_all(2, [("/r/daily.0", "/r/_delete")])
+    send_all([delete(november(2), "/r/_delete"), write(november(2), "/r/daily.0/db", 1001)])
+    expect explained() == "1 [daily 1001] [/r/_delete -1000] 0"
   })
 }
 

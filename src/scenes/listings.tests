@@ -2,10 +2,12 @@
 import random
 import tasks
 import server/scenarios { day, wait }
+import /src/events { Write }
 import /src/main { with_server }
-import /src/samples { date, delete, move, november, write }
+import /src/samples { date, delete, move, noon, november, path, write }
 import ./client {
-  add_files, admin, becomes_done, finish, new_agent, open_listing, send, send_all, send_listing,
+  add_files, admin, becomes_done, bytes_on, create_all, explained, finish, in_december, new_agent,
+  open_listing, send, send_all, send_listing,
 }
 
 test "a listing comes in parts, and counts only once they've all come" with scenarios {
@@ -90,11 +92,9 @@ test "any path that can be sent is counted, wherever it's sent" (seed: u64) with
     expect becomes_done(send_listing(top, 1, [("{listed}/f", 5)]))
     send_all([write(2, "{written}/f", 70), move(3, listed, target), delete(4, written)])
     expect becomes_done(send_listing(if top == "/" { "/" } else { target[..] }, 5, []))
-    for on_day, bytes in [0, 5, 75, 75, 5, 0] {
-      expect admin().get("/folder?path=/&date={date(on_day)}").int_at("bytes") == bytes
-    }
+    for on_day, bytes in [0, 5, 75, 75, 5, 0] { expect bytes_on(on_day, "/") == bytes }
 
-    expect admin().get("/folder?path={target.percent_encode()}&date={date(3)}").int_at("bytes") == 5
+    expect bytes_on(3, target.percent_encode()) == 5
   })
 }
 
@@ -117,8 +117,7 @@ test "listings that are finished together each count on their own date, and spar
     }))
 
     expect becomes_done(first) and becomes_done(second)
-    sizes =
-      [1, 2, 3].map(on_day => admin().get("/folder?path=/&date={date(on_day)}").int_at("bytes"))
+    sizes = [1, 2, 3].map(on_day => bytes_on(on_day, "/"))
     expect sizes == [40, 80, 85]
   })
 }
@@ -155,5 +154,46 @@ test "whatever fails, a listing that was accepted is reconciled to the end" with
     expect becomes_done(listing)
     expect admin().get(listing).int_at("corrections.created") == 40
     expect admin().get("/folder?path=/").int_at("bytes") == 120
+  })
+}
+
+test "a move that's reported after a write at its new path is growth for good" with scenarios {
+  with_server(() => {
+    create_all(0, [("/o/a/f", 7000)])
+    send_all([:resize(Write { at: noon(november(3)), path: path("/o/b/f"), size: 7001 })])
+    expect send(admin(), [move(november(2), "/o/a", "/o/b")]).text_at("skipped.0.reason") == "stale"
+    expect becomes_done(send_listing("/", november(50), [("/o/b/f", 7001)]))
+    expect explained("path=/o") == "7001 [] [/o/b 7001] 0"
+    expect explained("path=/o", period: in_december) == "-7000 [] [/o/a -7000] 0"
+  })
+}
+
+// Sends a whole listing, and returns its corrections once it's done.
+fn corrections_of(top: Str, on_day: Int, files: [(Text, Int)]) -> Text {
+  listing = send_listing(top, on_day, files)
+  expect becomes_done(listing)
+  admin().get(listing).json_at("corrections")
+}
+
+test "an empty listing deletes its branch, and the next brings it back as growth" with scenarios {
+  with_server(() => {
+    create_all(0, [("/eng/a/f", 7000)])
+    expect corrections_of("/eng", november(30), [])
+      == `{"created":0,"resized":0,"moved":0,"deleted":1,"stale":0}`
+    expect corrections_of("/eng", november(31), [("/eng/a/f", 7000)])
+      == `{"created":1,"resized":0,"moved":0,"deleted":0,"stale":0}`
+    expect explained("path=/eng") == "-7000 [] [/eng/a -7000] 0"
+    expect explained("path=/eng", period: in_december) == "7000 [] [/eng/a 7000] 0"
+  })
+}
+
+test "a deletion beneath a file, or an empty listing of its path, deletes the file" with scenarios {
+  with_server(() => {
+    create_all(0, [("/hr/f", 70), ("/hr/g", 5), ("/hr/k", 1)])
+    send_all([delete(november(2), "/hr/f/x")])
+    expect bytes_on(november(2), "/hr") == 6
+    expect corrections_of("/hr/g", november(3), [])
+      == `{"created":0,"resized":0,"moved":0,"deleted":0,"stale":0}`
+    expect bytes_on(november(3), "/hr") == 1
   })
 }

@@ -70,3 +70,42 @@ test "backups that are removed night by night are churn, and stay in their group
     expect explained() == "830 [backups 30] [/eng/builds 800] 0"
   })
 }
+
+test "a removal is one change just if a third of its loss came on one date" with scenarios {
+  with_server(() => {
+    last = each(1500, 1499)
+    files = [
+      ("/eng/old/a/f", 1000),
+      ("/eng/old/b/f", 1000),
+      ("/eng/old/c/f", 1000),
+      ("/eng/old/d/f", last),
+    ]
+    create_all(0, files)
+    for index, (file, _) in files { send_all([delete(november(2 + index), file)]) }
+    send_all([delete(november(5), "/eng/old")])
+
+    apart = "{-3000 - last} [] [/eng/old/d {-last}, /eng/old/c -1000, /eng/old/b -1000, /eng/old/a -1000] 0"
+    expect explained("path=/eng")
+      == if last == 1500 { "-4500 [] [/eng/old -4500] 0" } else { copy apart }
+    expect explained("path=/eng/old") == apart
+  })
+}
+
+test "a folder that's only emptied is still the same folder" with scenarios {
+  with_server(() => {
+    create_all(0, [("/eng/build/old", 5000)])
+    send_all([delete(november(2), "/eng/build/old")])
+    create_all(3, [("/eng/build/new", 5200)])
+    move_all(4, [("/eng/build", "/eng/release")])
+    expect explained("path=/eng") == "200 [] [/eng/release 200] 0"
+  })
+}
+
+test "a deleted folder's loss follows the folder above it, which lives on" with scenarios {
+  with_server(() => {
+    create_all(0, [("/eng/ci/k", 1), ("/eng/ci/x/f", 500)])
+    send_all([delete(november(2), "/eng/ci/x")])
+    move_all(3, [("/eng/ci", "/eng/builds")])
+    expect explained("path=/eng") == "-500 [] [/eng/builds/x -500] 0"
+  })
+}

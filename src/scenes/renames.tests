@@ -2,7 +2,9 @@
 import server/scenarios
 import /src/main { with_server }
 import /src/samples { an_hour_later, move, november }
-import ./client { admin, amount_in, becomes_done, create_all, in_november, send_all, send_listing }
+import ./client {
+  admin, amount_in, becomes_done, create_all, in_december, in_november, send_all, send_listing,
+}
 
 // The size of /o at the end of the period, its growth and what moved.
 fn size_and_growth(period: Str) -> Text {
@@ -26,7 +28,7 @@ test "a missed move isn't growth because either end was renamed during the scan"
 
     found = [("{target}/v/f", 7000), ("{source}/k", 1), ("{target}/j", 2)]
     expect becomes_done(send_listing("/", november(50), found))
-    expect size_and_growth("from=2026-11-30&to=2026-12-31") == "7003 0"
+    expect size_and_growth(in_december) == "7003 0"
     for (folder, bytes) in [(target, 7002), (source, 1)] {
       expect admin().get("/folder?path={folder}&date=2026-12-31").int_at("bytes") == bytes
     }
