@@ -6,21 +6,21 @@ import ./events { Event }
 import ./model
 import ./samples { an_hour_later, date, delete, group, move, noon, november, path, write }
 import ./scans { reconcile }
-import ./tree { Tree }
+import ./tree { Tree, tree_of, tree_with_skips }
 
 // Explains what happened after day 1, as each listed folder's path, growth and moved bytes.
-fn summary(branch: Str, events: [Event]) -> Text {
-  var tree = Tree.new()
-  for event in events { expect tree.apply(event) == :applied }
-  found = explain(tree.history, any_branch(path(branch)), date(1), date(9), 10) else return "none"
+pub fn summary(tree: Tree, top: Str) -> Text {
+  found = explain(tree.history, any_branch(path(top)), date(1), date(11), 10) else return "none"
   found.causes.map(cause => "{cause.path} {cause.amount.growth} {cause.amount.moved}").join(", ")
 }
 
+fn summary_after(top: Str, events: [Event]) -> Text { summary(tree_of(events), top) }
+
 test "a move is nothing to a folder that holds both ends, and isn't growth at either" {
   events = [write(1, "/eng/a/x/f", 500), move(2, "/eng/a/x", "/eng/b/y")]
-  expect summary(each("/", "/eng"), events) == ""
-  expect summary("/eng/a", events) == "/eng/a/x 0 -500"
-  expect summary("/eng/b", events) == "/eng/b/y 0 500"
+  expect summary_after(each("/", "/eng"), events) == ""
+  expect summary_after("/eng/a", events) == "/eng/a/x 0 -500"
+  expect summary_after("/eng/b", events) == "/eng/b/y 0 500"
 }
 
 test "growth follows a renamed folder, and not its old name" {
@@ -31,26 +31,26 @@ test "growth follows a renamed folder, and not its old name" {
     write(4, "/logs/jan/f", 530),
     write(4, "/logs/now/f", 7),
   ]
-  expect summary("/", events) == "/logs/jan 30 0, /logs/now 7 0"
+  expect summary_after("/", events) == "/logs/jan 30 0, /logs/now 7 0"
 }
 
 test "growth follows a file out of the folder that it was uploaded to" {
   events = [write(1, "/films/f", 30), write(2, "/inbox/f", 100), move(3, "/inbox/f", "/films/f")]
-  expect summary("/", events) == "/films 70 0"
+  expect summary_after("/", events) == "/films 70 0"
 }
 
 test "a folder that has gone is listed whole" {
   events = [write(1, "/eng/a/f", 50), write(2, "/eng/a/b/g", 20)]
-  expect summary("/eng", events + [delete(3, "/eng/a")]) == "/eng/a -50 0"
-  expect summary("/eng", events + [move(3, "/eng/a", "/hr/a")]) == "/eng/a 20 -70"
+  expect summary_after("/eng", events + [delete(3, "/eng/a")]) == "/eng/a -50 0"
+  expect summary_after("/eng", events + [move(3, "/eng/a", "/hr/a")]) == "/eng/a 20 -70"
 }
 
 test "a branch can go, or come, inside a larger folder" {
   events = [write(1, "/eng/a/f", 50), write(1, "/eng/b/f", 900)]
-  expect summary("/eng/a", events + [delete(3, "/eng")]) == "/eng/a -50 0"
-  expect summary("/eng/a", events + [move(3, "/eng", "/rd")]) == "/eng/a 0 -50"
-  expect summary("/rd/a", events + [move(3, "/eng", "/rd")]) == "/rd/a 0 50"
-  expect summary("/rd/c", events + [move(3, "/eng", "/rd")]) == "none"
+  expect summary_after("/eng/a", events + [delete(3, "/eng")]) == "/eng/a -50 0"
+  expect summary_after("/eng/a", events + [move(3, "/eng", "/rd")]) == "/eng/a 0 -50"
+  expect summary_after("/rd/a", events + [move(3, "/eng", "/rd")]) == "/rd/a 0 50"
+  expect summary_after("/rd/c", events + [move(3, "/eng", "/rd")]) == "none"
 }
 
 test "growth that left with the branch doesn't follow a later folder of the same name" {
@@ -60,11 +60,11 @@ test "growth that left with the branch doesn't follow a later folder of the same
     write(4, "/co/eng/a/g", 7),
     move(5, "/co/eng/a", "/co/eng/b"),
   ]
-  expect summary("/co/eng", events) == "/co/eng 0 -1000, /co/eng/a 1000 0, /co/eng/b 7 0"
+  expect summary_after("/co/eng", events) == "/co/eng 0 -1000, /co/eng/a 1000 0, /co/eng/b 7 0"
 }
 
 test "deleting what held no files doesn't give a branch an explanation" {
-  expect summary("/eng", [write(1, "/f", 1), delete(2, each("/eng", "/eng/a"))]) == "none"
+  expect summary_after("/eng", [write(1, "/f", 1), delete(2, each("/eng", "/eng/a"))]) == "none"
 }
 
 test "an owner can't tell that a folder above was moved while their branch was empty" {
@@ -76,13 +76,13 @@ test "an owner can't tell that a folder above was moved while their branch was e
   visit = [write(4, "/x/f", 3), move(4, "/x", "/co/eng"), move(4, "/co/eng", "/x")]
   later =
     visit.first_items(each(0, 3)) + [write(5, "/co/eng/a/g", 7), move(6, "/co/eng/a", "/co/eng/b")]
-  expect summary("/co/eng", emptied + [move(3, "/co", "/old")] + later)
-    == summary("/co/eng", emptied + later)
+  expect summary_after("/co/eng", emptied + [move(3, "/co", "/old")] + later)
+    == summary_after("/co/eng", emptied + later)
 }
 
 test "a branch that only passed through is explained, since it held files for a time" {
   events = [write(1, "/eng/a/f", 50), move(3, "/eng", "/rd"), move(5, "/rd", "/eng")]
-  expect summary("/rd/a", events) == ""
+  expect summary_after("/rd/a", events) == ""
 }
 
 test "a journal that doesn't match the sizes isn't passed off as a move" {
@@ -91,8 +91,7 @@ test "a journal that doesn't match the sizes isn't passed off as a move" {
   // What leaves inside a larger folder is worked out from that date's journal, so can't check it.
   if branch == "/eng/a" and day == 3 { return }
 
-  var tree = Tree.new()
-  for event in [write(1, "/eng/a/f", 50), move(3, "/eng", "/rd")] { _ = tree.apply(event) }
+  tree = tree_of([write(1, "/eng/a/f", 50), move(3, "/eng", "/rd")])
   var history = copy tree.history
   history.record(noon(day), :grew(path("{branch}/forged"), 7))
 
@@ -109,7 +108,7 @@ test "what a folder went through before it came into the branch isn't shown" {
     delete(3, "/hr/x/layoffs"),
     move(4, "/hr/x", "/eng/y"),
   ]
-  expect summary("/eng", events) == "/eng/y 0 5"
+  expect summary_after("/eng", events) == "/eng/y 0 5"
 }
 
 test "an explanation stays in its branch, and accounts for every byte once" (seed: u64) {
@@ -197,15 +196,9 @@ fn life(edit rng: random.Rng, top: Str, day: Int) -> List<Event> {
   })
 }
 
-fn tree_after(events: [Event]) -> Tree {
-  var tree = Tree.new()
-  for event in events { _ = tree.apply(event) }
-  tree
-}
-
 // What's put down to each folder when there's room for them all, summed over those pasts.
 fn amounts(branch: Str, pasts: [List<Event>]) -> Map<Text, Amount> {
-  amounts_after(0, branch, pasts.map(past => tree_after(past)))
+  amounts_after(0, branch, pasts.map(past => tree_with_skips(past)))
 }
 
 fn amounts_after(day: Int, branch: Str, trees: [Tree]) -> Map<Text, Amount> {
@@ -235,7 +228,7 @@ test "once a branch has gone, nothing in its successor changes where its growth 
     }
 
     events += life(edit rng, "/co/eng", day)
-    if tree_after(events).history.total(any_branch(path("/co/eng")), date(day)).bytes == 0 {
+    if tree_with_skips(events).history.total(any_branch(path("/co/eng")), date(day)).bytes == 0 {
       continue
     }
 
@@ -295,7 +288,7 @@ test "however a folder was deleted, its successor doesn't change where its losse
 
   listed_top = ["/", "/co", top][rng.below(3)]
   listed: List<(Text, Int)> = if listed_top == top { [] } else { [(kept, 1)] }
-  var first = tree_after(before + deleted.map(place => delete(3, place))), both = copy first
+  var first = tree_with_skips(before + deleted.map(place => delete(3, place))), both = copy first
   if ending.has_listing() {
     _ = reconcile(edit first, listed_top, listed, 3)
     if ending is not :slow_listing { both = copy first }
@@ -305,15 +298,14 @@ test "however a folder was deleted, its successor doesn't change where its losse
   if ending is :slow_listing { _ = reconcile(edit both, listed_top, listed, 3) }
   for event in renamed { _ = both.apply(event) }
 
-  (together, apart) = ([both], [first, tree_after(rebuilt + renamed)])
+  (together, apart) = ([both], [first, tree_with_skips(rebuilt + renamed)])
   for branch in ["/", "/co", top, "{top}/a"] {
     expect amounts_after(1, branch, together) == amounts_after(1, branch, apart)
   }
 }
 
 fn explain_november(branch: Str, events: [Event], limit: Size = 10) -> Explanation {
-  var tree = Tree.new()
-  for event in events.sorted_by(event => event.at()) { expect tree.apply(event) == :applied }
+  tree = tree_of(events.sorted_by(event => event.at()))
   explain(tree.history, any_branch(path(branch)), date(november(0)), date(november(30)), limit)
     else panic("the branch held no files")
 }
@@ -547,7 +539,7 @@ test "however a project was deleted, it and the one that replaces it are listed"
   count = 1 + rng.below(30)
   (gone, new) = (project(edit rng, "/eng/team/old", count), project(edit rng, "/eng/new", count))
   (deleted, days) = (ending.deletions(gone, "/eng/team/old"), 1 + rng.below(3))
-  var tree = tree_after(writes(1, gone))
+  var tree = tree_of(writes(1, gone))
   for index, place in deleted {
     _ = tree.apply(delete(2 + index * days / deleted.size, place))
   }
@@ -577,7 +569,7 @@ test "however backups are deleted night by night, they're churn, and a group tak
     for part in 0..parts { files.sizes["/backup/oct{joint}{night}/{part}/f"] = 1000 }
   }
 
-  var tree = tree_after(writes(0, files))
+  var tree = tree_of(writes(0, files))
   for night in 1..=nights {
     oldest = "/backup/oct{joint}{night}"
     for place in ending.deletions(files, oldest) { _ = tree.apply(delete(night, place)) }

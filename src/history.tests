@@ -2,7 +2,7 @@ import random
 import ./access { any_branch }
 import ./model
 import ./samples { date, path, write }
-import ./tree { Tree }
+import ./tree { Tree, tree_of }
 
 test "on every date, each folder is the sum of the files that were beneath it" (seed: u64) {
   var rng = random.new(seed), tree = Tree.new()
@@ -28,8 +28,7 @@ test "on every date, each folder is the sum of the files that were beneath it" (
 test "subfolders come in order of name after any text, whatever their characters" {
   letters = ["\u{1}", "\u{2}", "-", ".", "0", "é"]
   names = letters.flat_map(first => ["a{first}"] + letters.map(second => "a{first}{second}"))
-  var tree = Tree.new()
-  for name in names { _ = tree.apply(write(1, "/{name}/f", 1)) }
+  tree = tree_of(names.map(name => write(1, "/{name}/f", 1)))
 
   for after in names + ["", "a", "a\u{0}", "a/", "a/-", "a./", "/"] {
     found = tree.history.subfolders(any_branch(path("/")), date(1), after, 99)

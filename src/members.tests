@@ -7,7 +7,7 @@ import ./history { History }
 import ./model
 import ./samples { date, delete, group, move, path, write }
 import ./tally { Tally }
-import ./tree { Tree }
+import ./tree { Tree, tree_of }
 
 fn total(causes: [Cause]) -> Amount {
   Amount {
@@ -131,11 +131,7 @@ fn emptying(edit rng: random.Rng, events: [Event], top: Str) -> List<Event> {
 }
 
 fn explain_all(events: [Event], top: Str, limit: Size, groups: [Group]) -> Explanation {
-  var tree = Tree.new()
-  for event in [write(1, "/srv/f", 1)] + events.sorted_by(event => event.at()) {
-    expect tree.apply(event) == :applied
-  }
-
+  tree = tree_of([write(1, "/srv/f", 1)] + events.sorted_by(event => event.at()))
   explain(tree.history, any_branch(path(top)), date(1), date(16), limit, groups)
     else panic("/srv has a file")
 }

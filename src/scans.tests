@@ -1,16 +1,10 @@
 import random
 import ./access { any_branch }
 import ./events { Event }
-import ./explanation
+import ./explanation { summary }
 import ./model
 import ./samples { date, delete, move, noon, path, write }
-import ./tree { bytes_written, may_follow }
-
-fn tree_of(events: [Event]) -> Tree {
-  var tree = Tree.new()
-  for event in events { _ = tree.apply(event) }
-  tree
-}
+import ./tree { bytes_written, may_follow, tree_of }
 
 // Reconciles a listing that was made at noon on that day, one path at a time.
 pub fn reconcile(edit tree: Tree, top: Str, files: [(Text, Int)], day: Int = 10) -> Corrections {
@@ -37,14 +31,6 @@ test "a rename that only a listing shows isn't growth" {
   _ = reconcile(edit tree, "/", [("/new/1/f", 5), ("/new/2/f", 5), ("/new/3/f", 5), ("/new/g", 7)])
   found = explanation.explain(tree.history, any_branch(paths.root), date(1), date(10), 10)
   expect (found?.causes else []).map(cause => "{cause.path} {cause.amount.growth}") == ["/new/3 5"]
-}
-
-// What changed in a folder after day 1, as each listed folder's path, growth and moved bytes.
-fn summary(tree: Tree, folder: Str) -> Text {
-  found = explanation.explain(tree.history, any_branch(path(folder)), date(1), date(11), 10)
-  (found?.causes else [])
-    .map(cause => "{cause.path} {cause.amount.growth} {cause.amount.moved}")
-    .join(", ")
 }
 
 test "a missed rename isn't growth because a copy was made elsewhere" {
@@ -207,8 +193,12 @@ test "missed moves are nothing to a folder that holds them, whatever look-alikes
 
 test "a listing keeps a file at the longest path, and deletes those that a move took beyond it" {
   top = "/" + "x".repeat(4093)
-  var tree = tree_of([write(1, "/a/f", 1), write(1, "/a/gg/1", 2), write(1, "/a/gg/2", 2)])
-  _ = tree.apply(move(2, "/a", top))
+  var tree = tree_of([
+    write(1, "/a/f", 1),
+    write(1, "/a/gg/1", 2),
+    write(1, "/a/gg/2", 2),
+    move(2, "/a", top),
+  ])
   expect reconcile(edit tree, "/", [("{top}/f", 1)]) == Corrections { deleted: 2 }
   expect tree.history.total(any_branch(paths.root), date(10)).bytes == 1
 }

@@ -2,9 +2,17 @@ import random
 import ./model
 import ./samples { date, delete, move, path, write }
 
-fn tree_of(events: [Event]) -> Tree {
+// Each of the events has to count.
+pub fn tree_of(events: [Event]) -> Tree {
   var tree = Tree {}
   for event in events { expect tree.apply(event) == :applied }
+  tree
+}
+
+// This is for random events, of which some may be stale, or move nothing.
+pub fn tree_with_skips(events: [Event]) -> Tree {
+  var tree = Tree {}
+  for event in events { _ = tree.apply(event) }
   tree
 }
 
@@ -218,8 +226,8 @@ test "a path isn't traced if more than a rename has happened to it, or less" {
 }
 
 test "a folder is found by its id for as long as it's in the tree" (seed: u64) {
-  var rng = random.new(seed), tree = Tree {}, work = 0
-  for event in model.random_events(edit rng) { _ = tree.apply(event) }
+  var rng = random.new(seed), work = 0
+  tree = tree_with_skips(model.random_events(edit rng))
 
   var held = Set<FolderId>(), waiting: List<FolderId> = [above_root]
   while waiting.pop() is some(parent) {
