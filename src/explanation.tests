@@ -4,7 +4,10 @@ import tasks
 import ./access { any_branch, owned_branch }
 import ./events { Event }
 import ./model
-import ./samples { an_hour_later, date, delete, group, move, noon, november, path, write }
+import ./samples {
+  an_hour_later, date, delete, group, move, nightly_backups, noon, november, path, rising_sizes,
+  write,
+}
 import ./scans { reconcile }
 import ./tree { Tree, tree_of, tree_with_skips }
 
@@ -310,22 +313,8 @@ fn explain_november(branch: Str, events: [Event], limit: Size = 10) -> Explanati
     else panic("the branch held no files")
 }
 
-// Each night, a backup from October is deleted and a new one is written. A night's folders are
-// named like "{top}/oct{joint}7", and `sizes` gives its old size and its new one.
-fn backups(top: Str, joint: Str, sizes: fn(Int) -> (Int, Int)) -> List<Event> {
-  var events = List<Event>()
-  for night in 1..=30 {
-    (old_size, new_size) = sizes(night)
-    events.push(write(november(0), "{top}/oct{joint}{night}/db", old_size))
-    events.push(delete(november(night), "{top}/oct{joint}{night}"))
-    events.push(write(november(night), "{top}/nov{joint}{night}/db", new_size))
-  }
-
-  events
-}
-
 test "a folder is listed although too many tie for the places" {
-  found = explain_november("/backup", backups("/backup", "-", _ => (1000, 1001)))
+  found = explain_november("/backup", nightly_backups("/backup/", "-", _ => (1000, 1001)))
   expect found.whole == Amount { growth: 30 } and not found.causes.is_empty()
 }
 
@@ -347,21 +336,26 @@ fn Explanation.lists(self, folder: Str, growth: Int) -> Bool {
 
 fn build() -> Event { write(november(30), "/eng/builds/out", 800) }
 
-fn varying(night: Int) -> (Int, Int) { (1000 + night, 1001 + night) }
-
 test "backups of one size don't hide a build" {
-  found = explain_november("/", backups("/backup", "-", _ => (1000, 1000)) + [build()], each(1, 10))
+  found = explain_november(
+    "/",
+    nightly_backups("/backup/", "-", _ => (1000, 1000)) + [build()],
+    each(1, 10),
+  )
   expect found.whole == Amount { growth: 800 } and found.lists("/eng/builds", 800)
 }
 
 test "backups of many sizes don't hide a build, whether or not each month has a folder" {
-  found =
-    explain_november("/", backups("/backup", each("-", "/"), varying) + [build()], each(1, 10))
+  found = explain_november(
+    "/",
+    nightly_backups("/backup/", each("-", "/"), rising_sizes) + [build()],
+    each(1, 10),
+  )
   expect found.whole == Amount { growth: 830 } and found.lists("/eng/builds", 800)
 }
 
 test "backups don't hide the growth that's beside them" {
-  events = backups("/srv/backup", "-", varying) + [
+  events = nightly_backups("/srv/backup/", "-", rising_sizes) + [
     write(november(30), "/srv/eng/builds/out", 800),
     write(november(30), "/srv/hr/video/out", 700),
     write(november(30), "/srv/lab/scans/out", 600),

@@ -37,3 +37,26 @@ pub fn an_hour_later(event: Event) -> Event {
 pub fn group(name: Str, patterns: [Str]) -> Group {
   Group { name, patterns: patterns.map(pattern => path(pattern)) }
 }
+
+// On each night of November, a backup from October is deleted and a new one is written. A night's
+// folders are named like "{stem}oct{joint}7", and `sizes` gives its old size and its new one.
+pub fn nightly_backups(
+  stem: Str,
+  joint: Str,
+  sizes: fn(Int) -> (Int, Int),
+  deletes_file_first: Bool = false,
+) -> List<Event> {
+  var events = List<Event>()
+  for night in 1..=30 {
+    (old_size, new_size) = sizes(night)
+    oldest = "{stem}oct{joint}{night}"
+    events.push(write(november(0), "{oldest}/db", old_size))
+    if deletes_file_first { events.push(delete(november(night), "{oldest}/db")) }
+    events.push(delete(november(night), oldest))
+    events.push(write(november(night), "{stem}nov{joint}{night}/db", new_size))
+  }
+
+  events
+}
+
+pub fn rising_sizes(night: Int) -> (Int, Int) { (1000 + night, 1001 + night) }

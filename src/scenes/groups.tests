@@ -3,7 +3,7 @@ import tasks
 import server/scenarios { TestClient, kill, start }
 import /src/events { Event }
 import /src/main { with_server }
-import /src/samples { delete, move, november, write }
+import /src/samples { delete, move, nightly_backups, november, rising_sizes, write }
 import ./client {
   admin, amount_in, create_all, explained, in_november, list_in, move_all, new_agent, new_owner,
   send_all, set_group,
@@ -83,16 +83,8 @@ test "there's no 51st group, even if several are set at once" with scenarios {
 }
 
 fn send_nightly_backups() {
-  var batch: List<Event> = [write(november(30), "/srv/eng/builds/out", 800)]
-  for night in 1..=30 {
-    batch.extend([
-      write(november(0), "/srv/nightly-oct-{night}/db", 1000 + night),
-      delete(november(night), "/srv/nightly-oct-{night}"),
-      write(november(night), "/srv/nightly-nov-{night}/db", 1001 + night),
-    ])
-  }
-
-  send_all(batch)
+  build = write(november(30), "/srv/eng/builds/out", 800)
+  send_all([build] + nightly_backups("/srv/nightly-", "-", rising_sizes))
 }
 
 test "backups that are named as a group are one line, until the group is deleted" with scenarios {

@@ -2,7 +2,7 @@
 import server/scenarios
 import /src/events { Event }
 import /src/main { with_server }
-import /src/samples { delete, november, write }
+import /src/samples { delete, nightly_backups, november, write }
 import ./client { becomes_done, create_all, explained, move_all, send_all, send_listing, set_group }
 
 // On 2 November, deletes those paths in turn, or else sends a listing that has only /eng/keep/f.
@@ -52,17 +52,9 @@ test "a project that's removed a piece at a time is listed beside the one that r
 test "backups that are removed night by night are churn, and stay in their group" with scenarios {
   with_server(() => {
     joint = each("-", "/")
-    var batch: List<Event> = [write(november(30), "/eng/builds/out", 800)]
-    for night in 1..=30 {
-      batch.extend([
-        write(november(0), "/backup/oct{joint}{night}/db", 1000),
-        delete(november(night), "/backup/oct{joint}{night}/db"),
-        delete(november(night), "/backup/oct{joint}{night}"),
-        write(november(night), "/backup/nov{joint}{night}/db", 1001),
-      ])
-    }
-
-    send_all(batch + [delete(november(30), "/backup/oct")])
+    build = write(november(30), "/eng/builds/out", 800)
+    backups = nightly_backups("/backup/", joint, _ => (1000, 1001), deletes_file_first: true)
+    send_all([build] + backups + [delete(november(30), "/backup/oct")])
     expect explained("path=/&limit=2") == "830 [] [/eng/builds 800, /backup 30] 0"
     if joint == "-" { expect explained().starts_with("830 [] [/eng/builds 800") }
 
