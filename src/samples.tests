@@ -1,5 +1,6 @@
 // Short ways for tests to write paths, dates and events. Days count from 2027-01-01, which is
 // day 1.
+import random
 import time
 import ./events { Delete, Event, Move, Write }
 import ./groups { Group }
@@ -60,3 +61,8 @@ pub fn nightly_backups(
 }
 
 pub fn rising_sizes(night: Int) -> (Int, Int) { (1000 + night, 1001 + night) }
+
+// Up to `depth` folders, each with one of three names, as in /1/0.
+pub fn random_folders(edit rng: random.Rng, depth: Int) -> Text {
+  List.filled_by(rng.below(depth + 1), _ => "/{rng.below(3)}").join("")
+}
