@@ -7,7 +7,7 @@ import ./history { History }
 import ./model
 import ./samples { date, delete, group, move, path, write }
 import ./tally { Tally }
-import ./tree { Tree, tree_of }
+import ./tree { Tree, tree_of, tree_with_skips }
 
 fn total(causes: [Cause]) -> Amount {
   Amount {
@@ -44,62 +44,86 @@ fn changes_in(history: History, asked: Branch, from: Date, to: Date) -> List<Cau
   causes.filter(cause => cause.amount != Amount {})
 }
 
-// With room for every folder and no removals, an explanation shows just those changes.
-test "groups take just the changes that they do in the model" (has_removals: Bool, seed: u64) {
+data Question { groups: List<Group>, from: Date, to: Date, limit: Size }
+
+fn random_question(edit rng: random.Rng) -> Question {
+  groups = model.random_groups(edit rng)
+  Question { groups, from: date(rng.below(3)), to: date(3 + rng.below(4)), limit: 1 + rng.below(4) }
+}
+
+fn ungrouped(changes: [Cause], top: Str, groups: [Group]) -> List<Cause> {
+  changes.filter(cause => model.nearest_member(cause.path.text(), top, groups) is none)
+}
+
+// Checks each group's line and members, and that the listed folders share out the rest.
+fn expect_groups_of_model(history: History, top: Str, question: Question) {
+  Question { groups, from, to, limit } = question
+  asked = any_branch(path(top))
+  plain = explain(history, asked, from, to, 999) else {
+    expect explain(history, asked, from, to, limit, groups) is none
+    return
+  }
+
+  changes = changes_in(history, asked, from, to)
+  var lines = List<GroupLine>()
+  for name in groups.map(each => each.name) {
+    ranked = ranked_members(changes, top, groups, name)
+    if total(ranked) != Amount {} { lines.push(GroupLine { name, amount: total(ranked) }) }
+
+    inside = explain_group(history, asked, from, to, limit, groups, name)
+    expect (inside is none) == ranked.is_empty()
+    found = inside else continue
+    expect found.whole == total(ranked) and found.members == ranked.first_items(limit)
+    expect found.other == total(ranked[found.members.size..])
+  }
+
+  lines.sort_by(line => (-line.amount.weight(), copy line.name))
+  rest = total(ungrouped(changes, top, groups))
+  listed = explain(history, asked, from, to, 999, groups)?.causes else []
+  expect ungrouped(listed, top, groups) == listed and total(listed) == rest
+
+  short = explain(history, asked, from, to, limit, groups) else panic("there was one without")
+  transfers = plain.transfers.first_items(limit)
+  expect short == Explanation {
+    ..plain,
+    groups: lines,
+    causes: short.causes,
+    other: short.other,
+    transfers,
+    other_moved: plain.other_moved + plain.transfers[transfers.size..].sum(each => each.moved),
+  }
+
+  expect total(short.causes).plus(short.other) == rest
+  expect rest == Amount {} or not short.causes.is_empty()
+}
+
+test "groups take just the changes that they do in the model" (seed: u64) {
+  var rng = random.new(seed)
+  tree = tree_with_skips(model.random_events(edit rng))
+  question = random_question(edit rng)
+  for top in model.all_folders() { expect_groups_of_model(tree.history, top, question) }
+}
+
+// A removal would make one change of several.
+test "with no removals and room for every folder, each change that groups leave is listed" (
+  seed: u64,
+) {
   var rng = random.new(seed), tree = Tree.new()
   for event in model.random_events(edit rng) {
     is_removal = event is :delete(gone) and tree.known(gone.path, gone.at).file_count == 0
-    if has_removals or not is_removal { _ = tree.apply(event) }
+    if not is_removal { _ = tree.apply(event) }
   }
 
-  groups = model.random_groups(edit rng)
-  (from, to, limit) = (date(rng.below(3)), date(3 + rng.below(4)), 1 + rng.below(4))
-
+  question = random_question(edit rng)
   for top in model.all_folders() {
-    (history, asked) = (tree.history, any_branch(path(top)))
-    plain = explain(history, asked, from, to, 999) else {
-      expect explain(history, asked, from, to, limit, groups) is none
-      continue
+    expect_groups_of_model(tree.history, top, question)
+
+    asked = any_branch(path(top))
+    changes = changes_in(tree.history, asked, question.from, question.to)
+    for groups in [List<Group>(), copy question.groups] {
+      listed = explain(tree.history, asked, question.from, question.to, 999, groups)?.causes else []
+      expect by_path(listed) == by_path(ungrouped(changes, top, groups))
     }
-
-    changes = changes_in(history, asked, from, to)
-    expect has_removals or by_path(plain.causes) == by_path(changes)
-
-    var lines = List<GroupLine>()
-    for name in groups.map(each => each.name) {
-      ranked = ranked_members(changes, top, groups, name)
-      if total(ranked) != Amount {} { lines.push(GroupLine { name, amount: total(ranked) }) }
-
-      inside = explain_group(history, asked, from, to, limit, groups, name)
-      expect (inside is none) == ranked.is_empty()
-      found = inside else continue
-      expect found.whole == total(ranked) and found.members == ranked.first_items(limit)
-      expect found.other == total(ranked[found.members.size..])
-    }
-
-    lines.sort_by(line => (-line.amount.weight(), copy line.name))
-    rest = changes.filter(cause => model.nearest_member(cause.path.text(), top, groups) is none)
-    listed = explain(history, asked, from, to, 999, groups)?.causes else []
-    expect listed.all(cause => model.nearest_member(cause.path.text(), top, groups) is none)
-    expect if has_removals {
-      total(listed) == total(rest)
-    } else {
-      by_path(listed) == by_path(rest)
-    }
-
-    short = explain(history, asked, from, to, limit, groups) else panic("there was one without")
-    transfers = plain.transfers.first_items(limit)
-    expect short == Explanation {
-      ..plain,
-      groups: lines,
-      causes: short.causes,
-      other: short.other,
-      transfers,
-      other_moved: plain.other_moved + plain.transfers[transfers.size..].sum(each => each.moved),
-    }
-
-    expect total(short.causes).plus(short.other) == total(rest)
-    expect total(rest) == Amount {} or not short.causes.is_empty()
   }
 }
 
