@@ -3,42 +3,16 @@
 // to run it.
 import exec
 import json { Json }
-import settings
 import tasks
 import web
+import /test/harness { Delete, Event, Move, Write, connect, send, start }
 
-const token = "a-long-token-for-the-tests"
 const job_count = 1_500_000
 const jobs_per_batch = 500
 const reader_count = 12
 
-data Write { at: Moment, path: Text, size: Int }
-data Delete { at: Moment, path: Text }
-data Move { at: Moment, from: Text, to: Text }
-type Event = create(Write) | delete(Delete) | move(Move)
-Event is Json { tag = :member("type") }
-
-data Receipt is Json { applied: Int }
 data Subfolder { bytes: Int }
 data Folder is Json { subfolders: List<Subfolder> }
-
-fn start() -> exec.Child {
-  program = settings.program("PROGRAM") else panic("PROGRAM isn't set")
-  options = exec.Start {
-    output: :pipe,
-    env: [exec.Variable { name: "ADMIN_TOKENS", value: "root:{token}" }],
-    overrides: exec.any_environment(),
-  }
-
-  :started(server) = exec.start(program, options) else panic("the server didn't start")
-  if Exec.stream(server, :output)?.next() is none { panic("the server didn't start") }
-  server
-}
-
-fn send(api: web.Client, events: List<Event>) {
-  receipt = api.post_json<Receipt>("/events", json.object().put("events", events).finish())
-  if receipt.applied != events.size { panic("an event was skipped") }
-}
 
 // A thousand jobs run each day, and each one's folder ends in one of the ways that a folder can.
 fn job(number: Int) -> List<Event> {
@@ -68,8 +42,7 @@ fn expect_subfolders(api: web.Client, path: Str, date: Str, count: Int, bytes_ea
 }
 
 fn main() {
-  url = settings.url("URL") else panic("URL isn't set")
-  api = web.Client { site: web.site(url), auth: web.bearer_from_secret(token, url), timeout: 10m }
+  api = connect()
   server = start()
 
   send(api, [:create(Write { at: Moment.epoch(), path: "/ci/tools/f", size: 7 })])

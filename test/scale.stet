@@ -4,20 +4,15 @@ import exec
 import json { Json }
 import settings
 import tasks
+import time
 import web
+import ./harness { Delete, Event, Move, Write, connect, send, start }
 
-const token = "a-long-token-for-the-tests"
 const part_size = 1000
 
 data File is Json { path: Text, size: Int }
-data Write { at: Text, path: Text, size: Int }
-data Delete { at: Text, path: Text }
-data Move { at: Text, from: Text, to: Text }
-type Event = resize(Write) | delete(Delete) | move(Move)
-Event is Json { tag = :member("type") }
 
 data Listing is Json { id: Text, status: Text }
-data Receipt is Json { applied: Int }
 data Folder is Json { bytes: Int, files: Int }
 data Cause { path: Text, growth: Int }
 data GroupLine { name: Text, growth: Int }
@@ -26,36 +21,19 @@ data GroupGrowth is Json { growth: Int, members: List<Cause> }
 data Transfer { path: Text, moved: Int }
 data Moved is Json { transfers: List<Transfer>, other_moved: Int }
 
-// Starts the server, and waits until it says that it's ready.
-fn start() -> exec.Child {
-  program = settings.program("PROGRAM") else panic("PROGRAM isn't set")
-  options = exec.Start {
-    output: :pipe,
-    error: :inherit,
-    env: [exec.Variable { name: "ADMIN_TOKENS", value: "root:{token}" }],
-    overrides: exec.any_environment(),
-  }
-
-  :started(server) = exec.start(program, options) else panic("the server didn't start")
-  if Exec.stream(server, :output)?.next() is none { panic("the server didn't start") }
-  server
-}
-
 fn timed<E>(job: Str, work: fn() fails E) {
   began = Clock.monotonic()
   work()
   Console.print("{job}: {(Clock.monotonic() - began).ms()} ms")
 }
 
-fn noon(day: Int) -> Text { "2020-01-0{day}T12:00:00Z" }
+// Days count from 2020-01-01, which is day 1.
+fn noon(day: Int) -> Moment {
+  time.Date { year: 2020, month: 1, day: 1 }.start_of_day() + 24h * (day - 1) + 12h
+}
 
 fn file_path(top: Str, number: Int) -> Text {
   "/{top}/team-{number / 10_000}/project-{number / 500}/run-{number / 20}/data-{number % 20}.bin"
-}
-
-fn send(api: web.Client, events: List<Event>) {
-  receipt = api.post_json<Receipt>("/events", json.object().put("events", events).finish())
-  if receipt.applied != events.size { panic("an event was skipped") }
 }
 
 // Lists files that are all of one size, and returns the listing's id.
@@ -111,7 +89,7 @@ fn try_large_tree(api: web.Client, file_count: Int) {
   })
 
   timed("a large missed move, whose source is renamed during the scan", () => {
-    send(api, [:move(Move { at: "2020-01-05T13:00:00Z", from: "/c", to: "/d" })])
+    send(api, [:move(Move { at: noon(5) + 1h, from: "/c", to: "/d" })])
     moved_count = (file_count / 5).round_up(part_size)
     wait_for(api, send_listing(api, 5, moved_count, number => file_path("e", number), size: 11))
   })
@@ -262,14 +240,14 @@ table Job     | path: Str      | moved: Str   | stock: Str? | bytes: Int {
   fresh_above | "/release/app" | "/release"   | "/releases" | 100
 }
 
-fn Job.set_up(self, at: Str, minutes: Int) -> List<Event> {
+fn Job.set_up(self, at: Moment, minutes: Int) -> List<Event> {
   spares = if @stock is some(stock) { List.filled_by(minutes, n => "{stock}/{n}") } else { [] }
   (spares + [copy @moved]).map(top => {
     Event.resize(Write { at, path: "{top}{@path[@moved.size..]}/data", size: @bytes })
   })
 }
 
-fn Job.run(self, at: Str, minute: Int) -> List<Event> {
+fn Job.run(self, at: Moment, minute: Int) -> List<Event> {
   away = if @stock is none { "{@moved}.busy" } else { "{@moved}.{minute}" }
   back = if @stock is some(stock) { "{stock}/{minute}" } else { copy away }
   [
@@ -296,13 +274,11 @@ fn explain_february(api: web.Client, path: Str, expected: Sizes) -> Duration {
 fn try_renames(api: web.Client, file_count: Int) {
   minutes = file_count * 4 / 250
   for job in Job.all {
-    for part in job.set_up("2020-01-31T12:00:00Z", minutes).chunks(part_size) {
-      send(api, copy part)
-    }
+    for part in job.set_up(noon(31), minutes).chunks(part_size) { send(api, copy part) }
   }
 
   for minute in 0..minutes {
-    at = "{Moment.from_seconds(1_580_601_600) + 24h * minute / minutes}"  // on 2 February
+    at = noon(33) - 12h + 24h * minute / minutes  // on 2 February
     send(
       api,
       Job.all.flat_map(job => job.run(at, minute)) + List.filled_by(250, number => {
@@ -322,15 +298,14 @@ fn try_renames(api: web.Client, file_count: Int) {
 }
 
 fn main() {
-  url = settings.url("URL") else panic("URL isn't set")
   file_count = settings.int("FILES", part_size) else 50_000
-  api = web.Client { site: web.site(url), auth: web.bearer_from_secret(token, url), timeout: 10m }
-  var server = start()
+  api = connect()
+  var server = start(log: :inherit)
 
   timed("a first listing, with a kill as it's reconciled", () => {
     listing = send_listing(api, 1, file_count, number => file_path("a", number))
     _ = exec.stop(server, :kill, 0s)
-    server = start()
+    server = start(log: :inherit)
     wait_for(api, listing)
   })
 
