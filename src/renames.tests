@@ -6,7 +6,7 @@ import ./explanation { explain }
 import ./model { Files }
 import ./samples { date, move, noon, path, write }
 import ./scans { Progress, Scan, Scans, reconcile }
-import ./tree { Tree, may_follow }
+import ./tree { Tree, file_size, may_follow }
 
 // A folder that holds one of the files.
 fn any_folder(edit rng: random.Rng, files: Files) -> Text {
@@ -93,7 +93,7 @@ test "whatever is renamed during a scan, only the copies that it finds are growt
   }
 
   _ = reconcile(edit tree, "/", files.sizes.map((file, size) => (file, size)), 20)
-  for file, size in files.sizes { expect tree.file_size(path(file)) == size }
+  for file, size in files.sizes { expect file_size(tree, file) == size }
   for day in 10..=20 {
     found = explain(tree.history, any_branch(path("/")), date(1), date(day), 1)
     expect found?.whole.growth == copied and found?.bytes_after == files.total("/").bytes

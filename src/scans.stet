@@ -322,17 +322,17 @@ fn Scans.move(
   // A file that's stale is left alone, and the other one may still have a twin. But if it's only
   // been renamed, then to correct the other would turn a move into growth.
   var work = searching
-  (is_from_stale, is_to_stale) = (tree.is_stale(from, scan.at), tree.is_stale(to, scan.at))
-  if is_from_stale and tree.trace(from, scan.at, scan.at, edit work) is none {
+  (source, target) = (tree.known(from, scan.at), tree.known(to, scan.at))
+  if source.is_stale and tree.trace(from, scan.at, scan.at, edit work) is none {
     @gone.remove((scan.id, from.prefix))
     made.stale += 1
-  } else if is_to_stale and renamed_files(scan, to, tree, edit work).is_empty() {
+  } else if target.is_stale and renamed_files(scan, to, tree, edit work).is_empty() {
     @create(scan, to, edit tree, edit made)
-  } else if is_from_stale or is_to_stale {
+  } else if source.is_stale or target.is_stale {
     @gone.remove((scan.id, from.prefix))
     @files.remove((scan.id, to.prefix))
     made.stale += 2
-  } else if tree.file_size(from) == size and not from.overlaps(to) {
+  } else if source.file_size == size and not from.overlaps(to) {
     _ = tree.apply(:move(Move { at: scan.at, from, to }))
     @gone.remove((scan.id, from.prefix))
     @files.remove((scan.id, to.prefix))

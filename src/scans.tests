@@ -4,7 +4,7 @@ import ./events { Event }
 import ./explanation { summary }
 import ./model
 import ./samples { date, delete, move, noon, path, write }
-import ./tree { bytes_written, may_follow, tree_of }
+import ./tree { bytes_written, file_size, may_follow, tree_of }
 
 // Reconciles a listing that was made at noon on that day, one path at a time.
 pub fn reconcile(edit tree: Tree, top: Str, files: [(Text, Int)], day: Int = 10) -> Corrections {
@@ -23,7 +23,7 @@ test "a listing catches each kind of missed event, and only in its own folder" {
   made =
     reconcile(edit tree, "/a", [("/a/same", 1), ("/a/bigger", 2), ("/a/y/moved", 1), ("/a/new", 1)])
   expect made == Corrections { created: 1, resized: 1, moved: 1, deleted: 1 }
-  expect tree.file_size(path("/b/f")) == 1
+  expect file_size(tree, "/b/f") == 1
 }
 
 test "a rename that only a listing shows isn't growth" {
@@ -54,7 +54,7 @@ test "a missed rename isn't growth because a copy was moved after the scan" {
 test "a missed rename isn't shrinking because the scan missed a copy that was being renamed" {
   var tree = tree_of([write(1, "/old/f", 500), write(1, "/a/f", 500), move(11, "/a", "/b")])
   _ = reconcile(edit tree, "/", [("/z/f", 500)])
-  expect summary(tree, "/") == "" and tree.file_size(path("/z/f")) == 500
+  expect summary(tree, "/") == "" and file_size(tree, "/z/f") == 500
 }
 
 test "one end of a missed move is corrected if the other has since been deleted or written" {
@@ -119,7 +119,7 @@ test "any tree is made to match any listing, and its past is left alone" (seed: 
     }
   }
 
-  for file, size in after.sizes { expect tree.file_size(path(file)) == size }
+  for file, size in after.sizes { expect file_size(tree, file) == size }
   for folder in model.all_folders() {
     branch = any_branch(path(folder))
     expect tree.history.total(branch, date(9)).bytes == before.beneath(folder).sum()
@@ -266,7 +266,7 @@ fn Race.check_corrections(edit self, tree: Tree) {
   if not @judge.touched.has((top, at)) { @judge.touch(top, at) }
 
   for file in @known_files() {
-    size = tree.file_size(path(file))
+    size = file_size(tree, file)
     if size == @judge.files.sizes.get(file) { continue }
     expect model.overlap(file, top) and size == @listed.sizes.get(file)
 
@@ -333,12 +333,13 @@ test "a listing corrects all that it may and no more, whenever older and newer e
 
   for file in race.known_files() {
     if model.overlap(file, top) and not race.judge.is_stale(file, scan.at) {
-      expect tree.file_size(path(file)) == race.listed.sizes.get(file) or race.may_leave(file)
+      expect file_size(tree, file) == race.listed.sizes.get(file) or race.may_leave(file)
     }
   }
 
   for place in model.all_folders() {
-    expect tree.is_stale(path(place), scan.at - 1ms) == race.judge.is_stale(place, scan.at - 1ms)
+    expect tree.known(path(place), scan.at - 1ms).is_stale
+      == race.judge.is_stale(place, scan.at - 1ms)
   }
 
   while waiting.pop() is some(event) { race.send(edit tree, event) }

@@ -146,10 +146,6 @@ pub fn Tree.close(edit self, folder: TreePath, at: Moment) {
   @history.record(at, :removed(folder))
 }
 
-pub fn Tree.is_stale(self, path: TreePath, at: Moment) -> Bool { @trail(path).is_newer_than(at) }
-
-pub fn Tree.file_size(self, path: TreePath) -> FileSize? { @trail(path).end().content.file_size() }
-
 // What's at a path now, and whether an event there would be stale.
 pub data Known { file_size: FileSize?, is_folder: Bool, file_count: Int, is_stale: Bool }
 

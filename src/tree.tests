@@ -31,6 +31,8 @@ pub fn bytes_written(tree: Tree, before: Tree) -> Int {
   bytes
 }
 
+pub fn file_size(tree: Tree, file: Str) -> FileSize? { tree.content_at(path(file)).file_size() }
+
 fn Tree.content_at(self, at: TreePath) -> Content { @trail(at).end().content }
 fn Tree.bytes(self, at: Str) -> i128 { @content_at(path(at)).total().bytes }
 
