@@ -95,6 +95,9 @@ fn Listings.get_open(self, id: Str) -> Listing {
 // Does some background work for a listing whose time has come.
 pub fn Listings.step(edit self, id: Str, edit tree: Tree) {
   if @rows.get(id)?.status == :reconciling { @reconcile_oldest(edit tree) } else { @expire(id) }
+
+  // `jobs.when_due` only saves a step that changes its row's time. This changes it by so little
+  // that the next step is due at once.
   _ = @rows.update(id, listing => {
     listing.next_step_at = listing.next_step_at.map(at => at + 1ms)
   })
