@@ -7,13 +7,12 @@ part of tree
 pub data Traced { file: (FolderId, FileSize)? = none }
 
 // Follows the path by the names that folders had at `named_at`. Returns none unless it leads into a
-// folder that has been renamed since `at`, and nothing else has happened to it. `work` counts the
-// folders that had to be looked up.
-pub fn Tree.trace(self, path: TreePath, at: Moment, named_at: Moment, edit work: Int) -> Traced? {
+// folder that has been renamed since `at`, and nothing else has happened to it.
+pub fn Tree.trace(self, path: TreePath, at: Moment, named_at: Moment, edit work: Work) -> Traced? {
   names = path.names()
   var folder = above_root, is_renamed = false, traced = Traced {}
   for depth, name in names {
-    work += 1
+    work.count_step_down()
     entry = @entries.get((folder, name)) else break
     if depth == names.size - 1 {
       if entry.changed_at > at { return none }
@@ -37,7 +36,7 @@ pub fn Tree.trace(self, path: TreePath, at: Moment, named_at: Moment, edit work:
 
 // When the folder, or one above it, was last moved. Returns none if it has been deleted. It looks
 // no further up than a path can be long.
-fn Tree.last_move_of(self, folder: FolderId, edit work: Int) -> Moment? {
+fn Tree.last_move_of(self, folder: FolderId, edit work: Work) -> Moment? {
   var id = folder, moved_at = Moment.epoch(), room = paths.root.room()
   while id != above_root and room >= 0 {
     (parent, name) = try @history.last_home(id)
@@ -47,7 +46,7 @@ fn Tree.last_move_of(self, folder: FolderId, edit work: Int) -> Moment? {
     moved_at = max(moved_at, found.moved_at)
     id = parent
     room -= name.size + 1
-    work += 2 + name.size / 32
+    work.count_step_up(name)
   }
 
   moved_at

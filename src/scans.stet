@@ -6,6 +6,7 @@ import ./events { BelowRoot, Delete, Move, Write }
 import ./paths { TreePath }
 import ./totals { FileSize }
 import ./tree { FolderId, Traced, Tree }
+import ./work { Work }
 
 // A listing of everything beneath `path`, which an agent began to make at the time `at`.
 pub data Scan { id: Text, path: TreePath, at: Moment }
@@ -132,8 +133,8 @@ pub fn Scans.reconcile(
     @remove_if_empty(scan, scan.path, edit tree)
   }
 
-  var spent = 0
-  while spent < budget and not progress.is_done() {
+  var work = Work.new()
+  while work.units < budget and not progress.is_done() {
     after = progress.last_seen else scan.path
     next = match progress.pass {
       :removing => tree.next_after(after, scan.path, scan.at)
@@ -148,20 +149,17 @@ pub fn Scans.reconcile(
       continue
     }
 
-    spent += work_for(path)
+    work.count_path(path)
     match progress.pass {
-      :resizing => spent += @resize(scan, path, edit tree, edit progress.corrections)
-      :removing => spent += @remove(scan, path, edit tree, edit progress.corrections)
-      :moving => spent += @move(scan, path, edit tree, edit progress.corrections)
+      :resizing => @resize(scan, path, edit tree, edit progress.corrections, edit work)
+      :removing => @remove(scan, path, edit tree, edit progress.corrections, edit work)
+      :moving => @move(scan, path, edit tree, edit progress.corrections, edit work)
       :closing => @close(scan, path, edit tree)
       :creating => @create(scan, path, edit tree, edit progress.corrections)
       :done => {}
     }
   }
 }
-
-// This bounds both the number of rows that a change writes and their size.
-fn work_for(path: TreePath) -> Int { 4 + path.depth() + path.prefix.size / 32 }
 
 fn Scans.next_after(self, scan: Scan, after: TreePath) -> TreePath? {
   [key] =
@@ -184,17 +182,16 @@ fn Scans.listed(self, scan: Scan, path: TreePath) -> Listed {
   @files.get((scan.id, path.prefix)) else panic("the path came from this scan")
 }
 
-// Returns the work that was done at other paths, as the next two passes do.
 fn Scans.resize(
   edit self,
   scan: Scan,
   path: TreePath,
   edit tree: Tree,
   edit made: Corrections,
-) -> Int {
+  edit work: Work,
+) {
   claim tree.differs_only_on(old tree, scan.at)
 
-  var work = 0
   (size, known) = (@listed(scan, path).size, tree.known(path, scan.at))
   renamed = if known.is_stale { renamed_files(scan, path, tree, edit work) } else { [] }
   if renamed.filter_map(traced => traced.file).first_where(file => file.1 == size) is some(file) {
@@ -206,13 +203,11 @@ fn Scans.resize(
     outcome = tree.apply(:resize(Write { at: scan.at, path, size }))
     if outcome is :applied { made.resized += 1 } else { made.stale += 1 }
   }
-
-  work
 }
 
 // Where a listed path leads, if a rename is all that has made it stale. The scan may have seen its
 // folders before they were renamed, or after.
-fn renamed_files(scan: Scan, path: TreePath, tree: Tree, edit work: Int) -> List<Traced> {
+fn renamed_files(scan: Scan, path: TreePath, tree: Tree, edit work: Work) -> List<Traced> {
   [scan.at, scan.at + forever].filter_map(
     named_at => tree.trace(path, scan.at, named_at, edit work)
   )
@@ -224,16 +219,16 @@ fn Scans.remove(
   path: TreePath,
   edit tree: Tree,
   edit made: Corrections,
-) -> Int {
+  edit work: Work,
+) {
   claim tree.differs_only_on(old tree, scan.at)
 
-  var work = 0
-  if path.room() >= 0 and @files.has((scan.id, path.prefix)) { return work }
+  if path.room() >= 0 and @files.has((scan.id, path.prefix)) { return }
 
   known = tree.known(path, scan.at)
   if known.is_stale {
     if tree.trace(path, scan.at, scan.at, edit work)?.file is some((folder, size)) {
-      if @files.count_by(it => it.found, (scan.id, folder, path.name())) > 0 { return work }
+      if @files.count_by(it => it.found, (scan.id, folder, path.name())) > 0 { return }
       if not @keep_for_twin(scan, path, Gone { size, is_renamed: true }) { made.stale += 1 }
     } else if known.file_size is not none {
       made.stale += 1
@@ -247,8 +242,6 @@ fn Scans.remove(
     is_kept = known.file_size is some(size) and @keep_for_twin(scan, path, Gone { size })
     if not is_kept { delete_files(scan, path, edit tree, edit made) }
   }
-
-  work
 }
 
 // Leaves the file to the next pass, if it has a twin and a path that could have been listed.
@@ -302,26 +295,25 @@ fn delete_files(scan: Scan, path: TreePath, edit tree: Tree, edit made: Correcti
   if outcome is :applied { made.deleted += file_count } else { made.stale += file_count }
 }
 
-// Deals with that gone file, or with a pair of twins that has to go first. Returns the work that
-// was done at other paths.
+// Deals with that gone file, or with a pair of twins that has to go first.
 fn Scans.move(
   edit self,
   scan: Scan,
   path: TreePath,
   edit tree: Tree,
   edit made: Corrections,
-) -> Int {
+  edit work: Work,
+) {
   claim tree.differs_only_on(old tree, scan.at)
 
   size = @gone_file(scan, path).size
-  Pair { from, to, work: searching } = @closest_pair(scan, path, size) else {
+  Pair { from, to } = @closest_pair(scan, path, size, edit work) else {
     @delete_gone(scan, path, edit tree, edit made)
-    return 0
+    return
   }
 
   // A file that's stale is left alone, and the other one may still have a twin. But if it's only
   // been renamed, then to correct the other would turn a move into growth.
-  var work = searching
   (source, target) = (tree.known(from, scan.at), tree.known(to, scan.at))
   if source.is_stale and tree.trace(from, scan.at, scan.at, edit work) is none {
     @gone.remove((scan.id, from.prefix))
@@ -342,8 +334,6 @@ fn Scans.move(
     @delete_gone(scan, from, edit tree, edit made)
     @create(scan, to, edit tree, edit made)
   }
-
-  work
 }
 
 fn Scans.gone_file(self, scan: Scan, path: TreePath) -> Gone {
@@ -366,16 +356,16 @@ fn Scans.delete_gone(
   }
 }
 
-data Pair { from: TreePath, to: TreePath, work: Int = 0 }
+data Pair { from: TreePath, to: TreePath }
 
 // Starting from a gone file, finds one and a new twin such that neither has a nearer twin. So a
 // file is only taken to have crossed a folder's edge if there's nothing to pair it with inside. Of
 // twins that are as near, it takes the first, which pairs a renamed folder's files in order.
-fn Scans.closest_pair(self, scan: Scan, gone: TreePath, size: FileSize) -> Pair? {
+fn Scans.closest_pair(self, scan: Scan, gone: TreePath, size: FileSize, edit work: Work) -> Pair? {
   twins = twin_key(scan.id, gone, size)
   var pair = Pair { from: gone, to: try @new_twin(twins, scan.path) }
   loop {
-    pair.work += work_for(pair.to)
+    work.count_path(pair.to)
     if pair.from.overlaps(pair.to) { return pair }
 
     fork = pair.from.shared_depth(pair.to) + 1

@@ -9,6 +9,7 @@ import ./events { Delete, Event, Move, Outcome, Write }
 import ./history { History }
 import ./paths { TreePath }
 import ./totals { FileSize, Total }
+import ./work { Work }
 
 pub type FolderId = Int
 

@@ -193,7 +193,7 @@ test "a gain on the wrong date, a wrong link or a wrong journal is noticed" {
 
 // The file at that path, by the names of day 2, or else why there's none.
 fn traced(events: [Event], file: Str) -> Text {
-  var work = 0
+  var work = Work.new()
   tree = tree_of([write(1, "/a/b/f", 7), write(1, "/a/g", 1)] + events)
   found =
     tree.trace(path(file), samples.noon(2), samples.noon(2), edit work) else return "not renamed"
@@ -228,7 +228,7 @@ test "a path isn't traced if more than a rename has happened to it, or less" {
 }
 
 test "a folder is found by its id for as long as it's in the tree" (seed: u64) {
-  var rng = random.new(seed), work = 0
+  var rng = random.new(seed), work = Work.new()
   tree = tree_with_skips(model.random_events(edit rng))
 
   var held = Set<FolderId>(), waiting: List<FolderId> = [above_root]
