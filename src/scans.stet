@@ -5,7 +5,7 @@ import server/store
 import ./events { BelowRoot, Delete, Move, Write }
 import ./paths { TreePath }
 import ./totals { FileSize }
-import ./tree { FolderId, Traced, Tree }
+import ./tree { FolderId, Naming, Traced, Tree }
 import ./work { Work }
 
 // A listing of everything beneath `path`, which an agent began to make at the time `at`.
@@ -193,9 +193,8 @@ fn Scans.resize(
   claim tree.differs_only_on(old tree, scan.at)
 
   (size, known) = (@listed(scan, path).size, tree.known(path, scan.at))
-  renamed = if known.is_stale { renamed_files(scan, path, tree, edit work) } else { [] }
-  if renamed.filter_map(traced => traced.file).first_where(file => file.1 == size) is some(file) {
-    @files.put((scan.id, path.prefix), Listed { size, found_in: file.0 })
+  if known.is_stale and renamed_holder(scan, path, size, tree, edit work) is some(folder) {
+    @files.put((scan.id, path.prefix), Listed { size, found_in: folder })
     if known.file_size is none { made.stale += 2 }  // It differs at its old path and its new one.
   } else if known.file_size is none {
     @files.put((scan.id, path.prefix), Listed { size, is_new: true })
@@ -205,12 +204,24 @@ fn Scans.resize(
   }
 }
 
-// Where a listed path leads, if a rename is all that has made it stale. The scan may have seen its
-// folders before they were renamed, or after.
-fn renamed_files(scan: Scan, path: TreePath, tree: Tree, edit work: Work) -> List<Traced> {
-  [scan.at, scan.at + forever].filter_map(
-    named_at => tree.trace(path, scan.at, named_at, edit work)
-  )
+// The scan may have seen a listed path's folders before they were renamed, or after.
+fn trace_listed(scan: Scan, path: TreePath, tree: Tree, edit work: Work) -> List<Traced> {
+  Naming.all.map(naming => tree.trace(path, scan.at, naming, edit work))
+}
+
+// The renamed folder in which the tree has that listed file.
+fn renamed_holder(
+  scan: Scan,
+  path: TreePath,
+  size: FileSize,
+  tree: Tree,
+  edit work: Work,
+) -> FolderId? {
+  for traced in trace_listed(scan, path, tree, edit work) {
+    if traced is :renamed_file(folder, its_size) and its_size == size { return folder }
+  }
+
+  none
 }
 
 fn Scans.remove(
@@ -227,7 +238,7 @@ fn Scans.remove(
 
   known = tree.known(path, scan.at)
   if known.is_stale {
-    if tree.trace(path, scan.at, scan.at, edit work)?.file is some((folder, size)) {
+    if tree.trace(path, scan.at, :at_scan, edit work) is :renamed_file(folder, size) {
       if @files.count_by(it => it.found, (scan.id, folder, path.name())) > 0 { return }
       if not @keep_for_twin(scan, path, Gone { size, is_renamed: true }) { made.stale += 1 }
     } else if known.file_size is not none {
@@ -315,10 +326,11 @@ fn Scans.move(
   // A file that's stale is left alone, and the other one may still have a twin. But if it's only
   // been renamed, then to correct the other would turn a move into growth.
   (source, target) = (tree.known(from, scan.at), tree.known(to, scan.at))
-  if source.is_stale and tree.trace(from, scan.at, scan.at, edit work) is none {
+  if source.is_stale and tree.trace(from, scan.at, :at_scan, edit work) is :not_renamed {
     @gone.remove((scan.id, from.prefix))
     made.stale += 1
-  } else if target.is_stale and renamed_files(scan, to, tree, edit work).is_empty() {
+  } else if target.is_stale
+      and trace_listed(scan, to, tree, edit work).all(traced => traced is :not_renamed) {
     @create(scan, to, edit tree, edit made)
   } else if source.is_stale or target.is_stale {
     @gone.remove((scan.id, from.prefix))

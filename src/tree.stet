@@ -1,6 +1,6 @@
 // The file tree as it now stands. An entry is stored under its folder's id and not its path, so
 // moving or deleting a folder takes the same work however much it holds.
-part renames
+part tracing
 
 import time
 import server/store

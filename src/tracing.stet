@@ -2,36 +2,39 @@
 // since been renamed.
 part of tree
 
-// What's known of a path in a folder that has been renamed: the file that's there, if any, and the
-// id of the folder directly above that.
-pub data Traced { file: (FolderId, FileSize)? = none }
+// A path may go by the names that folders had when a scan began, or by those that they have today.
+pub type Naming = at_scan | today
 
-// Follows the path by the names that folders had at `named_at`. Returns none unless it leads into a
-// folder that has been renamed since `at`, and nothing else has happened to it.
-pub fn Tree.trace(self, path: TreePath, at: Moment, named_at: Moment, edit work: Work) -> Traced? {
+// A path is `renamed` if it leads into a folder that has been renamed since the scan began, and
+// nothing else has happened to it. `folder` is the one that's directly above the file.
+pub type Traced = not_renamed | renamed_no_file | renamed_file(folder: FolderId, size: FileSize)
+
+// Follows the path, for a scan that began at `at`.
+pub fn Tree.trace(self, path: TreePath, at: Moment, naming: Naming, edit work: Work) -> Traced {
   names = path.names()
-  var folder = above_root, is_renamed = false, traced = Traced {}
+  var folder = above_root, is_renamed = false, traced: Traced = :renamed_no_file
   for depth, name in names {
     work.count_step_down()
     entry = @entries.get((folder, name)) else break
     if depth == names.size - 1 {
-      if entry.changed_at > at { return none }
-      traced.file = entry.content.file_size().map(size => (folder, size))
-    } else if entry.replaced_at > named_at {
+      if entry.changed_at > at { return :not_renamed }
+      if entry.content is :file(size) { traced = :renamed_file(folder, size) }
+    } else if naming is :at_scan and entry.replaced_at > at {
       // A name that stood for nothing then may have been seen while it stood for a folder.
-      folder = try (@history.child_at(folder, name, named_at)
-        else @history.next_child(folder, name, named_at))
+      folder = @history.child_at(folder, name, at)
+        else @history.next_child(folder, name, at)
+        else return :not_renamed
       if entry.content.folder_id() != folder { is_renamed = true }
     } else if entry.content is :folder(found) {
       folder = found.id
     } else {
-      if entry.replaced_at > at { return none }
+      if entry.replaced_at > at { return :not_renamed }
       break
     }
   }
 
-  moved_at = try @last_move_of(folder, edit work)
-  if is_renamed or moved_at > at { traced } else { none }
+  moved_at = @last_move_of(folder, edit work) else return :not_renamed
+  if is_renamed or moved_at > at { traced } else { :not_renamed }
 }
 
 // When the folder, or one above it, was last moved. Returns none if it has been deleted. It looks
