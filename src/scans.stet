@@ -18,6 +18,8 @@ data Listed { size: FileSize, is_new: Bool = false, found_in: FolderId? = none }
 // A scan's id and a path's prefix. In that order, everything beneath a path comes right after it.
 type FileKey = (Text, Text)
 
+fn Scan.key(self, path: TreePath) -> FileKey { (@id, path.prefix) }
+
 // A scan's id, and a file's name and size. The name is hashed, or a long one wouldn't fit in a key.
 type TwinKey = (Text, [u8; 32], Int)
 
@@ -54,6 +56,12 @@ fn path_in(key: FileKey) -> BelowRoot {
   TreePath.read(key.1.trim_suffix("/")) else panic("a listed file has a valid path")
 }
 
+fn first_path<V: store.DiskRow + Copy + Owned, O: store.Order<FileKey, V, store.OnDisk>>(
+  take rows: store.Iter<FileKey, V, store.OnDisk, O>,
+) -> TreePath? {
+  rows.limit(1).keys().first().map(path_in)
+}
+
 pub type Scans {
   files: store.Table<FileKey, Listed, store.OnDisk, ListedIndexes> = store.Table(),
   gone: store.Table<FileKey, Gone, store.OnDisk, GoneIndexes> = store.Table(),
@@ -70,7 +78,7 @@ pub type Added = added | repeated | clashes
 pub fn Scans.add(edit self, scan: Scan, path: TreePath, size: FileSize) -> Added {
   require scan.path.is_above(path)
 
-  key: FileKey = (scan.id, path.prefix)
+  key = scan.key(path)
   is_repeat = @files.has(key)
   if not is_repeat and @neighbors(scan, path).any(file => file.overlaps(path)) { return :clashes }
 
@@ -80,7 +88,7 @@ pub fn Scans.add(edit self, scan: Scan, path: TreePath, size: FileSize) -> Added
 
 // The listed files on either side of the path. No other shares more of its names.
 fn Scans.neighbors(self, scan: Scan, path: TreePath) -> List<TreePath> {
-  key: FileKey = (scan.id, path.prefix)
+  key = scan.key(path)
   keys = @files.all().under(scan.id).before(key).reversed().limit(1).keys()
     + @files.all().under(scan.id).from(key).limit(1).keys()
   keys.map(neighbor => path_in(neighbor))
@@ -135,14 +143,7 @@ pub fn Scans.reconcile(
 
   var work = Work.new()
   while work.units < budget and not progress.is_done() {
-    after = progress.last_seen else scan.path
-    next = match progress.pass {
-      :removing => tree.next_after(after, scan.path, scan.at)
-      :moving => @first_gone(scan, after)
-      :closing => @next_vanished(scan, after)
-      else => @next_after(scan, after)
-    }
-
+    next = @next_path(scan, progress, tree)
     progress.last_seen = next
     path = next else {
       progress.pass = Pass.all[Int(progress.pass) + 1]
@@ -161,25 +162,20 @@ pub fn Scans.reconcile(
   }
 }
 
-fn Scans.next_after(self, scan: Scan, after: TreePath) -> TreePath? {
-  [key] =
-    @files.all().under(scan.id).after((scan.id, after.prefix)).limit(1).keys() else return none
-  path_in(key)
-}
-
-// This is `start` again until that has been dealt with.
-fn Scans.first_gone(self, scan: Scan, start: TreePath) -> TreePath? {
-  [key] = @gone.all().under(scan.id).from((scan.id, start.prefix)).limit(1).keys() else return none
-  path_in(key)
-}
-
-fn Scans.next_vanished(self, scan: Scan, start: TreePath) -> TreePath? {
-  rest = @vanished.all().under(scan.id).from((scan.id, start.prefix))
-  rest.limit(1).keys().first().map(path_in)
+// A gone file or a vanished folder comes up again until it has been dealt with.
+fn Scans.next_path(self, scan: Scan, progress: Progress, tree: Tree) -> TreePath? {
+  last = progress.last_seen else scan.path
+  match progress.pass {
+    :resizing | :creating => first_path(@files.all().under(scan.id).after(scan.key(last)))
+    :removing => tree.next_after(last, scan.path, scan.at)
+    :moving => first_path(@gone.all().under(scan.id).from(scan.key(last)))
+    :closing => first_path(@vanished.all().under(scan.id).from(scan.key(last)))
+    :done => none
+  }
 }
 
 fn Scans.listed(self, scan: Scan, path: TreePath) -> Listed {
-  @files.get((scan.id, path.prefix)) else panic("the path came from this scan")
+  @files.get(scan.key(path)) else panic("the path came from this scan")
 }
 
 fn Scans.resize(
@@ -194,10 +190,10 @@ fn Scans.resize(
 
   (size, known) = (@listed(scan, path).size, tree.known(path, scan.at))
   if known.is_stale and renamed_holder(scan, path, size, tree, edit work) is some(folder) {
-    @files.put((scan.id, path.prefix), Listed { size, found_in: folder })
+    @files.put(scan.key(path), Listed { size, found_in: folder })
     if known.file_size is none { made.stale += 2 }  // It differs at its old path and its new one.
   } else if known.file_size is none {
-    @files.put((scan.id, path.prefix), Listed { size, is_new: true })
+    @files.put(scan.key(path), Listed { size, is_new: true })
   } else if known.file_size != size {
     outcome = tree.apply(:resize(Write { at: scan.at, path, size }))
     if outcome is :applied { made.resized += 1 } else { made.stale += 1 }
@@ -234,7 +230,7 @@ fn Scans.remove(
 ) {
   claim tree.differs_only_on(old tree, scan.at)
 
-  if path.room() >= 0 and @files.has((scan.id, path.prefix)) { return }
+  if path.room() >= 0 and @files.has(scan.key(path)) { return }
 
   known = tree.known(path, scan.at)
   if known.is_stale {
@@ -261,14 +257,14 @@ fn Scans.keep_for_twin(edit self, scan: Scan, path: TreePath, file: Gone) -> Boo
     return false
   }
 
-  @gone.put((scan.id, path.prefix), file)
+  @gone.put(scan.key(path), file)
   true
 }
 
 // A file has gone from that folder. The one that's noted may be stale, if there's a new one at its
 // path.
 fn Scans.note_vanished(edit self, scan: Scan, folder: TreePath) {
-  key: FileKey = (scan.id, (@outermost_lacked(scan, folder) else return).prefix)
+  key = scan.key(@outermost_lacked(scan, folder) else return)
   if not @vanished.has(key) { @vanished.put(key, Vanished {}) }
 }
 
@@ -295,7 +291,7 @@ fn Scans.outermost_lacked(self, scan: Scan, folder: TreePath) -> TreePath? {
 }
 
 fn Scans.close(edit self, scan: Scan, folder: TreePath, edit tree: Tree) {
-  @vanished.remove((scan.id, folder.prefix))
+  @vanished.remove(scan.key(folder))
   tree.close(folder, scan.at)
 }
 
@@ -327,19 +323,19 @@ fn Scans.move(
   // been renamed, then to correct the other would turn a move into growth.
   (source, target) = (tree.known(from, scan.at), tree.known(to, scan.at))
   if source.is_stale and tree.trace(from, scan.at, :at_scan, edit work) is :not_renamed {
-    @gone.remove((scan.id, from.prefix))
+    @gone.remove(scan.key(from))
     made.stale += 1
   } else if target.is_stale
       and trace_listed(scan, to, tree, edit work).all(traced => traced is :not_renamed) {
     @create(scan, to, edit tree, edit made)
   } else if source.is_stale or target.is_stale {
-    @gone.remove((scan.id, from.prefix))
-    @files.remove((scan.id, to.prefix))
+    @gone.remove(scan.key(from))
+    @files.remove(scan.key(to))
     made.stale += 2
   } else if source.file_size == size and not from.overlaps(to) {
     _ = tree.apply(:move(Move { at: scan.at, from, to }))
-    @gone.remove((scan.id, from.prefix))
-    @files.remove((scan.id, to.prefix))
+    @gone.remove(scan.key(from))
+    @files.remove(scan.key(to))
     made.moved += 1
   } else {
     // It was in the way of this move or an earlier one. These two still come to no growth.
@@ -349,7 +345,7 @@ fn Scans.move(
 }
 
 fn Scans.gone_file(self, scan: Scan, path: TreePath) -> Gone {
-  @gone.get((scan.id, path.prefix)) else panic("the path came from this scan")
+  @gone.get(scan.key(path)) else panic("the path came from this scan")
 }
 
 fn Scans.delete_gone(
@@ -359,7 +355,7 @@ fn Scans.delete_gone(
   edit tree: Tree,
   edit made: Corrections,
 ) {
-  @gone.remove((scan.id, path.prefix))
+  @gone.remove(scan.key(path))
   known = tree.known(path, scan.at)
   if known.is_stale {
     made.stale += 1
@@ -396,25 +392,22 @@ fn Scans.closest_pair(self, scan: Scan, gone: TreePath, size: FileSize, edit wor
 
 // These three find the first such file that's at or beneath `top`.
 fn Scans.new_twin(self, twins: TwinKey, top: TreePath) -> TreePath? {
-  within = @files.all_with_key(it => it.new_files, twins).with_prefix((twins.0, top.prefix))
-  within.limit(1).keys().first().map(path_in)
+  first_path(@files.all_with_key(it => it.new_files, twins).with_prefix((twins.0, top.prefix)))
 }
 
 fn Scans.gone_twin(self, twins: TwinKey, top: TreePath) -> TreePath? {
-  within = @gone.all_with_key(it => it.files, twins).with_prefix((twins.0, top.prefix))
-  within.limit(1).keys().first().map(path_in)
+  first_path(@gone.all_with_key(it => it.files, twins).with_prefix((twins.0, top.prefix)))
 }
 
 fn Scans.gone_twin_in_place(self, twins: TwinKey, top: TreePath) -> TreePath? {
-  within = @gone.all_with_key(it => it.in_place, twins).with_prefix((twins.0, top.prefix))
-  within.limit(1).keys().first().map(path_in)
+  first_path(@gone.all_with_key(it => it.in_place, twins).with_prefix((twins.0, top.prefix)))
 }
 
 fn Scans.create(edit self, scan: Scan, path: TreePath, edit tree: Tree, edit made: Corrections) {
   claim tree.differs_only_on(old tree, scan.at)
 
   Listed { size, is_new, .. } = @listed(scan, path)
-  @files.remove((scan.id, path.prefix))
+  @files.remove(scan.key(path))
   if not is_new { return }
 
   outcome = tree.apply(:create(Write { at: scan.at, path, size }))
