@@ -1,5 +1,5 @@
 // Holds the files of full listings, and what the passes note as they make the tree match them.
-part scans/passes, scans/twins
+part scans/passes, scans/renames, scans/twins
 
 import sha256
 import server/store

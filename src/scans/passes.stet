@@ -6,8 +6,7 @@ part of scans
 // - `resizing` goes through the listed files, corrects their sizes, and marks those that are new.
 // - `removing` goes through the tree's files, and deletes those that aren't listed, unless they
 //   have a twin. It notes the folders that have vanished, and deletes those that were empty.
-// - `moving` moves those to their twins, and deletes any that are left over. If either of a pair
-//   has been renamed since the scan began, both are left to the next listing.
+// - `moving` moves those to their twins, and deletes any that are left over.
 // - `closing` records that the vanished folders were deleted, now that their files have gone.
 // - `creating` adds the new files that weren't moved there, and forgets the listed ones.
 pub type Pass = resizing | removing | moving | closing | creating | done
@@ -88,8 +87,7 @@ fn Scans.resize(
   claim tree.differs_only_on(old tree, scan.at)
 
   (size, known) = (@listed(scan, path).size, tree.known(path, scan.at))
-  if known.is_stale and renamed_holder(scan, path, size, tree, edit work) is some(folder) {
-    @files.put(scan.key(path), Listed { size, found_in: folder })
+  if known.is_stale and @note_if_renamed(scan, path, size, tree, edit work) {
     if known.file_size is none { made.stale += 2 }  // It differs at its old path and its new one.
   } else if known.file_size is none {
     @files.put(scan.key(path), Listed { size, is_new: true })
@@ -97,26 +95,6 @@ fn Scans.resize(
     outcome = tree.apply(:resize(Write { at: scan.at, path, size }))
     if outcome is :applied { made.resized += 1 } else { made.stale += 1 }
   }
-}
-
-// The scan may have seen a listed path's folders before they were renamed, or after.
-fn trace_listed(scan: Scan, path: TreePath, tree: Tree, edit work: Work) -> List<Traced> {
-  Naming.all.map(naming => tree.trace(path, scan.at, naming, edit work))
-}
-
-// The renamed folder in which the tree has that listed file.
-fn renamed_holder(
-  scan: Scan,
-  path: TreePath,
-  size: FileSize,
-  tree: Tree,
-  edit work: Work,
-) -> FolderId? {
-  for traced in trace_listed(scan, path, tree, edit work) {
-    if traced is :renamed_file(folder, its_size) and its_size == size { return folder }
-  }
-
-  none
 }
 
 fn Scans.remove(
@@ -133,12 +111,8 @@ fn Scans.remove(
 
   known = tree.known(path, scan.at)
   if known.is_stale {
-    if tree.trace(path, scan.at, :at_scan, edit work) is :renamed_file(folder, size) {
-      if @files.count_by(it => it.found, (scan.id, folder, path.name())) > 0 { return }
-      if not @keep_for_twin(scan, path, Gone { size, is_renamed: true }) { made.stale += 1 }
-    } else if known.file_size is not none {
-      made.stale += 1
-    }
+    is_spared = @spare_if_renamed(scan, path, tree, edit made, edit work)
+    if not is_spared and known.file_size is not none { made.stale += 1 }
   } else if known.file_count == 0 {
     @remove_if_empty(scan, path, edit tree)
   } else {
@@ -203,33 +177,32 @@ fn Scans.move(
   claim tree.differs_only_on(old tree, scan.at)
 
   size = @gone_file(scan, path).size
-  Pair { from, to } = @closest_pair(scan, path, size, edit work) else {
+  pair = @closest_pair(scan, path, size, edit work) else {
     @delete_gone(scan, path, edit tree, edit made)
     return
   }
 
-  // A file that's stale is left alone, and the other one may still have a twin. But if it's only
-  // been renamed, then to correct the other would turn a move into growth.
-  (source, target) = (tree.known(from, scan.at), tree.known(to, scan.at))
-  if source.is_stale and tree.trace(from, scan.at, :at_scan, edit work) is :not_renamed {
-    @gone.remove(scan.key(from))
-    made.stale += 1
-  } else if target.is_stale
-      and trace_listed(scan, to, tree, edit work).all(traced => traced is :not_renamed) {
-    @create(scan, to, edit tree, edit made)
-  } else if source.is_stale or target.is_stale {
-    @gone.remove(scan.key(from))
-    @files.remove(scan.key(to))
-    made.stale += 2
-  } else if source.file_size == size and not from.overlaps(to) {
-    _ = tree.apply(:move(Move { at: scan.at, from, to }))
-    @gone.remove(scan.key(from))
-    @files.remove(scan.key(to))
-    made.moved += 1
-  } else {
-    // It was in the way of this move or an earlier one. These two still come to no growth.
-    @delete_gone(scan, from, edit tree, edit made)
-    @create(scan, to, edit tree, edit made)
+  // A file that's superseded is left alone, and the other one may still have a twin.
+  match pair.staleness(scan, tree, edit work) {
+    :from_superseded => {
+      @gone.remove(scan.key(pair.from))
+      made.stale += 1
+    }
+    :to_superseded => @create(scan, pair.to, edit tree, edit made)
+    :renamed => {
+      @forget_pair(scan, pair)
+      made.stale += 2
+    }
+    :neither if pair.can_move(size, scan, tree) => {
+      _ = tree.apply(:move(Move { at: scan.at, from: pair.from, to: pair.to }))
+      @forget_pair(scan, pair)
+      made.moved += 1
+    }
+    :neither => {
+      // It was in the way of this move or an earlier one. These two still come to no growth.
+      @delete_gone(scan, pair.from, edit tree, edit made)
+      @create(scan, pair.to, edit tree, edit made)
+    }
   }
 }
 

@@ -12,7 +12,17 @@ fn Scans.keep_for_twin(edit self, scan: Scan, path: TreePath, file: Gone) -> Boo
   true
 }
 
+// A gone file, and its twin.
 data Pair { from: TreePath, to: TreePath }
+
+fn Pair.can_move(self, size: FileSize, scan: Scan, tree: Tree) -> Bool {
+  tree.known(@from, scan.at).file_size == size and not @from.overlaps(@to)
+}
+
+fn Scans.forget_pair(edit self, scan: Scan, pair: Pair) {
+  @gone.remove(scan.key(pair.from))
+  @files.remove(scan.key(pair.to))
+}
 
 // Starting from a gone file, finds one and a new twin such that neither has a nearer twin. So a
 // file is only taken to have crossed a folder's edge if there's nothing to pair it with inside. Of
@@ -29,24 +39,19 @@ fn Scans.closest_pair(self, scan: Scan, gone: TreePath, size: FileSize, edit wor
       pair.to = nearer
     } else if @gone_twin(twins, pair.to.ancestor(fork)) is some(nearer) {
       pair.from = nearer
-    } else if @gone_file(scan, pair.from).is_renamed {
-      // The scan may only have missed that one, so another that's as near goes first.
-      pair.from = @gone_twin_in_place(twins, pair.to.ancestor(fork - 1)) else return pair
+    } else if @unrenamed_rival(scan, pair, twins) is some(rival) {
+      pair.from = rival
     } else {
       return pair
     }
   }
 }
 
-// These three find the first such file that's at or beneath `top`.
+// These two find the first such file that's at or beneath `top`.
 fn Scans.new_twin(self, twins: TwinKey, top: TreePath) -> TreePath? {
   first_path(@files.all_with_key(it => it.new_files, twins).with_prefix((twins.0, top.prefix)))
 }
 
 fn Scans.gone_twin(self, twins: TwinKey, top: TreePath) -> TreePath? {
   first_path(@gone.all_with_key(it => it.files, twins).with_prefix((twins.0, top.prefix)))
-}
-
-fn Scans.gone_twin_in_place(self, twins: TwinKey, top: TreePath) -> TreePath? {
-  first_path(@gone.all_with_key(it => it.in_place, twins).with_prefix((twins.0, top.prefix)))
 }
