@@ -1,7 +1,6 @@
 import random
 import ./access { any_branch }
 import ./events { Event }
-import ./explanation { summary }
 import ./model
 import ./samples { date, delete, move, noon, path, write }
 import ./tree { bytes_written, file_size, may_follow, tree_of }
@@ -24,54 +23,6 @@ test "a listing catches each kind of missed event, and only in its own folder" {
     reconcile(edit tree, "/a", [("/a/same", 1), ("/a/bigger", 2), ("/a/y/moved", 1), ("/a/new", 1)])
   expect made == Corrections { created: 1, resized: 1, moved: 1, deleted: 1 }
   expect file_size(tree, "/b/f") == 1
-}
-
-test "a rename that only a listing shows isn't growth" {
-  var tree = tree_of([write(1, "/old/1/f", 5), write(1, "/old/2/f", 5), write(1, "/old/g", 7)])
-  _ = reconcile(edit tree, "/", [("/new/1/f", 5), ("/new/2/f", 5), ("/new/3/f", 5), ("/new/g", 7)])
-  found = explanation.explain(tree.history, any_branch(paths.root), date(1), date(10), 10)
-  expect (found?.causes else []).map(cause => "{cause.path} {cause.amount.growth}") == ["/new/3 5"]
-}
-
-test "a missed rename isn't growth because a copy was made elsewhere" {
-  var tree = tree_of([write(1, "/eng/old/f", 500)])
-  _ = reconcile(edit tree, "/", [("/backup/f", 500), ("/eng/new/f", 500)])
-  expect summary(tree, "/eng") == "" and summary(tree, "/") == "/backup 500 0"
-}
-
-test "a missed rename isn't shrinking because a copy was deleted elsewhere" {
-  var tree = tree_of([write(1, "/eng/f", 500), write(1, "/hr/old/f", 500)])
-  _ = reconcile(edit tree, "/", [("/hr/new/f", 500)])
-  expect summary(tree, "/hr") == "" and summary(tree, "/") == "/eng -500 0"
-}
-
-test "a missed rename isn't growth because a copy was moved after the scan" {
-  var tree = tree_of([write(1, "/old/f", 500), write(1, "/a/f", 500), move(11, "/a", "/b")])
-  _ = reconcile(edit tree, "/", [("/a/f", 500), ("/z/f", 500)])
-  expect summary(tree, "/") == ""
-}
-
-test "a missed rename isn't shrinking because the scan missed a copy that was being renamed" {
-  var tree = tree_of([write(1, "/old/f", 500), write(1, "/a/f", 500), move(11, "/a", "/b")])
-  _ = reconcile(edit tree, "/", [("/z/f", 500)])
-  expect summary(tree, "/") == "" and file_size(tree, "/z/f") == 500
-}
-
-test "one end of a missed move is corrected if the other has since been deleted or written" {
-  (later, bytes) = each(
-    ([move(11, "/a", "/z"), delete(11, "/z")], 502),
-    ([move(11, "/b", "/z"), delete(11, "/z/v")], 3),
-    ([move(11, "/b", "/z"), write(11, "/z/v/f", 600)], 603),
-  )
-  var tree = tree_of([write(1, "/a/v/f", 500), write(1, "/a/k", 1), write(1, "/b/j", 2)] + later)
-  _ = reconcile(edit tree, "/", [("/b/v/f", 500), ("/a/k", 1), ("/b/j", 2)])
-  expect tree.history.total(any_branch(paths.root), date(11)).bytes == bytes
-}
-
-test "a file that was both moved and copied is growth once, although its folder was renamed" {
-  var tree = tree_of([write(1, "/a/f", 500), move(11, "/a", "/z")])
-  _ = reconcile(edit tree, "/", [("/b/f", 500), ("/c/f", 500)])
-  expect summary(tree, "/") == "/c 500 0"
 }
 
 test "a listing doesn't undo what happened after it began" {
@@ -126,69 +77,6 @@ test "any tree is made to match any listing, and its past is left alone" (seed: 
     expect tree.history.total(branch, date(10)).bytes == after.beneath(folder).sum()
     expect tree.history.total(branch, date(10)).files == after.beneath(folder).size
   }
-}
-
-// Events beneath `top`, on files with those names, of which many have the same size too.
-fn look_alikes(edit rng: random.Rng, top: Str, names: [Str], only_moves: Bool) -> List<Event> {
-  var events = List<Event>()
-  for _ in 0..12 {
-    (from, to) = (top + model.random_path(edit rng), top + model.random_path(edit rng))
-    if not only_moves and rng.below(3) > 0 {
-      events.push(write(1, "{to}/{names[rng.below(names.size)]}", 1 + rng.below(2)))
-    } else if not model.overlap(from, to) {
-      events.push(move(1, from, to))
-    }
-  }
-
-  events
-}
-
-// "/top/in-" sorts after "/top/in", but its files' paths sort before that folder's.
-test "missed moves are nothing to a folder that holds them, whatever look-alikes come and go" (
-  seed: u64,
-) {
-  var rng = random.new(seed), tree = Tree.new(), judge = model.Judge {}
-  inside = "/top/in"
-  outside: List<Text> = ["/early", "/top/in-", "/top/later"]
-
-  // With the second pair of names, a file can take the place of a folder.
-  names = [["f", "g"], ["a", "ab"]][rng.below(2)]
-  for top in outside + [inside, "{inside}/kept"] {
-    for event in look_alikes(edit rng, top, names, only_moves: false) {
-      expect tree.apply(event) == judge.apply(event)
-    }
-  }
-
-  var listed = copy judge.files
-  for event in look_alikes(edit rng, inside, names, only_moves: true) {
-    var next = copy listed
-    next.apply(event)
-    is_of_folder = not listed.sizes.has(model.paths_of(event)[0])
-    if is_of_folder and next.sizes.size == listed.sizes.size { listed = next }
-  }
-
-  for top in outside {
-    for event in look_alikes(edit rng, top, names, only_moves: false) { listed.apply(event) }
-  }
-
-  _ = tree.apply(move(11, "{inside}/kept", "{inside}/renamed"))
-  _ = reconcile(edit tree, "/", listed.sizes.map((file, size) => (file, size)))
-
-  for top in outside + [inside] {
-    expect tree.history.total(any_branch(path(top)), date(10)) == listed.total(top)
-  }
-
-  // A file that took the very path of another is taken for that one, resized (NOTES.md).
-  seems_resized = listed.sizes.any((file, size) => {
-    model.is_beneath(file, inside) and (judge.files.sizes.get(file) else size) != size
-  })
-
-  if seems_resized { return }
-
-  found =
-    explanation.explain(tree.history, any_branch(path(inside)), date(1), date(11), 10) else return
-  expect found.whole.growth == 0 and found.whole.moved == 0
-  expect found.causes.is_empty() or names[0] == "a"
 }
 
 test "a listing keeps a file at the longest path, and deletes those that a move took beyond it" {

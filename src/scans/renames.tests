@@ -1,12 +1,40 @@
 // Folders are renamed while a scan runs, and the listing has to make sense of what the scan saw.
 import random
-import ./access { any_branch }
-import ./events { Event }
-import ./explanation { explain }
-import ./model { Files }
-import ./samples { date, move, noon, path, write }
-import ./scans { Progress, Scan, Scans, reconcile }
-import ./tree { Tree, file_size, may_follow }
+import /src/access { any_branch }
+import /src/events { Event }
+import /src/explanation { explain, summary }
+import /src/model { Files }
+import /src/samples { date, delete, move, noon, path, write }
+import /src/tree { file_size, may_follow, tree_of }
+
+test "a missed rename isn't growth because a copy was moved after the scan" {
+  var tree = tree_of([write(1, "/old/f", 500), write(1, "/a/f", 500), move(11, "/a", "/b")])
+  _ = reconcile(edit tree, "/", [("/a/f", 500), ("/z/f", 500)])
+  expect summary(tree, "/") == ""
+}
+
+test "a missed rename isn't shrinking because the scan missed a copy that was being renamed" {
+  var tree = tree_of([write(1, "/old/f", 500), write(1, "/a/f", 500), move(11, "/a", "/b")])
+  _ = reconcile(edit tree, "/", [("/z/f", 500)])
+  expect summary(tree, "/") == "" and file_size(tree, "/z/f") == 500
+}
+
+test "one end of a missed move is corrected if the other has since been deleted or written" {
+  (later, bytes) = each(
+    ([move(11, "/a", "/z"), delete(11, "/z")], 502),
+    ([move(11, "/b", "/z"), delete(11, "/z/v")], 3),
+    ([move(11, "/b", "/z"), write(11, "/z/v/f", 600)], 603),
+  )
+  var tree = tree_of([write(1, "/a/v/f", 500), write(1, "/a/k", 1), write(1, "/b/j", 2)] + later)
+  _ = reconcile(edit tree, "/", [("/b/v/f", 500), ("/a/k", 1), ("/b/j", 2)])
+  expect tree.history.total(any_branch(paths.root), date(11)).bytes == bytes
+}
+
+test "a file that was both moved and copied is growth once, although its folder was renamed" {
+  var tree = tree_of([write(1, "/a/f", 500), move(11, "/a", "/z")])
+  _ = reconcile(edit tree, "/", [("/b/f", 500), ("/c/f", 500)])
+  expect summary(tree, "/") == "/c 500 0"
+}
 
 // A folder that holds one of the files.
 fn any_folder(edit rng: random.Rng, files: Files) -> Text {
