@@ -1,0 +1,115 @@
+// Walks back through a period, and tells what happened as one branch sees it. This takes a
+// `Branch`, which shows that the caller may look there.
+part of history
+
+// Visits what happened in the branch after the end of `from` and up to the end of `to`, newest
+// first. `visit_crossing` is also given each crossing whose far folder the caller may be told of.
+pub fn History.each_step_back(
+  self,
+  branch: Branch,
+  from: Date,
+  to: Date,
+  visit: fn(Date, Step),
+  visit_crossing: fn(Transfer),
+) {
+  var last = to, has_left = false
+  while @journal.all().after(from).through(last).reversed().limit(1).keys() is [(date, _, _)] {
+    @each_step_on(
+      branch.path,
+      date,
+      edit has_left,
+      step => visit(date, step),
+      crossing => {
+        if branch.may_name(crossing.path) { visit_crossing(crossing) }
+      },
+    )
+
+    last = day_before(date)
+  }
+}
+
+// All of a date's moves of the branch itself make one step. So it doesn't show whether the branch
+// went alone or inside a larger folder.
+//
+// `has_left` is whether the next thing to happen to the branch moves it away. That only counts if
+// the branch held something, or it would give away the move of a folder above.
+fn History.each_step_on(
+  self,
+  branch: TreePath,
+  date: Date,
+  edit has_left: Bool,
+  visit: fn(Step),
+  visit_crossing: fn(Transfer),
+) {
+  var changed: i128 = 0, carried: i128 = 0, replayed: Replayed? = none
+  for row in @journal.all().under(date).reversed() {
+    change = @narrow(row.value(), branch, date)
+    if change is :moved(item, to) and (item.path.contains(branch) or to.contains(branch)) {
+      if change.carried(branch) is some(bytes) {
+        carried += bytes
+        has_left = bytes < 0
+      } else {
+        if replayed is none { replayed = @replay(branch, date) }
+        has_left = replayed is some(found) and found.departures.has(row.key())
+      }
+    }
+
+    if change.deletes(branch) { visit(:vacated) }
+    step = change.seen_from(branch) else continue
+    if replace(edit has_left, false) { visit(:vacated) }
+
+    changed += step.amount().net()
+    visit(step)
+    if change.crossing(branch) is some(crossing) { visit_crossing(crossing) }
+  }
+
+  if replayed is some(found) {
+    carried = found.final_size - @total_at(branch, day_before(date)).bytes - changed
+  }
+
+  if carried != 0 { visit(:carried(carried)) }
+}
+
+// `departures` are the moves in which the branch left inside a larger folder, and held something.
+data Replayed { final_size: i128, departures: Set<JournalKey> }
+
+// Works from that date's journal, and the sizes of the day before.
+fn History.replay(self, branch: TreePath, date: Date) -> Replayed {
+  var replay = Replay.new(), moves = List<JournalKey>()
+  replay.mark(branch)
+  for row in @journal.all().under(date).reversed() {
+    change = row.value()
+    replay.undo(change)
+    if change is :moved(item, _) and item.path.is_above(branch) {
+      replay.mark(branch)
+      moves.push(row.key())
+    }
+  }
+
+  sizes = replay.sizes(
+    (parent, name) => @child(parent, name, day_before(date)),
+    folder => @total_of(folder, day_before(date)).bytes,
+  )
+
+  var departures = Set<JournalKey>()
+  for index, key in moves {
+    if sizes[index + 1] > 0 { departures.add(key) }
+  }
+
+  Replayed { final_size: sizes[0], departures }
+}
+
+// Turns the deletion of a folder above the branch into that of the branch. Nothing changes inside a
+// deleted folder, so the end of that date shows what it held.
+fn History.narrow(self, take change: Change, branch: TreePath, date: Date) -> Change {
+  if change is :deleted(item) and item.path.is_above(branch) and item.folder is some(deleted) {
+    if @descend(deleted, branch.names()[item.path.depth() + 1..], date) is some(folder) {
+      total = @total_of(folder, date)
+      if total.files > 0 {
+        return :deleted(Item { path: branch, folder, bytes: total.bytes })
+      }
+    }
+  }
+
+  change
+}
