@@ -1,13 +1,12 @@
 // What the tree was like on each date. This file has the tables, which tree.stet writes, and
 // converts the keys of earlier releases. Its parts check and read them.
-part history/checks, history/names, history/sizes, history/steps
+part history/checks, history/names, history/replay, history/sizes, history/steps
 
 import time { Date }
 import server/store
 import ./access { Branch }
 import ./changes { Change, Item, Step, Transfer }
 import ./paths { TreePath }
-import ./replay { Replay }
 import ./totals { Total }
 import ./tree { FolderId, above_root }
 

@@ -70,35 +70,6 @@ fn History.each_step_on(
   if carried != 0 { visit(:carried(carried)) }
 }
 
-// `departures` are the moves in which the branch left inside a larger folder, and held something.
-data Replayed { final_size: i128, departures: Set<JournalKey> }
-
-// Works from that date's journal, and the sizes of the day before.
-fn History.replay(self, branch: TreePath, date: Date) -> Replayed {
-  var replay = Replay.new(), moves = List<JournalKey>()
-  replay.mark(branch)
-  for row in @journal.all().under(date).reversed() {
-    change = row.value()
-    replay.undo(change)
-    if change is :moved(item, _) and item.path.is_above(branch) {
-      replay.mark(branch)
-      moves.push(row.key())
-    }
-  }
-
-  sizes = replay.sizes(
-    (parent, name) => @child(parent, name, day_before(date)),
-    folder => @total_of(folder, day_before(date)).bytes,
-  )
-
-  var departures = Set<JournalKey>()
-  for index, key in moves {
-    if sizes[index + 1] > 0 { departures.add(key) }
-  }
-
-  Replayed { final_size: sizes[0], departures }
-}
-
 // Turns the deletion of a folder above the branch into that of the branch. Nothing changes inside a
 // deleted folder, so the end of that date shows what it held.
 fn History.narrow(self, take change: Change, branch: TreePath, date: Date) -> Change {
