@@ -87,6 +87,11 @@ pub fn Change.deletes(self, branch: TreePath) -> Bool {
   }
 }
 
+// Whether this moves the branch or a folder above it, away or into place.
+pub fn Change.moves(self, branch: TreePath) -> Bool {
+  self is :moved(item, to) and (item.path.contains(branch) or to.contains(branch))
+}
+
 // What the branch gained by being moved itself. Returns none if it was a folder above it that was
 // moved, since a move doesn't record the size of each folder inside it.
 pub fn Change.carried(self, branch: TreePath) -> i128? {

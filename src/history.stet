@@ -1,6 +1,6 @@
 // What the tree was like on each date. This file has the tables, which tree.stet writes, and
 // converts the keys of earlier releases. Its parts check and read them.
-part history/checks, history/names, history/replay, history/sizes, history/steps
+part history/checks, history/names, history/own_moves, history/replay, history/sizes, history/steps
 
 import time { Date }
 import server/store

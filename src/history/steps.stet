@@ -28,11 +28,7 @@ pub fn History.each_step_back(
   }
 }
 
-// All of a date's moves of the branch itself make one step. So it doesn't show whether the branch
-// went alone or inside a larger folder.
-//
-// `has_left` is whether the next thing to happen to the branch moves it away. That only counts if
-// the branch held something, or it would give away the move of a folder above.
+// `has_left` is whether the next thing to happen to the branch moves it away.
 fn History.each_step_on(
   self,
   branch: TreePath,
@@ -41,32 +37,20 @@ fn History.each_step_on(
   visit: fn(Step),
   visit_crossing: fn(Transfer),
 ) {
-  var changed: i128 = 0, carried: i128 = 0, replayed: Replayed? = none
+  var own_moves = OwnMoves { branch, date }
   for row in @journal.all().under(date).reversed() {
     change = @narrow(row.value(), branch, date)
-    if change is :moved(item, to) and (item.path.contains(branch) or to.contains(branch)) {
-      if change.carried(branch) is some(bytes) {
-        carried += bytes
-        has_left = bytes < 0
-      } else {
-        if replayed is none { replayed = @replay(branch, date) }
-        has_left = replayed is some(found) and found.departures.has(row.key())
-      }
-    }
-
+    if change.moves(branch) { has_left = own_moves.add(self, row.key(), change) }
     if change.deletes(branch) { visit(:vacated) }
     step = change.seen_from(branch) else continue
     if replace(edit has_left, false) { visit(:vacated) }
 
-    changed += step.amount().net()
+    own_moves.leave_out(step)
     visit(step)
     if change.crossing(branch) is some(crossing) { visit_crossing(crossing) }
   }
 
-  if replayed is some(found) {
-    carried = found.final_size - @total_at(branch, day_before(date)).bytes - changed
-  }
-
+  carried = own_moves.carried(self)
   if carried != 0 { visit(:carried(carried)) }
 }
 
