@@ -1,5 +1,12 @@
 // What events did to the tree, and how that looks from inside one branch. This is where growth is
 // told from moving.
+//
+// The code has three words for a folder's end, though README.md calls the first two deletions.
+// - It's *deleted* if it goes with files in it. That one change has all of its loss.
+// - It's *removed* if it goes once it's empty, as an event reports or a listing finds. Its loss is
+//   in earlier changes, and this only marks that any later folder at its path is another.
+// - The branch that's asked about has *ended* if it or a folder above it is deleted or removed, or
+//   if it's moved away. The journal doesn't record that, and a walk works it out.
 import ./paths { TreePath }
 import ./tree { FolderId }
 
@@ -10,7 +17,7 @@ pub type Change =
   | grew(file: TreePath, by: i128)
   | deleted(Item)
   | moved(item: Item, to: TreePath)
-  | removed(folder: TreePath)  // It was deleted once it was empty, so any later one is another.
+  | removed(folder: TreePath)
 
 // A change as one branch sees it.
 pub type Step =
@@ -21,14 +28,14 @@ pub type Step =
   | left(Item)
   | rearranged(item: Item, to: TreePath)
   | carried(bytes: i128)  // The branch itself came or went, perhaps inside a larger folder.
-  | vacated  // It had gone after the earlier steps, so the later ones are in other folders.
+  | branch_ended          // The steps after this are in other folders than the steps before it.
 
 spec fn Step.is_within(self, branch: TreePath) -> Bool {
   match self {
     :grew(path, _) | :removed(path) => branch.contains(path)
     :deleted(item) | :arrived(item) | :left(item) => branch.contains(item.path)
     :rearranged(item, to) => branch.contains(item.path) and branch.contains(to)
-    :carried(_) | :vacated => true
+    :carried(_) | :branch_ended => true
   }
 }
 
@@ -78,8 +85,8 @@ pub fn Change.seen_from(self, branch: TreePath) -> Step? {
   }
 }
 
-// Whether this deletes the branch or a folder above it, whatever the branch held.
-pub fn Change.deletes(self, branch: TreePath) -> Bool {
+// Whether this deletes or removes the branch or a folder above it, whatever the branch held.
+pub fn Change.deletes_or_removes(self, branch: TreePath) -> Bool {
   match self {
     :deleted(item) => item.folder is not none and item.path.contains(branch)
     :removed(folder) => folder.contains(branch)
@@ -163,7 +170,7 @@ pub fn Step.amount(self) -> Amount {
     :deleted(item) => Amount { growth: -item.bytes }
     :arrived(item) => Amount { moved: item.bytes }
     :left(item) => Amount { moved: -item.bytes }
-    :removed(_) | :rearranged(_, _) | :vacated => Amount {}
+    :removed(_) | :rearranged(_, _) | :branch_ended => Amount {}
     :carried(bytes) => Amount { moved: bytes }
   }
 }

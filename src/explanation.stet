@@ -193,7 +193,7 @@ fn tally_up(
     to,
     (date, step) => {
       tally.add(date, step)
-      if step is not :removed(_) | :vacated { has_changed = true }
+      if step is not :removed(_) | :branch_ended { has_changed = true }
     },
     crossing => {
       if wants_far_folders { far_folders.add(crossing) }

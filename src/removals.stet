@@ -1,4 +1,4 @@
-// A folder that was emptied and then deleted counts as one change, as it would if it had been
+// A folder that was emptied and then removed counts as one change, as it would if it had been
 // deleted whole, so that its subfolders don't pass for churn. README.md gives the rule.
 import time { Date }
 import ./changes { Amount }

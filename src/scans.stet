@@ -50,8 +50,9 @@ GoneIndexes is store.Indexes<FileKey, Gone> {
   }
 }
 
-// A folder in which the scan has no files, though the tree had some.
-data Vanished {}
+// A folder in which the scan has no files, though the tree had some. Its removal is recorded once
+// those have been moved or deleted.
+data PendingRemoval {}
 
 fn path_in(key: FileKey) -> BelowRoot {
   TreePath.read(key.1.trim_suffix("/")) else panic("a listed file has a valid path")
@@ -66,10 +67,13 @@ fn first_path<V: store.DiskRow + Copy + Owned, O: store.Order<FileKey, V, store.
 pub type Scans {
   files: store.Table<FileKey, Listed, store.OnDisk, ListedIndexes> = store.Table(),
   gone: store.Table<FileKey, Gone, store.OnDisk, GoneIndexes> = store.Table(),
-  vanished: store.Table<FileKey, Vanished, store.OnDisk> = store.Table(),
+  pending_removals: store.Table<FileKey, PendingRemoval, store.OnDisk> = store.Table(),
 }
 
-pub Scans is store.Tables { may edit }
+pub Scans is store.Tables {
+  may edit
+  pending_removals as "vanished"
+}
 
 pub fn Scans.new() -> Scans { Scans {} }
 

@@ -11,7 +11,7 @@ pub fn reconcile(edit tree: Tree, top: Str, files: [(Text, Int)], day: Int = 10)
   var scans = Scans {}, progress = Progress {}
   for (file, size) in files { expect scans.add(scan, path(file), size) == :added }
   while progress.pass is not :done { scans.reconcile(scan, edit progress, edit tree, 1) }
-  expect scans.files.size() == 0 and scans.gone.size() == 0 and scans.vanished.size() == 0
+  expect scans.files.size() == 0 and scans.gone.size() == 0 and scans.pending_removals.size() == 0
   progress.corrections
 }
 

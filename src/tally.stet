@@ -97,7 +97,7 @@ fn Tally.undo(edit self, step: Step) -> Spot {
     }
     :rearranged(item, to) => @undo_move(item, to)
     :carried(_) => @branch_spot()
-    :vacated => {
+    :branch_ended => {
       @folders = Map()
       @files = Map()
       @branch_spot()

@@ -140,8 +140,9 @@ pub fn Tree.seal(edit self, folder: TreePath, at: Moment) {
   }
 }
 
-// Records that the folder had gone by `at`. Whatever has come to its path since is in another.
-pub fn Tree.close(edit self, folder: TreePath, at: Moment) {
+// Records that the folder had been removed by `at`. Whatever has come to its path since is in
+// another.
+pub fn Tree.record_removal(edit self, folder: TreePath, at: Moment) {
   claim @differs_only_on(old self, at)
 
   @history.record(at, :removed(folder))

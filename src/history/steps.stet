@@ -41,9 +41,9 @@ fn History.each_step_on(
   for row in @journal.all().under(date).reversed() {
     change = @narrow(row.value(), branch, date)
     if change.moves(branch) { has_left = own_moves.add(self, row.key(), change) }
-    if change.deletes(branch) { visit(:vacated) }
+    if change.deletes_or_removes(branch) { visit(:branch_ended) }
     step = change.seen_from(branch) else continue
-    if replace(edit has_left, false) { visit(:vacated) }
+    if replace(edit has_left, false) { visit(:branch_ended) }
 
     own_moves.leave_out(step)
     visit(step)

@@ -4,12 +4,17 @@ part of scans
 
 // Making the tree match takes five passes.
 // - `resizing` goes through the listed files, corrects their sizes, and marks those that are new.
-// - `removing` goes through the tree's files, and deletes those that aren't listed, unless they
-//   have a twin. It notes the folders that have vanished, and deletes those that were empty.
-// - `moving` moves those to their twins, and deletes any that are left over.
-// - `closing` records that the vanished folders were deleted, now that their files have gone.
+// - `deleting` goes through the tree's files, and deletes those that aren't listed, unless they
+//   have a twin. A folder that the scan lacks is removed if it's already empty, and else noted.
+// - `moving` moves those files to their twins, and deletes any that are left over.
+// - `recording_removals` records that the noted folders were removed, now that they're empty.
 // - `creating` adds the new files that weren't moved there, and forgets the listed ones.
-pub type Pass = resizing | removing | moving | closing | creating | done
+pub type Pass = resizing | deleting | moving | recording_removals | creating | done
+
+pub Pass is store.Row {
+  deleting as "removing"
+  recording_removals as "closing"
+}
 
 // `stale` counts the differences that were left alone, because something newer is known.
 pub data Corrections {
@@ -55,23 +60,23 @@ pub fn Scans.reconcile(
     work.count_path(path)
     match progress.pass {
       :resizing => @resize(scan, path, edit tree, edit progress.corrections, edit work)
-      :removing => @remove(scan, path, edit tree, edit progress.corrections, edit work)
+      :deleting => @delete_if_unlisted(scan, path, edit tree, edit progress.corrections, edit work)
       :moving => @move(scan, path, edit tree, edit progress.corrections, edit work)
-      :closing => @close(scan, path, edit tree)
+      :recording_removals => @record_removal(scan, path, edit tree)
       :creating => @create(scan, path, edit tree, edit progress.corrections)
       :done => {}
     }
   }
 }
 
-// A gone file or a vanished folder comes up again until it has been dealt with.
+// A gone file or a pending removal comes up again until it has been dealt with.
 fn Scans.next_path(self, scan: Scan, progress: Progress, tree: Tree) -> TreePath? {
   last = progress.last_seen else scan.path
   match progress.pass {
     :resizing | :creating => first_path(@files.all().under(scan.id).after(scan.key(last)))
-    :removing => tree.next_after(last, scan.path, scan.at)
+    :deleting => tree.next_after(last, scan.path, scan.at)
     :moving => first_path(@gone.all().under(scan.id).from(scan.key(last)))
-    :closing => first_path(@vanished.all().under(scan.id).from(scan.key(last)))
+    :recording_removals => first_path(@pending_removals.all().under(scan.id).from(scan.key(last)))
     :done => none
   }
 }
@@ -97,7 +102,7 @@ fn Scans.resize(
   }
 }
 
-fn Scans.remove(
+fn Scans.delete_if_unlisted(
   edit self,
   scan: Scan,
   path: TreePath,
@@ -116,7 +121,7 @@ fn Scans.remove(
   } else if known.file_count == 0 {
     @remove_if_empty(scan, path, edit tree)
   } else {
-    @note_vanished(scan, path.parent())
+    @note_pending_removal(scan, path.parent())
 
     // A folder only gets here if its path is too long for anything in it to be listed.
     is_kept = known.file_size is some(size) and @keep_for_twin(scan, path, Gone { size })
@@ -126,9 +131,9 @@ fn Scans.remove(
 
 // A file has gone from that folder. The one that's noted may be stale, if there's a new one at its
 // path.
-fn Scans.note_vanished(edit self, scan: Scan, folder: TreePath) {
+fn Scans.note_pending_removal(edit self, scan: Scan, folder: TreePath) {
   key = scan.key(@outermost_lacked(scan, folder) else return)
-  if not @vanished.has(key) { @vanished.put(key, Vanished {}) }
+  if not @pending_removals.has(key) { @pending_removals.put(key, PendingRemoval {}) }
 }
 
 // A listing can't tell an empty folder from one that has gone.
@@ -153,9 +158,9 @@ fn Scans.outermost_lacked(self, scan: Scan, folder: TreePath) -> TreePath? {
   if depth <= folder.depth() { folder.ancestor(depth) } else { none }
 }
 
-fn Scans.close(edit self, scan: Scan, folder: TreePath, edit tree: Tree) {
-  @vanished.remove(scan.key(folder))
-  tree.close(folder, scan.at)
+fn Scans.record_removal(edit self, scan: Scan, folder: TreePath, edit tree: Tree) {
+  @pending_removals.remove(scan.key(folder))
+  tree.record_removal(folder, scan.at)
 }
 
 fn delete_files(scan: Scan, path: TreePath, edit tree: Tree, edit made: Corrections) {
