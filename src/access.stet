@@ -50,13 +50,13 @@ pub check Branch { pub readonly path: TreePath, callers_branches: List<TreePath>
 
 // Whether whoever opened this may be told of that path, which needn't be beneath this one.
 pub fn Branch.may_name(self, other: TreePath) -> Bool {
-  @callers_branches.any(branch => branch.contains(other))
+  @callers_branches.any(top => top.contains(other))
 }
 
 // The answer doesn't depend on what's in the tree, so it can't show whether a folder exists.
 pub fn open(state: State, caller: http.SignedIn<Text>, path: TreePath) -> Branch {
   spec owns_it = state.keys.row(caller.id) is some(key)
-    and any branch in key.branches { path.prefix.starts_with(branch.prefix) }
+    and any top in key.branches { path.prefix.starts_with(top.prefix) }
   claim if succeeds {
     result.path == path and (owns_it or caller.role == Role.admin.rank)
   }
@@ -66,7 +66,7 @@ pub fn open(state: State, caller: http.SignedIn<Text>, path: TreePath) -> Branch
     every other: TreePath {
       result.may_name(other)
         == (state.keys.row(caller.id) is some(key)
-          and any branch in key.branches { other.prefix.starts_with(branch.prefix) })
+          and any top in key.branches { other.prefix.starts_with(top.prefix) })
     }
   }
 

@@ -85,18 +85,18 @@ test "a branch that only passed through is explained, since it held files for a 
 }
 
 test "a journal that doesn't match the sizes isn't passed off as a move" {
-  (branch, day) = (each("/eng", "/eng/a", "/rd", "/rd/a"), each(2, 3, 4))
+  (top, day) = (each("/eng", "/eng/a", "/rd", "/rd/a"), each(2, 3, 4))
 
   // What leaves inside a larger folder is worked out from that date's journal, so can't check it.
-  if branch == "/eng/a" and day == 3 { return }
+  if top == "/eng/a" and day == 3 { return }
 
   tree = tree_of([write(1, "/eng/a/f", 50), move(3, "/eng", "/rd")])
   var history = copy tree.history
-  history.record(noon(day), :grew(path("{branch}/forged"), 7))
+  history.record(noon(day), :grew(path("{top}/forged"), 7))
 
   sim.allow_panics(1)
   expect tasks.isolated(
-    () => explain(history, any_branch(path(branch)), date(1), date(9), 10)
+    () => explain(history, any_branch(path(top)), date(1), date(9), 10)
   ) fails tasks.StopReport { .. }
 }
 
@@ -183,9 +183,9 @@ test "however they're moved, new files count for the folder that they end up in"
     == expected
 }
 
-pub fn explain_november(branch: Str, events: [Event], limit: Size = 10) -> Explanation {
+pub fn explain_november(top: Str, events: [Event], limit: Size = 10) -> Explanation {
   tree = tree_of(events.sorted_by(event => event.at()))
-  explain(tree.history, any_branch(path(branch)), date(november(0)), date(november(30)), limit)
+  explain(tree.history, any_branch(path(top)), date(november(0)), date(november(30)), limit)
     else panic("the branch held no files")
 }
 

@@ -10,15 +10,15 @@ import ./tree { Tree }
 
 // The event as an owner would tell it, given the files that it found. What came in was made a
 // moment before in `nowhere`, what left went there, and nothing ever happened to a folder above.
-fn retold(event: Event, before: model.Files, branch: Str, nowhere: Str) -> List<Event> {
+fn retold(event: Event, before: model.Files, top: Str, nowhere: Str) -> List<Event> {
   (at, places) = (event.at(), model.paths_of(event))
-  if places.all(place => is_within(place, branch)) { return [event] }
+  if places.all(place => is_within(place, top)) { return [event] }
 
   var told = List<Event>(), after = copy before
   after.apply(event)
   for index, place in places {
-    if not model.overlap(place, branch) { continue }
-    part = if is_within(place, branch) { place[..] } else { branch }
+    if not model.overlap(place, top) { continue }
+    part = if is_within(place, top) { place[..] } else { top }
     if event is :move(_) and index == 0 {
       told.push(:move(Move { at, from: path(part), to: path("{nowhere}/out") }))
       continue

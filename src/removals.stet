@@ -28,13 +28,13 @@ pub fn Removals.gather(self, edit places: List<Place>, is_taken: [Bool]) {
   for (removal, place, _), amount in @amounts {
     if not is_taken[place] and summaries.get(removal) is some(summary) and summary.is_sudden() {
       places[place].own = places[place].own.minus(amount)
-      places[summary.top].own = places[summary.top].own.plus(amount)
+      places[summary.holder].own = places[summary.holder].own.plus(amount)
     }
   }
 }
 
-// `top` is the deepest place that holds all of a removal's changes.
-data Summary { top: Size, loss: i128 = 0, worst_loss_on_a_date: i128 = 0 }
+// `holder` is the deepest place that holds all of a removal's changes.
+data Summary { holder: Size, loss: i128 = 0, worst_loss_on_a_date: i128 = 0 }
 
 // A large `rm -r` may run past midnight, but a folder of backups is emptied over many nights.
 fn Summary.is_sudden(self) -> Bool { @worst_loss_on_a_date * 3 >= @loss }
@@ -43,8 +43,8 @@ fn Removals.summarize(self, places: [Place], is_taken: [Bool]) -> Map<Int, Summa
   var summaries = Map<Int, Summary>(), losses = Map<(Int, Date), i128>()
   for (removal, place, date), amount in @amounts {
     if is_taken[place] { continue }
-    edit summary = summaries.get_or_insert(removal, Summary { top: place })
-    summary.top = holder_of_both(places, summary.top, place)
+    edit summary = summaries.get_or_insert(removal, Summary { holder: place })
+    summary.holder = holder_of_both(places, summary.holder, place)
     losses.get_or_insert((removal, date), 0) -= amount.net()
   }
 

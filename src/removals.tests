@@ -23,14 +23,14 @@ fn life(edit rng: random.Rng, top: Str, day: Int) -> List<Event> {
 }
 
 // What's put down to each folder when there's room for them all, summed over those pasts.
-fn amounts(branch: Str, pasts: [List<Event>]) -> Map<Text, Amount> {
-  amounts_after(0, branch, pasts.map(past => tree_with_skips(past)))
+fn amounts(top: Str, pasts: [List<Event>]) -> Map<Text, Amount> {
+  amounts_after(0, top, pasts.map(past => tree_with_skips(past)))
 }
 
-fn amounts_after(day: Int, branch: Str, trees: [Tree]) -> Map<Text, Amount> {
+fn amounts_after(day: Int, top: Str, trees: [Tree]) -> Map<Text, Amount> {
   var sums = Map<Text, Amount>()
   for tree in trees {
-    found = explain(tree.history, any_branch(path(branch)), date(day), date(9), 99)
+    found = explain(tree.history, any_branch(path(top)), date(day), date(9), 99)
     for cause in found?.causes else [] {
       edit sum = sums.get_or_insert(cause.path.text(), Amount {})
       sum = sum.plus(cause.amount)
@@ -125,8 +125,8 @@ test "however a folder was deleted, its successor doesn't change where its losse
   for event in renamed { _ = both.apply(event) }
 
   (together, apart) = ([both], [first, tree_with_skips(rebuilt + renamed)])
-  for branch in ["/", "/co", top, "{top}/a"] {
-    expect amounts_after(1, branch, together) == amounts_after(1, branch, apart)
+  for asked in ["/", "/co", top, "{top}/a"] {
+    expect amounts_after(1, asked, together) == amounts_after(1, asked, apart)
   }
 }
 

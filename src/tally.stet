@@ -18,7 +18,7 @@ data Folder { id: Int, spot: Spot, is_leaving: Bool = false }
 type Slot = (Int, Text)
 
 pub type Tally {
-  branch: TreePath,
+  top: TreePath,
   pub readonly places: List<Place> = [Place { parent: shortlist.other, name: "" }],
   places_by_name: Map<(Size, Text), Size> = Map(),
   folders: Map<Slot, Folder> = Map(),
@@ -28,8 +28,8 @@ pub type Tally {
   removals: Removals = Removals.new(),
 }
 
-pub fn Tally.new(branch: TreePath) -> Tally {
-  var tally = Tally { branch }
+pub fn Tally.new(top: TreePath) -> Tally {
+  var tally = Tally { top }
   _ = tally.branch_spot()  // It has a place even if nothing happened.
   tally
 }
@@ -50,15 +50,15 @@ pub fn Tally.add(edit self, date: Date, step: Step) {
 // Once every step has been added, this leaves only the changes that no group takes. Of those,
 // the ones in a removed folder become one.
 pub fn Tally.give_to(edit self, groups: [Group]) -> List<Taking> {
-  group_of = members.find(@places, @branch, groups)
+  group_of = members.find(@places, @top, groups)
   is_taken = members.taken(@places, group_of)
   @removals.gather(edit @places, is_taken)
   members.take_changes(edit @places, groups, group_of)
 }
 
 fn Tally.branch_spot(edit self) -> Spot {
-  branch = copy @branch
-  @folder(branch.names()).spot
+  top = copy @top
+  @folder(top.names()).spot
 }
 
 fn Tally.credit(edit self, place: Size, amount: Amount) {
@@ -72,7 +72,7 @@ pub fn Tally.path_of(self, place: Size) -> TreePath {
     at = @places[at].parent
   }
 
-  paths.of_names(@branch.names()[..@branch.depth()] + names.reversed())
+  paths.of_names(@top.names()[..@top.depth()] + names.reversed())
 }
 
 // Goes back to just before the step, and returns the spot that it counts for.
@@ -152,7 +152,7 @@ fn Tally.folder(edit self, names: [Str]) -> Folder {
   claim @growth() == (old self).growth() and @moved() == (old self).moved()
 
   var folder = Folder { id: 0, spot: Spot { place: shortlist.other } }
-  for name in names[@branch.depth()..] {
+  for name in names[@top.depth()..] {
     slot: Slot = (folder.id, name)
     if @folders.get(slot) is some(known) {
       folder = known

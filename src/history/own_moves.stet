@@ -7,7 +7,7 @@ part of history
 type Reckoning = counted(i128) | replayed(Replayed)
 
 type OwnMoves {
-  branch: TreePath,
+  top: TreePath,
   date: Date,
   reckoning: Reckoning = :counted(0),
   other_steps: i128 = 0,
@@ -16,12 +16,12 @@ type OwnMoves {
 // Takes a move of the branch or of a folder above it, and returns whether it took the branch away.
 // That only counts if the branch held something, or it would give away the move of a folder above.
 fn OwnMoves.add(edit self, history: History, key: JournalKey, move: Change) -> Bool {
-  if move.carried(@branch) is some(bytes) {
+  if move.carried(@top) is some(bytes) {
     if edit @reckoning is :counted(sum) { sum += bytes }
     return bytes < 0
   }
 
-  if @reckoning is :counted(_) { @reckoning = :replayed(history.replay(@branch, @date)) }
+  if @reckoning is :counted(_) { @reckoning = :replayed(history.replay(@top, @date)) }
   @reckoning is :replayed(found) and found.departures.has(key)
 }
 
@@ -32,7 +32,7 @@ fn OwnMoves.carried(self, history: History) -> i128 {
   match @reckoning {
     :counted(sum) => sum
     :replayed(found) => {
-      found.final_size - history.total_at(@branch, day_before(@date)).bytes - @other_steps
+      found.final_size - history.total_at(@top, day_before(@date)).bytes - @other_steps
     }
   }
 }

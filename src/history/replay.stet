@@ -6,14 +6,14 @@ part of history
 data Replayed { final_size: i128, departures: Set<JournalKey> }
 
 // Works from that date's journal, and the sizes of the day before.
-fn History.replay(self, branch: TreePath, date: Date) -> Replayed {
+fn History.replay(self, top: TreePath, date: Date) -> Replayed {
   var replay = Replay {}, before_moves = List<(JournalKey, Mark)>()
-  at_end = replay.mark(branch)
+  at_end = replay.mark(top)
   for row in @journal.all().under(date).reversed() {
     change = row.value()
     replay.undo(change)
-    if change is :moved(item, _) and item.path.is_above(branch) {
-      before_moves.push((row.key(), replay.mark(branch)))
+    if change is :moved(item, _) and item.path.is_above(top) {
+      before_moves.push((row.key(), replay.mark(top)))
     }
   }
 

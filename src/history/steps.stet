@@ -31,23 +31,23 @@ pub fn History.each_step_back(
 // `has_left` is whether the next thing to happen to the branch moves it away.
 fn History.each_step_on(
   self,
-  branch: TreePath,
+  top: TreePath,
   date: Date,
   edit has_left: Bool,
   visit: fn(Step),
   visit_crossing: fn(Transfer),
 ) {
-  var own_moves = OwnMoves { branch, date }
+  var own_moves = OwnMoves { top, date }
   for row in @journal.all().under(date).reversed() {
-    change = @narrow(row.value(), branch, date)
-    if change.moves(branch) { has_left = own_moves.add(self, row.key(), change) }
-    if change.deletes_or_removes(branch) { visit(:branch_ended) }
-    step = change.seen_from(branch) else continue
+    change = @narrow(row.value(), top, date)
+    if change.moves(top) { has_left = own_moves.add(self, row.key(), change) }
+    if change.deletes_or_removes(top) { visit(:branch_ended) }
+    step = change.seen_from(top) else continue
     if replace(edit has_left, false) { visit(:branch_ended) }
 
     own_moves.leave_out(step)
     visit(step)
-    if change.crossing(branch) is some(crossing) { visit_crossing(crossing) }
+    if change.crossing(top) is some(crossing) { visit_crossing(crossing) }
   }
 
   carried = own_moves.carried(self)
@@ -56,12 +56,12 @@ fn History.each_step_on(
 
 // Turns the deletion of a folder above the branch into that of the branch. Nothing changes inside a
 // deleted folder, so the end of that date shows what it held.
-fn History.narrow(self, take change: Change, branch: TreePath, date: Date) -> Change {
-  if change is :deleted(item) and item.path.is_above(branch) and item.folder is some(deleted) {
-    if @descend(deleted, branch.names()[item.path.depth() + 1..], date) is some(folder) {
+fn History.narrow(self, take change: Change, top: TreePath, date: Date) -> Change {
+  if change is :deleted(item) and item.path.is_above(top) and item.folder is some(deleted) {
+    if @descend(deleted, top.names()[item.path.depth() + 1..], date) is some(folder) {
       total = @total_of(folder, date)
       if total.files > 0 {
-        return :deleted(Item { path: branch, folder, bytes: total.bytes })
+        return :deleted(Item { path: top, folder, bytes: total.bytes })
       }
     }
   }

@@ -19,7 +19,7 @@ pub fn new_key(name: Str, role: Str, branches: List<Text>) -> TestClient {
 
 pub fn new_agent() -> TestClient { new_key("scanner", "agent", []) }
 
-pub fn new_owner(branch: Str) -> TestClient { new_key("owner of {branch}", "owner", [branch]) }
+pub fn new_owner(top: Str) -> TestClient { new_key("owner of {top}", "owner", [top]) }
 
 pub fn send(agent: TestClient, batch: List<Event>) -> Reply {
   agent.post("/events", json.object().put("events", batch).finish())
