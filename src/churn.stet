@@ -1,7 +1,7 @@
 // Finds the folders in which many changes cancel out, such as one of rotating backups, so that
 // those changes can count as one. README.md gives the rule.
 import ./changes { Amount }
-import ./shortlist { Place, branch }
+import ./shortlist { Place, branch_place }
 
 const many = 8
 
@@ -127,14 +127,14 @@ pub type Churn {
 pub fn Churn.new(places: [Place]) -> Churn {
   var subtrees = places.map(place => Subtree.of(place))
   var findings = List<Finding?>.filled(places.size, none)
-  for place in reverse branch..places.size {
+  for place in reverse branch_place..places.size {
     findings[place] = subtrees[place].take_churn()
     subtrees.edit_two(places[place].parent, place, (parent, child) => parent.add(child))
   }
 
   // What only the news cancels out may be a few new projects, which should keep their names.
   var cutoffs = findings.map(found => found?.cutoff else 0)
-  for place in branch..places.size {
+  for place in branch_place..places.size {
     parent = places[place].parent
     found = findings[parent] else continue
     part = subtrees[place].all().without_news(found.cutoff)

@@ -8,7 +8,7 @@ import ./shortlist
 fn summary(folders: [(Text, Amount)], limit: Size) -> Text {
   var places: List<Place> = [Place { parent: 0, name: "" }, Place { parent: 0, name: "/" }]
   for (folder, amount) in folders {
-    var at: Size = branch, name = ""
+    var at: Size = branch_place, name = ""
     for part in folder[1..].split('/') {
       name.add("/{part}")
       if not places.any(place => place.name == name) { places.push(Place { parent: at, name }) }

@@ -2,7 +2,7 @@
 import ./changes { Amount }
 import ./groups { Group }
 import ./paths { TreePath }
-import ./shortlist { Place, Share, branch }
+import ./shortlist { Place, Share, branch_place }
 import ./wildcards { Wildcard }
 
 // What a group took, and its members for which that isn't nothing.
@@ -29,12 +29,12 @@ pub fn take_changes(edit places: List<Place>, groups: [Group], group_of: [Size?]
 
   shares = shortlist.take_out(edit places, group_of.map(group => group is not none))
   var takings = groups.map(group => Taking { name: group.name })
-  for place in branch..shares.size {
+  for place in branch_place..shares.size {
     invariant takings.size == groups.size and every taking in takings { taking.adds_up() }
     invariant takings.sum(taking => taking.amount.growth)
-      == shares[branch..place].sum(share => share.growth)
+      == shares[branch_place..place].sum(share => share.growth)
     invariant takings.sum(taking => taking.amount.moved)
-      == shares[branch..place].sum(share => share.moved)
+      == shares[branch_place..place].sum(share => share.moved)
 
     amount = shares[place]
     if group_of[place] is some(group) and amount != Amount {} {
@@ -50,7 +50,7 @@ pub fn take_changes(edit places: List<Place>, groups: [Group], group_of: [Size?]
 // Whether each place has a member at or above it.
 pub fn taken(places: [Place], group_of: [Size?]) -> List<Bool> {
   var is_taken = group_of.map(group => group is not none)
-  for place in branch..places.size {
+  for place in branch_place..places.size {
     if is_taken[places[place].parent] { is_taken[place] = true }
   }
 
@@ -64,7 +64,7 @@ pub fn find(places: [Place], top: TreePath, groups: [Group]) -> List<Size?> {
   if groups.is_empty() { return group_of }
 
   var children = List.filled(places.size, List<Size>())
-  for place in branch..places.size { children[places[place].parent].push(place) }
+  for place in branch_place..places.size { children[places[place].parent].push(place) }
 
   for position, group in groups {
     for pattern in group.patterns {
@@ -92,7 +92,7 @@ fn matching(
     if not wildcards[depth].matches(name) { return [] }
   }
 
-  var found: List<Size> = [branch]
+  var found: List<Size> = [branch_place]
   for wildcard in wildcards[top.depth() + 1..] {
     for parent in replace(edit found, []) {
       for child in children[parent] {

@@ -8,7 +8,7 @@ pub data Place { parent: Size, name: Text, own: Amount = Amount {} }
 // Places make a tree, in which a parent comes before its children. The first is above the branch,
 // and its share is whatever the listed folders don't explain. The second is the branch.
 pub const other = 0
-pub const branch = 1
+pub const branch_place = 1
 
 pub fn is_tree(places: [Place]) -> Bool {
   places.size > 0 and every at in 1..places.size { places[at].parent < at }
@@ -23,7 +23,7 @@ spec fn Shortlist.flags(self, places: [Place]) -> List<Bool> {
 
 // Lists up to `limit` folders, the largest change first.
 pub fn of(places: [Place], limit: Size) -> Shortlist {
-  require is_tree(places) and places.size > branch
+  require is_tree(places) and places.size > branch_place
   claim result.listed.size <= limit
 
   // `other` is only left with everything if that comes to nothing.
@@ -56,7 +56,7 @@ pub fn of(places: [Place], limit: Size) -> Shortlist {
       listed.count(each => each.place == at) == if at < place and is_listed[at] { 1 } else { 0 }
     }
 
-    invariant listed.is_empty() == not is_listed[branch..place].has(true)
+    invariant listed.is_empty() == not is_listed[branch_place..place].has(true)
     invariant listed.sum(share => share.amount.growth) + shares[other].growth
       == shares[..place].sum(share => share.growth)
     invariant listed.sum(share => share.amount.moved) + shares[other].moved
@@ -76,22 +76,22 @@ pub fn of(places: [Place], limit: Size) -> Shortlist {
 }
 
 fn choose(places: [Place], limit: Size) -> List<Bool> {
-  proved require is_tree(places) and places.size > branch
+  proved require is_tree(places) and places.size > branch_place
   claim result.size == places.size and result.count(is_listed => is_listed) <= limit
   claim not result[other]
-  claim limit == 0 or result[branch..].has(true) or total(places) == Amount {}
+  claim limit == 0 or result[branch_place..].has(true) or total(places) == Amount {}
 
   churn = Churn(places)
   var is_listed = most_specific(places, contenders(places, churn, limit), limit)
 
   // A folder that stood out still holds the churn that's beneath it, which may leave it nothing.
   shares = share_out(places, is_listed)
-  for place in branch..places.size {
+  for place in branch_place..places.size {
     if shares[place] == Amount {} { is_listed[place] = false }
   }
 
   // It can be that too many folders stand out at one threshold, and none at the next.
-  if limit > 0 and not is_listed[branch..].has(true) and total(places) != Amount {} {
+  if limit > 0 and not is_listed[branch_place..].has(true) and total(places) != Amount {} {
     is_listed = List.filled(places.size, false)
     is_listed[main_cause(places, churn)] = true
   }
@@ -109,18 +109,18 @@ pub fn total(places: [Place]) -> Amount {
 // The folder that changed most in the same direction as the branch, counting its subfolders. Of
 // two that tie, it's never the one above. It's never beneath a churning folder either.
 fn main_cause(places: [Place], churn: Churn) -> Size {
-  proved require places.size > branch
-  claim branch <= result < places.size
+  proved require places.size > branch_place
+  claim branch_place <= result < places.size
 
   whole = total(places)
   var gains = places.map(
     place => place.own.growth * whole.growth.sign() + place.own.moved * whole.moved.sign()
   )
-  for place in reverse branch..places.size { gains[places[place].parent] += gains[place] }
+  for place in reverse branch_place..places.size { gains[places[place].parent] += gains[place] }
 
   is_covered = churn.covers(places)
-  var best: Size = branch
-  for place in branch..places.size {
+  var best: Size = branch_place
+  for place in branch_place..places.size {
     if gains[place] >= gains[best] and not is_covered[place] { best = place }
   }
 
@@ -133,7 +133,7 @@ data Contender { amount: Amount, is_kept: Bool = false }
 // Churn is ranked as one change. But while that would leave places over, the folders that have a
 // place keep it, and the outermost churn is opened up to fill the rest.
 fn contenders(places: [Place], take churn: Churn, limit: Size) -> List<Contender> {
-  churn.open(branch)  // There's nothing outside it to make room for.
+  churn.open(branch_place)  // There's nothing outside it to make room for.
 
   var amounts = churn.fold(places), is_kept = List.filled(places.size, false)
   while amounts.count(amount => amount != Amount {}) < limit {
@@ -262,14 +262,14 @@ pub fn take_out(edit places: List<Place>, is_taker: [Bool]) -> List<Amount> {
     places[at] == Place { ..place, own: if is_left { place.own } else { Amount {} } }
   }
 
-  claim result[branch..].sum(share => share.growth) + places.sum(place => place.own.growth)
+  claim result[branch_place..].sum(share => share.growth) + places.sum(place => place.own.growth)
     == (old places).sum(place => place.own.growth)
-  claim result[branch..].sum(share => share.moved) + places.sum(place => place.own.moved)
+  claim result[branch_place..].sum(share => share.moved) + places.sum(place => place.own.moved)
     == (old places).sum(place => place.own.moved)
 
   shares = share_out(places, is_taker)
   var is_taken = copy is_taker
-  for at in branch..places.size {
+  for at in branch_place..places.size {
     invariant places.size == (old places).size and is_taken.size == places.size
     invariant every done in 0..at {
       is_taken[done] == (holder_of(old places, is_taker, done) != other)
