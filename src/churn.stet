@@ -5,58 +5,59 @@ import ./shortlist { Place, branch_place }
 
 const many = 8
 
-// One change, or the sum of several. `size` ignores their signs.
-data Change { size: i128 = 0, net: i128 = 0 }
+// What one folder gained or lost in the whole period, which README.md calls a change, or the sum of
+// several of those. `size` ignores their signs.
+data Delta { size: i128 = 0, net: i128 = 0 }
 
-fn Change.plus(self, other: Change) -> Change {
-  Change { size: @size + other.size, net: @net + other.net }
+fn Delta.plus(self, other: Delta) -> Delta {
+  Delta { size: @size + other.size, net: @net + other.net }
 }
 
-fn Change.minus(self, other: Change) -> Change {
-  Change { size: @size - other.size, net: @net - other.net }
+fn Delta.minus(self, other: Delta) -> Delta {
+  Delta { size: @size - other.size, net: @net - other.net }
 }
 
-fn Change.cancels_down_to(self, net: i128) -> Bool { @size > 0 and net.abs() * 5 <= @size }
+fn Delta.cancels_down_to(self, net: i128) -> Bool { @size > 0 and net.abs() * 5 <= @size }
 
-fn Change.cancels_out(self) -> Bool { @cancels_down_to(@net) }
+fn Delta.cancels_out(self) -> Bool { @cancels_down_to(@net) }
 
-fn one_change(net: i128) -> Change { Change { size: net.abs(), net } }
+fn one_delta(net: i128) -> Delta { Delta { size: net.abs(), net } }
 
-data Changes {
-  sum: Change = Change {},
+data Deltas {
+  sum: Delta = Delta {},
   // Up to `many` of those that aren't churn so far, the largest first.
-  largest: List<Change> = [],
+  largest: List<Delta> = [],
 }
 
-fn Changes.add(edit self, other: Changes) {
+fn Deltas.add(edit self, other: Deltas) {
   @sum = @sum.plus(other.sum)
   if other.largest.is_empty() { return }
   @largest.extend(other.largest)
-  @largest.sort_by(change => -change.size)
+  @largest.sort_by(delta => -delta.size)
   @largest.truncate(many)
 }
 
-fn Changes.are_many(self) -> Bool { @largest.size == many }
+fn Deltas.are_many(self) -> Bool { @largest.size == many }
 
 // A change that's larger than this is news. It's 0 if the changes are too few to be churn.
-fn Changes.cutoff(self, churn_cutoff: i128) -> i128 {
+fn Deltas.cutoff(self, churn_cutoff: i128) -> i128 {
   if @are_many() { return 2 * @largest[many - 1].size }
 
   // Churn may be spread unevenly, so a few changes of about its size are judged as it was.
-  if @largest.all(change => change.size * 4 >= churn_cutoff) { churn_cutoff } else { 0 }
+  if @largest.all(delta => delta.size * 4 >= churn_cutoff) { churn_cutoff } else { 0 }
 }
 
-fn Changes.without_news(self, cutoff: i128) -> Change {
+fn Deltas.without_news(self, cutoff: i128) -> Delta {
   var rest = @sum
-  for change in @largest {
-    if change.size > cutoff { rest = rest.minus(change) }
+  for delta in @largest {
+    if delta.size > cutoff { rest = rest.minus(delta) }
   }
 
   rest
 }
 
 // Many changes may cancel each other out, or be cancelled out by the news.
-fn Changes.are_churn(self, cutoff: i128) -> Bool {
+fn Deltas.are_churn(self, cutoff: i128) -> Bool {
   rest = @without_news(cutoff)
   rest.cancels_out() or (@are_many() and rest.cancels_down_to(@sum.net))
 }
@@ -64,16 +65,16 @@ fn Changes.are_churn(self, cutoff: i128) -> Bool {
 // The changes in a folder and beneath it.
 data Subtree {
   // Those that aren't in a churning subfolder.
-  loose: Changes = Changes {},
+  loose: Deltas = Deltas {},
   // The news in the churning subfolders. Their churn only adds its net to `sum`.
-  settled: Changes = Changes {},
+  settled: Deltas = Deltas {},
   // The highest cutoff of that churn.
   churn_cutoff: i128 = 0,
 }
 
 fn Subtree.of(place: Place) -> Subtree {
-  change = Change { size: place.own.weight(), net: place.own.net() }
-  Subtree { loose: Changes { sum: change, largest: if change.size > 0 { [change] } else { [] } } }
+  delta = Delta { size: place.own.weight(), net: place.own.net() }
+  Subtree { loose: Deltas { sum: delta, largest: if delta.size > 0 { [delta] } else { [] } } }
 }
 
 fn Subtree.add(edit self, subfolder: Subtree) {
@@ -82,7 +83,7 @@ fn Subtree.add(edit self, subfolder: Subtree) {
   @churn_cutoff = max(@churn_cutoff, subfolder.churn_cutoff)
 }
 
-fn Subtree.all(self) -> Changes {
+fn Subtree.all(self) -> Deltas {
   var all = copy @loose
   all.add(@settled)
   all
@@ -92,13 +93,13 @@ fn Subtree.all(self) -> Changes {
 // that's beside them. Those of about its size may be strays from it, if they make up its net.
 fn Subtree.has_bystanders(self, cutoff: i128) -> Bool {
   rest = @loose.without_news(cutoff)
-  are_strays = @loose.largest.any(change => change.size <= @churn_cutoff <= change.size * 4)
-    and rest.plus(one_change(@settled.sum.net)).cancels_out()
+  are_strays = @loose.largest.any(delta => delta.size <= @churn_cutoff <= delta.size * 4)
+    and rest.plus(one_delta(@settled.sum.net)).cancels_out()
   rest.net.abs() * 2 > rest.size and not are_strays and not @loose.are_churn(cutoff)
 }
 
 // The changes up to `cutoff` in a folder and beneath it are churn, and come to `sum`.
-data Finding { cutoff: i128, sum: Change, spares_loose: Bool }
+data Finding { cutoff: i128, sum: Delta, spares_loose: Bool }
 
 // If all but the news and any bystanders is churn, counts it as one change from here on.
 fn Subtree.take_churn(edit self) -> Finding? {
@@ -108,11 +109,11 @@ fn Subtree.take_churn(edit self) -> Finding? {
 
   spares_loose = @has_bystanders(cutoff)
   if spares_loose and not @settled.are_churn(cutoff) { return none }
-  if not spares_loose { @settled.add(replace(edit @loose, Changes {})) }
+  if not spares_loose { @settled.add(replace(edit @loose, Deltas {})) }
 
   rest = @settled.without_news(cutoff)
-  @settled.sum = @settled.sum.minus(rest).plus(one_change(rest.net))
-  @settled.largest.retain(change => change.size > cutoff)
+  @settled.sum = @settled.sum.minus(rest).plus(one_delta(rest.net))
+  @settled.largest.retain(delta => delta.size > cutoff)
   @churn_cutoff = max(@churn_cutoff, cutoff)
   Finding { cutoff, sum: rest, spares_loose }
 }
