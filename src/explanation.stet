@@ -76,6 +76,7 @@ pub fn explain(
     .map(taking => GroupLine { name: taking.name, amount: taking.amount })
   lines.retain(line => line.amount != Amount {})
   lines.sort_by(line => -line.amount.weight())
+  period.tally.merge_removals()
 
   prove lines.sum(line => line.amount.growth) + period.tally.places.sum(place => place.own.growth)
     == period.whole.growth

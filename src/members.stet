@@ -2,7 +2,7 @@
 import ./changes { Amount }
 import ./groups { Group }
 import ./paths { TreePath }
-import ./shortlist { Place, Share, branch_place }
+import ./shortlist { Place, Share, TakenOut, branch_place }
 import ./wildcards { Wildcard }
 
 // What a group took, and its members for which that isn't nothing.
@@ -13,21 +13,27 @@ pub spec fn Taking.adds_up(self) -> Bool {
     and @members.sum(share => share.amount.moved) == @amount.moved
 }
 
+// What each group took, and whether each place has a member at or above it.
+pub data Taken { takings: List<Taking>, is_taken: List<Bool> }
+
 // Takes each change that has a member at or above it out of `places`, and gives it to the nearest.
-// `group_of` comes from `find`.
-pub fn take_changes(edit places: List<Place>, groups: [Group], group_of: [Size?]) -> List<Taking> {
-  claim result.size == groups.size and every taking in result { taking.adds_up() }
+pub fn take_changes(edit places: List<Place>, top: TreePath, groups: [Group]) -> Taken {
+  claim result.takings.size == groups.size and every taking in result.takings { taking.adds_up() }
   claim if groups.is_empty() { places == old places }
 
   // No byte is counted twice, or lost.
-  claim result.sum(taking => taking.amount.growth) + places.sum(place => place.own.growth)
+  claim result.takings.sum(taking => taking.amount.growth) + places.sum(place => place.own.growth)
     == (old places).sum(place => place.own.growth)
-  claim result.sum(taking => taking.amount.moved) + places.sum(place => place.own.moved)
+  claim result.takings.sum(taking => taking.amount.moved) + places.sum(place => place.own.moved)
     == (old places).sum(place => place.own.moved)
 
-  if groups.is_empty() { return [] }
+  if groups.is_empty() {
+    return Taken { takings: [], is_taken: List.filled(places.size, false) }
+  }
 
-  shares = shortlist.take_out(edit places, group_of.map(group => group is not none))
+  group_of = find(places, top, groups)
+  TakenOut { shares, is_taken } =
+    shortlist.take_out(edit places, group_of.map(group => group is not none))
   var takings = groups.map(group => Taking { name: group.name })
   for place in branch_place..shares.size {
     invariant takings.size == groups.size and every taking in takings { taking.adds_up() }
@@ -44,25 +50,13 @@ pub fn take_changes(edit places: List<Place>, groups: [Group], group_of: [Size?]
     }
   }
 
-  takings
-}
-
-// Whether each place has a member at or above it.
-pub fn taken(places: [Place], group_of: [Size?]) -> List<Bool> {
-  var is_taken = group_of.map(group => group is not none)
-  for place in branch_place..places.size {
-    if is_taken[places[place].parent] { is_taken[place] = true }
-  }
-
-  is_taken
+  Taken { takings, is_taken }
 }
 
 // For each place that's a member, the position of its group. `top` is the branch's path. A member
 // of several groups is in the first.
-pub fn find(places: [Place], top: TreePath, groups: [Group]) -> List<Size?> {
+fn find(places: [Place], top: TreePath, groups: [Group]) -> List<Size?> {
   var group_of = List<Size?>.filled(places.size, none)
-  if groups.is_empty() { return group_of }
-
   var children = List.filled(places.size, List<Size>())
   for place in branch_place..places.size { children[places[place].parent].push(place) }
 

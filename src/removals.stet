@@ -19,14 +19,19 @@ pub fn Removals.add(edit self, spot: Spot, date: Date, amount: Amount) {
   sum = sum.plus(amount)
 }
 
-// Puts each sudden removal down to one place. What a group is going to take plays no part.
-pub fn Removals.gather(self, edit places: List<Place>, is_taken: [Bool]) {
+// What a group has taken plays no part in a removal.
+pub fn Removals.forget(edit self, is_taken: [Bool]) {
+  @amounts.retain(((_, place, _), _) => not is_taken[place])
+}
+
+// Puts each sudden removal down to one place.
+pub fn Removals.merge(self, edit places: List<Place>) {
   claim places.sum(place => place.own.growth) == (old places).sum(place => place.own.growth)
   claim places.sum(place => place.own.moved) == (old places).sum(place => place.own.moved)
 
-  summaries = @summarize(places, is_taken)
+  summaries = @summarize(places)
   for (removal, place, _), amount in @amounts {
-    if not is_taken[place] and summaries.get(removal) is some(summary) and summary.is_sudden() {
+    if summaries.get(removal) is some(summary) and summary.is_sudden() {
       places[place].own = places[place].own.minus(amount)
       places[summary.holder].own = places[summary.holder].own.plus(amount)
     }
@@ -39,10 +44,9 @@ data Summary { holder: Size, loss: i128 = 0, worst_loss_on_a_date: i128 = 0 }
 // A large `rm -r` may run past midnight, but a folder of backups is emptied over many nights.
 fn Summary.is_sudden(self) -> Bool { @worst_loss_on_a_date * 3 >= @loss }
 
-fn Removals.summarize(self, places: [Place], is_taken: [Bool]) -> Map<Int, Summary> {
+fn Removals.summarize(self, places: [Place]) -> Map<Int, Summary> {
   var summaries = Map<Int, Summary>(), losses = Map<(Int, Date), i128>()
   for (removal, place, date), amount in @amounts {
-    if is_taken[place] { continue }
     edit summary = summaries.get_or_insert(removal, Summary { holder: place })
     summary.holder = holder_of_both(places, summary.holder, place)
     losses.get_or_insert((removal, date), 0) -= amount.net()

@@ -245,14 +245,17 @@ fn share_out(places: [Place], is_listed: [Bool]) -> List<Amount> {
   shares
 }
 
+// For each place, what it took, and whether it has a taker at or above it.
+pub data TakenOut { shares: List<Amount>, is_taken: List<Bool> }
+
 // Shares the bytes out among the takers, and leaves in `places` only those that none of them holds.
-pub fn take_out(edit places: List<Place>, is_taker: [Bool]) -> List<Amount> {
+pub fn take_out(edit places: List<Place>, is_taker: [Bool]) -> TakenOut {
   require is_tree(places) and is_taker.size == places.size and not is_taker[other]
-  claim result.size == places.size and places.size == (old places).size
+  claim result.shares.size == places.size and places.size == (old places).size
 
   // A taker gets the bytes of which it's the nearest holder, and those are just the ones that go.
-  claim every at in 1..places.size { is_taker[at] or result[at] == Amount {} }
-  claim every holder, share in result {
+  claim every at in 1..places.size { is_taker[at] or result.shares[at] == Amount {} }
+  claim every holder, share in result.shares {
     share.growth == growth_held(old places, is_taker, holder, places.size)
       and share.moved == moved_held(old places, is_taker, holder, places.size)
   }
@@ -262,9 +265,15 @@ pub fn take_out(edit places: List<Place>, is_taker: [Bool]) -> List<Amount> {
     places[at] == Place { ..place, own: if is_left { place.own } else { Amount {} } }
   }
 
-  claim result[branch_place..].sum(share => share.growth) + places.sum(place => place.own.growth)
+  claim result.is_taken.size == places.size and every at, is_taken in result.is_taken {
+    is_taken == (holder_of(old places, is_taker, at) != other)
+  }
+
+  claim result.shares[branch_place..].sum(share => share.growth)
+      + places.sum(place => place.own.growth)
     == (old places).sum(place => place.own.growth)
-  claim result[branch_place..].sum(share => share.moved) + places.sum(place => place.own.moved)
+  claim result.shares[branch_place..].sum(share => share.moved)
+      + places.sum(place => place.own.moved)
     == (old places).sum(place => place.own.moved)
 
   shares = share_out(places, is_taker)
@@ -290,5 +299,5 @@ pub fn take_out(edit places: List<Place>, is_taker: [Bool]) -> List<Amount> {
     if is_taken[at] { places[at].own = Amount {} }
   }
 
-  shares
+  TakenOut { shares, is_taken }
 }

@@ -5,7 +5,7 @@
 import time { Date }
 import ./changes { Amount, Item, Step }
 import ./groups { Group }
-import ./members { Taking }
+import ./members { Taken, Taking }
 import ./paths { TreePath }
 import ./removals { Removals, Spot }
 import ./shortlist { Place }
@@ -47,14 +47,15 @@ pub fn Tally.add(edit self, date: Date, step: Step) {
   @removals.add(spot, date, step.amount())
 }
 
-// Once every step has been added, this leaves only the changes that no group takes. Of those,
-// the ones in a removed folder become one.
+// Once every step has been added, this leaves only the changes that no group takes.
 pub fn Tally.give_to(edit self, groups: [Group]) -> List<Taking> {
-  group_of = members.find(@places, @top, groups)
-  is_taken = members.taken(@places, group_of)
-  @removals.gather(edit @places, is_taken)
-  members.take_changes(edit @places, groups, group_of)
+  Taken { takings, is_taken } = members.take_changes(edit @places, @top, groups)
+  @removals.forget(is_taken)
+  takings
 }
+
+// Makes one change of each sudden removal. The groups have to be given their share first.
+pub fn Tally.merge_removals(edit self) { @removals.merge(edit @places) }
 
 fn Tally.branch_spot(edit self) -> Spot {
   top = copy @top
