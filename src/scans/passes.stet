@@ -188,7 +188,8 @@ fn Scans.move(
   }
 
   // A file that's superseded is left alone, and the other one may still have a twin.
-  match pair.staleness(scan, tree, edit work) {
+  source = tree.known(pair.from, scan.at)
+  match pair.staleness(scan, source.is_stale, tree, edit work) {
     :from_superseded => {
       @gone.remove(scan.key(pair.from))
       made.stale += 1
@@ -198,7 +199,7 @@ fn Scans.move(
       @forget_pair(scan, pair)
       made.stale += 2
     }
-    :neither if pair.can_move(size, scan, tree) => {
+    :neither if source.file_size == size and not pair.from.overlaps(pair.to) => {
       _ = tree.apply(:move(Move { at: scan.at, from: pair.from, to: pair.to }))
       @forget_pair(scan, pair)
       made.moved += 1

@@ -62,8 +62,7 @@ fn Scans.unrenamed_rival(self, scan: Scan, pair: Pair, twins: TwinKey) -> TreePa
 type Staleness = neither | from_superseded | to_superseded | renamed
 
 // Rule 4. Tells a pair that has to wait from one that's stale in the ordinary way.
-fn Pair.staleness(self, scan: Scan, tree: Tree, edit work: Work) -> Staleness {
-  is_from_stale = tree.known(@from, scan.at).is_stale
+fn Pair.staleness(self, scan: Scan, is_from_stale: Bool, tree: Tree, edit work: Work) -> Staleness {
   if is_from_stale and tree.trace(@from, scan.at, :at_scan, edit work) is :not_renamed {
     return :from_superseded
   }

@@ -15,10 +15,6 @@ fn Scans.keep_for_twin(edit self, scan: Scan, path: TreePath, file: Gone) -> Boo
 // A gone file, and its twin.
 data Pair { from: TreePath, to: TreePath }
 
-fn Pair.can_move(self, size: FileSize, scan: Scan, tree: Tree) -> Bool {
-  tree.known(@from, scan.at).file_size == size and not @from.overlaps(@to)
-}
-
 fn Scans.forget_pair(edit self, scan: Scan, pair: Pair) {
   @gone.remove(scan.key(pair.from))
   @files.remove(scan.key(pair.to))
