@@ -47,7 +47,6 @@ can't settle what happened.
 - An idempotency key lasts a day. Without one, a repeated move can be applied twice.
 
 ### Listings
-- A listing's corrections count on its own date, so the first listing is all growth on that date.
 - Within one listing, a file that has gone counts as moved if a new one has its name and size. The
   nearest are paired first, so a file only crosses a folder's edge if it has no such twin inside. Of
   gone files that are as near, one whose folder was renamed during the scan comes last.
